@@ -1,0 +1,83 @@
+// A diesel engine and its governor, which turn a speed into power at the shaft.
+
+import ./units { Microhertz, Nominal, Ticks, max_watts, ticks_per_second }
+
+pub type RatedWatts = Int where 1000 <= it <= max_watts
+
+// Within these three ranges, a tick is short enough for the governor's loop to be stable.
+pub type InertiaMs = Int where 500 <= it <= 10_000
+pub type DroopPermille = Int where 20 <= it <= 100
+pub type ResponseTicks = Int where 10 <= it <= 200
+
+pub data EngineSpec {
+  rated_watts: RatedWatts,
+
+  // What the tachometer shows at the nominal frequency.
+  rated_rpm: u16,
+
+  // The inertia constant: for how many milliseconds the spinning mass could supply the rated power.
+  inertia_ms: InertiaMs,
+
+  // How far the speed sags from no load to the rated load, in thousandths of the nominal.
+  droop_permille: DroopPermille,
+
+  // The time constant with which the power follows the governor.
+  response_ticks: ResponseTicks,
+
+  // How long the engine takes to run up from rest to the nominal speed.
+  start_ticks: Ticks,
+}
+
+// Returns a typical small diesel of the given size, for the caller to adjust.
+export fn EngineSpec.typical(rated_watts: RatedWatts) -> EngineSpec {
+  EngineSpec {
+    rated_watts,
+    rated_rpm: 1500,
+    inertia_ms: 2000,
+    droop_permille: 40,
+    response_ticks: 25,
+    start_ticks: 8 * ticks_per_second,
+  }
+}
+
+// Power at the shaft, after friction. It's negative while the engine is being dragged around.
+pub type ShaftWatts = Int where -max_watts <= it <= 2 * max_watts
+
+pub type Engine {
+  pub readonly spec: EngineSpec,
+
+  // The speed that the governor holds at no load.
+  pub set_speed: Microhertz,
+  pub readonly shaft_watts: ShaftWatts = 0,
+}
+
+pub fn Engine.new(spec: EngineSpec, set_speed: Microhertz) -> Engine { Engine { spec, set_speed } }
+
+// Returns the millijoules that the spinning mass stores at nominal speed.
+pub fn Engine.inertia(self) -> Int { @spec.rated_watts * @spec.inertia_ms }
+
+pub fn Engine.friction_watts(self) -> Int { @spec.rated_watts / 10 }
+
+// Returns the most that the engine can give.
+pub fn Engine.available_watts(self) -> Int { @spec.rated_watts * 110 / 100 }
+
+// Runs for one tick under the governor, which asks for more power the further the speed is below
+// its setting. That droop is also what makes engines on one grid share its load.
+pub fn Engine.govern(edit self, speed: Microhertz, nominal: Nominal) {
+  full_load_sag = nominal * @spec.droop_permille / 1000
+  asked = @spec.rated_watts * (@set_speed - speed) / full_load_sag
+  gap = asked.clamp(-@friction_watts(), @available_watts()) - @shaft_watts
+
+  // Rounding away from zero closes the last few watts of the gap.
+  @shaft_watts += gap.sign() * gap.abs().ceil_div(@spec.response_ticks)
+}
+
+// Runs up for one tick, in which all the power goes into gaining speed, and returns the new speed.
+pub fn Engine.run_up(edit self, speed: Microhertz, nominal: Nominal) -> Microhertz {
+  @shaft_watts = 0
+  if speed >= @set_speed { return speed }
+  min(speed + nominal.ceil_div(@spec.start_ticks), @set_speed)
+}
+
+// Spends one tick with the fuel shut off.
+pub fn Engine.rest(edit self) { @shaft_watts = -@friction_watts() }

@@ -1,0 +1,24 @@
+// The model counts in small whole units, so a drill repeats exactly on every machine. The upper
+// limits are far beyond any atoll, and are there so that no sum or product can overflow.
+
+// Each step of the station is one tick, which is a hundredth of a second.
+export const ticks_per_second = 100
+
+// Frequencies and engine speeds are in millionths of a hertz, so 50 Hz is `50 * hertz`.
+export const hertz = 1_000_000
+
+// Angles are in millionths of a degree.
+export const degree = 1_000_000
+
+pub const top_speed = 100 * hertz
+
+// An engine's speed is given as the frequency that its alternator makes.
+pub type Microhertz = Int where 0 <= it <= top_speed
+
+// The frequency that the grid is meant to run at.
+pub type Nominal = Int where it == 50 * hertz or it == 60 * hertz
+
+pub const max_watts = 10_000_000
+
+// A length of time, from one tick to one day.
+pub type Ticks = Int where 1 <= it <= 24 * 3600 * ticks_per_second
