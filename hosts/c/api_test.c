@@ -1,0 +1,55 @@
+// Checks that the library's calls, results and refusals reach C as they should.
+#include <stdio.h>
+#include <stdlib.h>
+#include "atoll.h"
+
+#define EXPECT(condition) \
+  do { \
+    if (!(condition)) { \
+      fprintf(stderr, "%s:%d: failed: %s\n", __FILE__, __LINE__, #condition); \
+      exit(1); \
+    } \
+  } while (0)
+
+static bool is_done(atoll_NothingOrRefusal answer) { return answer.kind == atoll_NothingOrRefusal_ok; }
+
+static bool is_refused(atoll_NothingOrRefusal answer, atoll_Refusal reason) {
+  return !is_done(answer) && answer.failed == reason;
+}
+
+static void run_seconds(atoll_Station *station, int seconds) {
+  for (int tick = 0; tick < seconds * atoll_ticks_per_second; tick++) atoll_Station_step(station);
+}
+
+static atoll_Station new_station(void) {
+  atoll_Settings settings = atoll_Settings_typical(50 * atoll_hertz);
+  atoll_EngineSpec generators[] = {atoll_EngineSpec_typical(200000), atoll_EngineSpec_typical(100000)};
+  atoll_Station station;
+  atoll_Station_new(&settings, (atoll_EngineSpecSlice){generators, 2}, &station);
+  return station;
+}
+
+static void test_an_engine_starts(void) {
+  atoll_Station station = new_station();
+  EXPECT(is_done(atoll_Station_start(&station, 1)));
+  run_seconds(&station, 10);
+
+  atoll_Meters meters = atoll_Station_meters(&station);
+  EXPECT(meters.tick == 1000 && meters.generators.size == 2);
+  EXPECT(meters.generators.data[0].state == atoll_State_stopped);
+  EXPECT(meters.generators.data[1].state == atoll_State_running && meters.generators.data[1].rpm == 1500);
+  atoll_drop_Meters(&meters);
+  atoll_drop_Station(&station);
+}
+
+static void test_wild_numbers_are_refused(void) {
+  atoll_Station station = new_station();
+  EXPECT(is_refused(atoll_Station_start(&station, INT64_MIN), atoll_Refusal_no_such_generator));
+  EXPECT(is_refused(atoll_Station_set_speed(&station, 0, INT64_MAX), atoll_Refusal_out_of_range));
+  atoll_drop_Station(&station);
+}
+
+int main(void) {
+  test_an_engine_starts();
+  test_wild_numbers_are_refused();
+}

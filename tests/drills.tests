@@ -1,0 +1,26 @@
+// Helpers that do what an operator would, through the exports alone.
+
+import /atoll { Station }
+import /plant/engine { EngineSpec }
+import /plant/meters { GeneratorMeters }
+import /plant/settings { Settings }
+import /plant/units { hertz, ticks_per_second }
+
+pub const typical = Settings.typical(50 * hertz)
+
+// Returns a station with a typical generator of each size.
+pub fn station_of(kilowatts: [Int]) -> Station {
+  Station.new(typical, kilowatts.map(size => EngineSpec.typical(size * 1000)))
+}
+
+pub fn run_ticks(edit station: Station, ticks: Int) {
+  for _ in 0..ticks { station.step() }
+}
+
+pub fn run_seconds(edit station: Station, seconds: Int) {
+  run_ticks(edit station, seconds * ticks_per_second)
+}
+
+pub fn panel(station: Station, generator: Int) -> GeneratorMeters {
+  station.meters().generators[generator]
+}
