@@ -1,7 +1,9 @@
 // One generating set: an engine, its rotor, and the switches that the operator has for it.
 
 import ./engine { Engine, EngineSpec }
+import ./refusal { Refusal }
 import ./rotor { Rotor }
+import ./synchronizing { SyncWindow }
 import ./units { Microhertz, Nominal }
 
 pub type State =
@@ -11,6 +13,8 @@ pub type State =
   | starting
   // It's under its governor, with the breaker open.
   | running
+  // Its breaker is closed, so it's on the grid.
+  | online
 
 pub type Generator {
   pub readonly state: State = :stopped,
@@ -26,8 +30,28 @@ pub fn Generator.start(edit self) {
   if @state == :stopped { @state = :starting }
 }
 
-pub fn Generator.stop(edit self) { @state = :stopped }
+pub fn Generator.stop(edit self) fails Refusal {
+  if @state == :online { fail :breaker_closed }
+  @state = :stopped
+}
 
+// Joins the grid, which pulls the rotor into step. `grid` is none if it's dead.
+pub fn Generator.close_breaker(edit self, grid: Rotor?, window: SyncWindow) fails Refusal {
+  if @state == :online { return }
+  if @state != :running { fail :not_running }
+  if grid is some(live) {
+    if window.refusal(@rotor, live) is some(reason) { fail reason }
+    @rotor = live
+  }
+
+  @state = :online
+}
+
+pub fn Generator.open_breaker(edit self) {
+  if @state == :online { @state = :running }
+}
+
+// Runs the engine for one tick. If it's on the grid, `follow` then has to turn its rotor.
 pub fn Generator.step(edit self, nominal: Nominal) {
   match @state {
     :stopped => {
@@ -42,7 +66,12 @@ pub fn Generator.step(edit self, nominal: Nominal) {
       @engine.govern(@rotor.speed, nominal)
       @spin_alone(nominal)
     }
+    :online => @engine.govern(@rotor.speed, nominal)
   }
+}
+
+pub fn Generator.follow(edit self, grid: Rotor) {
+  if @state == :online { @rotor = grid }
 }
 
 fn Generator.spin_alone(edit self, nominal: Nominal) {

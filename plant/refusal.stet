@@ -3,3 +3,13 @@ pub type Refusal =
   | no_such_generator
   // The number is outside the range that the command's comment gives.
   | out_of_range
+  // An engine can't be stopped while it's on the grid.
+  | breaker_closed
+  // The engine is stopped, or still running up.
+  | not_running
+  // The generator's speed is too far above the grid's.
+  | too_fast
+  // The generator's speed is too far below the grid's.
+  | too_slow
+  // The speed is close enough, but the phase isn't.
+  | out_of_phase

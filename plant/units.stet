@@ -20,5 +20,8 @@ pub type Nominal = Int where it == 50 * hertz or it == 60 * hertz
 
 pub const max_watts = 10_000_000
 
+// The most generators that a station can have.
+export const max_count = 1000
+
 // A length of time, from one tick to one day.
 pub type Ticks = Int where 1 <= it <= 24 * 3600 * ticks_per_second

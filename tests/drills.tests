@@ -24,3 +24,25 @@ pub fn run_seconds(edit station: Station, seconds: Int) {
 pub fn panel(station: Station, generator: Int) -> GeneratorMeters {
   station.meters().generators[generator]
 }
+
+// Starts a generator and puts it on the grid, a little fast so that its phase comes around. Its
+// governor is then set back to the nominal.
+pub fn bring_online(edit station: Station, generator: Int) {
+  station.start(generator)
+  if station.meters().is_live {
+    station.set_speed(generator, station.meters().frequency + hertz / 10)
+  }
+
+  run_seconds(edit station, 10)
+  for _ in 0..20 * ticks_per_second {
+    station.close_breaker(generator) catch _ {
+      station.step()
+      continue
+    }
+
+    station.set_speed(generator, typical.nominal)
+    return
+  }
+
+  panic("the generator never came into step")
+}

@@ -24,9 +24,9 @@ static void run_seconds(atoll_Station *station, int seconds) {
 static atoll_Station new_station(void) {
   atoll_Settings settings = atoll_Settings_typical(50 * atoll_hertz);
   atoll_EngineSpec generators[] = {atoll_EngineSpec_typical(200000), atoll_EngineSpec_typical(100000)};
-  atoll_Station station;
-  atoll_Station_new(&settings, (atoll_EngineSpecSlice){generators, 2}, &station);
-  return station;
+  atoll_StationOrBadSetup made = atoll_Station_new(&settings, (atoll_EngineSpecSlice){generators, 2});
+  EXPECT(made.kind == atoll_StationOrBadSetup_ok);
+  return made.ok;
 }
 
 static void test_an_engine_starts(void) {
