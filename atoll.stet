@@ -8,16 +8,23 @@ import ./plant/engine { EngineSpec }
 import ./plant/generator { Generator }
 import ./plant/grid
 import ./plant/meters { Meters }
+import ./plant/neighborhood { Neighborhood, NeighborhoodSpec }
 import ./plant/refusal { Refusal }
 import ./plant/settings { Settings }
 import ./plant/synchronizing { is_close_enough }
-import ./plant/units { max_count }
+import ./plant/units { Watts, max_count }
 
-pub type BadSetup = too_many_generators
+pub type BadSetup = too_many_generators | too_many_neighborhoods
 
-// Generators are named by their position in the list that built the station, starting from 0.
-pub type Station { settings: Settings, generators: List<Generator>, tick: Int = 0 }
-  claim @generators.size <= max_count
+// Generators and neighborhoods are named by their positions in the lists that built the station,
+// starting from 0.
+pub type Station {
+  settings: Settings,
+  generators: List<Generator>,
+  neighborhoods: List<Neighborhood>,
+  tick: Int = 0,
+}
+  claim @generators.size <= max_count and @neighborhoods.size <= max_count
   // The generators on the grid are always in step.
   claim every a in @generators {
     every b in @generators {
@@ -31,10 +38,20 @@ pub type Station { settings: Settings, generators: List<Generator>, tick: Int = 
     }
   }
 
-// Builds a station whose engines are all stopped.
-export fn Station.new(settings: Settings, generators: [EngineSpec]) -> Station fails BadSetup {
+// Builds a station whose engines are all stopped, and whose neighborhoods are all switched off.
+export fn Station.new(
+  settings: Settings,
+  generators: [EngineSpec],
+  neighborhoods: [NeighborhoodSpec],
+) -> Station fails BadSetup {
   if generators.size > max_count { fail :too_many_generators }
-  Station { settings, generators: generators.map(spec => Generator.new(spec, settings.nominal)) }
+  if neighborhoods.size > max_count { fail :too_many_neighborhoods }
+
+  Station {
+    settings,
+    generators: generators.map(spec => Generator.new(spec, settings.nominal)),
+    neighborhoods: neighborhoods.map(Neighborhood.new),
+  }
 }
 
 // Starts a stopped engine, which runs up to its governor's setting.
@@ -85,20 +102,55 @@ export fn Station.open_breaker(edit self, generator: Int) fails Refusal {
   set.open_breaker()
 }
 
+// Switches a neighborhood on.
+export fn Station.connect(edit self, neighborhood: Int) fails Refusal {
+  edit place = @neighborhoods.get(neighborhood) else fail :no_such_neighborhood
+  place.feeder = :closed
+}
+
+// Switches a neighborhood off.
+export fn Station.disconnect(edit self, neighborhood: Int) fails Refusal {
+  edit place = @neighborhoods.get(neighborhood) else fail :no_such_neighborhood
+  place.feeder = :open
+}
+
+// Changes what a neighborhood asks for, from 0 to 10 MW.
+export fn Station.set_demand(edit self, neighborhood: Int, base_watts: Int) fails Refusal {
+  edit place = @neighborhoods.get(neighborhood) else fail :no_such_neighborhood
+  place.set_demand(Watts.of(base_watts) else fail :out_of_range)
+}
+
 // Advances the station by one tick.
 export fn Station.step(edit self) {
   @tick += 1
   for edit set in @generators { set.step(@settings.nominal) }
-  grid.turn(edit @generators, @settings.nominal)
+  grid.turn(edit @generators, @load(), @settings.nominal)
 }
 
 // Reads every meter on the panel.
 export fn Station.meters(self) -> Meters {
+  claim result.generators.sum(meter => meter.watts) == result.load_watts
+  claim result.neighborhoods.sum(meter => meter.watts) == result.load_watts
+  claim every meter in result.generators {
+    if meter.state != :online { meter.watts == 0 }
+  }
+
   live = grid.rotor(@generators)
+  load_watts = @load()
+  outputs = grid.outputs(@generators, load_watts)
   Meters {
     tick: @tick,
     is_live: live is not none,
     frequency: live?.speed else 0,
-    generators: @generators.map(set => meters.of_generator(set, live, @settings.nominal)),
+    load_watts,
+    generators: List.filled_by(
+      @generators.size,
+      i => meters.of_generator(@generators[i], outputs[i], live, @settings.nominal),
+    ),
+    neighborhoods: @neighborhoods.map(place => meters.of_neighborhood(place, live is not none)),
   }
 }
+
+fn Station.is_live(self) -> Bool { grid.rotor(@generators) is not none }
+
+fn Station.load(self) -> grid.Load { grid.load(@neighborhoods, @is_live()) }

@@ -1,6 +1,7 @@
 // The generators whose breakers are closed turn as one mass, whose speed is the grid's frequency.
 
 import ./generator { Generator }
+import ./neighborhood { Neighborhood, max_draw }
 import ./rotor { Rotor }
 import ./units { Nominal, max_count }
 
@@ -9,8 +10,50 @@ pub fn rotor(generators: [Generator]) -> Rotor? {
   generators.first_where(set => set.state == :online)?.rotor
 }
 
+pub type Load = Int where 0 <= it <= max_count * max_draw
+
+// Returns the watts that all the neighborhoods draw.
+pub fn load(neighborhoods: [Neighborhood], is_live: Bool) -> Load {
+  require neighborhoods.size <= max_count
+
+  neighborhoods.sum(place => Int(place.draw(is_live)))
+}
+
+// Returns the watts that each generator delivers. That's what its engine gives, and a share of any
+// shortfall, which comes out of the spinning masses in proportion to their inertia.
+pub fn outputs(generators: [Generator], load_watts: Load) -> List<Int> {
+  require generators.size <= max_count
+
+  claim result.size == generators.size
+  claim every i in 0..generators.size {
+    if generators[i].state != :online { result[i] == 0 }
+  }
+
+  claim result.sum() == if rotor(generators) is none { 0 } else { load_watts }
+
+  if rotor(generators) is none { return List.filled(generators.size, 0) }
+
+  total_inertia = generators.sum(inertia)
+  shortfall = load_watts - generators.sum(shaft_watts)
+
+  // It's the running total that's rounded, and not each share, so that no watt is lost.
+  var watts = List<Int>(), inertia_so_far = 0, covered = 0
+  for at, set in generators {
+    invariant inertia_so_far == generators[..at].sum(inertia)
+    invariant covered == shortfall * inertia_so_far / total_inertia
+    invariant watts.sum() == generators[..at].sum(shaft_watts) + covered
+
+    inertia_so_far += inertia(set)
+    covered_now = Int(i128(shortfall) * inertia_so_far / total_inertia)
+    watts.push(shaft_watts(set) + covered_now - covered)
+    covered = covered_now
+  }
+
+  watts
+}
+
 // Turns the generators that are on the grid for one tick.
-pub fn turn(edit generators: [Generator], nominal: Nominal) {
+pub fn turn(edit generators: [Generator], load_watts: Load, nominal: Nominal) {
   require generators.size <= max_count
 
   claim every a in generators {
@@ -22,7 +65,7 @@ pub fn turn(edit generators: [Generator], nominal: Nominal) {
   claim every i in 0..generators.size { generators[i].state == (old generators)[i].state }
 
   before = rotor(generators) else return
-  after = before.pushed(generators.sum(shaft_watts), generators.sum(inertia), nominal)
+  after = before.pushed(generators.sum(shaft_watts) - load_watts, generators.sum(inertia), nominal)
   for at, edit set in generators {
     invariant every done in generators[..at] {
       if done.state == :online { done.rotor == after }

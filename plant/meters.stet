@@ -1,6 +1,7 @@
 // What the console's panel shows.
 
 import ./generator { Generator, State }
+import ./neighborhood { Feeder, Neighborhood }
 import ./rotor { Rotor }
 import ./synchronizing { Synchroscope }
 import ./units { Microhertz, Nominal }
@@ -8,6 +9,9 @@ import ./units { Microhertz, Nominal }
 pub data GeneratorMeters {
   state: State,
   rpm: Int,
+
+  // What it delivers to the grid. This is negative while the grid is driving it like a motor.
+  watts: Int,
 
   // The frequency that this alternator makes.
   speed: Microhertz,
@@ -19,6 +23,13 @@ pub data GeneratorMeters {
   synchroscope: Synchroscope?,
 }
 
+pub data NeighborhoodMeters {
+  feeder: Feeder,
+
+  // What it draws, which is 0 unless it has power.
+  watts: Int,
+}
+
 pub data Meters {
   // How many ticks the station has run.
   tick: Int,
@@ -27,16 +38,30 @@ pub data Meters {
   is_live: Bool,
   frequency: Microhertz,
 
+  // What all the neighborhoods draw.
+  load_watts: Int,
+
   // These are in the order that the station was given them.
   generators: List<GeneratorMeters>,
+  neighborhoods: List<NeighborhoodMeters>,
 }
 
-pub fn of_generator(generator: Generator, grid: Rotor?, nominal: Nominal) -> GeneratorMeters {
+pub fn of_generator(
+  generator: Generator,
+  watts: Int,
+  grid: Rotor?,
+  nominal: Nominal,
+) -> GeneratorMeters {
   GeneratorMeters {
     state: generator.state,
     rpm: (generator.rotor.speed * generator.engine.spec.rated_rpm + nominal / 2) / nominal,
+    watts,
     speed: generator.rotor.speed,
     set_speed: generator.engine.set_speed,
     synchroscope: grid.map(live => synchronizing.compare(generator.rotor, live)),
   }
+}
+
+pub fn of_neighborhood(place: Neighborhood, is_live: Bool) -> NeighborhoodMeters {
+  NeighborhoodMeters { feeder: place.feeder, watts: place.draw(is_live) }
 }

@@ -1,6 +1,7 @@
 // Why a command wasn't carried out. A command that's refused changes nothing.
 pub type Refusal =
   | no_such_generator
+  | no_such_neighborhood
   // The number is outside the range that the command's comment gives.
   | out_of_range
   // An engine can't be stopped while it's on the grid.

@@ -20,7 +20,9 @@ pub type Nominal = Int where it == 50 * hertz or it == 60 * hertz
 
 pub const max_watts = 10_000_000
 
-// The most generators that a station can have.
+pub type Watts = Int where 0 <= it <= max_watts
+
+// The most generators, and the most neighborhoods, that a station can have.
 export const max_count = 1000
 
 // A length of time, from one tick to one day.

@@ -3,14 +3,23 @@
 import /atoll { Station }
 import /plant/engine { EngineSpec }
 import /plant/meters { GeneratorMeters }
+import /plant/neighborhood { NeighborhoodSpec }
 import /plant/settings { Settings }
 import /plant/units { hertz, ticks_per_second }
 
 pub const typical = Settings.typical(50 * hertz)
 
-// Returns a station with a typical generator of each size.
-pub fn station_of(kilowatts: [Int]) -> Station {
-  Station.new(typical, kilowatts.map(size => EngineSpec.typical(size * 1000)))
+// Returns a station with a typical generator of each size, and a steady load of each size.
+pub fn station_of(kilowatts: [Int], loads: [Int] = []) -> Station {
+  Station.new(
+    typical,
+    kilowatts.map(size => EngineSpec.typical(size * 1000)),
+    loads.map(steady_load),
+  )
+}
+
+pub fn steady_load(kilowatts: Int) -> NeighborhoodSpec {
+  NeighborhoodSpec { base_watts: kilowatts * 1000 }
 }
 
 pub fn run_ticks(edit station: Station, ticks: Int) {

@@ -19,7 +19,7 @@ test "an engine runs up in its starting time, and then holds its speed" {
 
 test "a 60 Hz set turns at its own rated speed" {
   spec_60 = EngineSpec { ..EngineSpec.typical(100_000), rated_rpm: 1800 }
-  var station = Station.new(Settings.typical(60 * hertz), [spec_60])
+  var station = Station.new(Settings.typical(60 * hertz), [spec_60], [])
   station.start(0)
   run_seconds(edit station, 10)
   expect panel(station, 0).speed == 60 * hertz and panel(station, 0).rpm == 1800
@@ -45,7 +45,7 @@ test "every governor that can be configured settles at its setting" {
     response_ticks: each(10, 200),
   }
 
-  var station = Station.new(typical, [engine])
+  var station = Station.new(typical, [engine], [])
   station.start(0)
   run_seconds(edit station, 10)
   station.set_speed(0, 51 * hertz)

@@ -24,7 +24,9 @@ static void run_seconds(atoll_Station *station, int seconds) {
 static atoll_Station new_station(void) {
   atoll_Settings settings = atoll_Settings_typical(50 * atoll_hertz);
   atoll_EngineSpec generators[] = {atoll_EngineSpec_typical(200000), atoll_EngineSpec_typical(100000)};
-  atoll_StationOrBadSetup made = atoll_Station_new(&settings, (atoll_EngineSpecSlice){generators, 2});
+  atoll_NeighborhoodSpec neighborhoods[] = {{.base_watts = 20000}, {.base_watts = 40000}};
+  atoll_StationOrBadSetup made = atoll_Station_new(
+    &settings, (atoll_EngineSpecSlice){generators, 2}, (atoll_NeighborhoodSpecSlice){neighborhoods, 2});
   EXPECT(made.kind == atoll_StationOrBadSetup_ok);
   return made.ok;
 }
@@ -46,6 +48,8 @@ static void test_wild_numbers_are_refused(void) {
   atoll_Station station = new_station();
   EXPECT(is_refused(atoll_Station_start(&station, INT64_MIN), atoll_Refusal_no_such_generator));
   EXPECT(is_refused(atoll_Station_set_speed(&station, 0, INT64_MAX), atoll_Refusal_out_of_range));
+  EXPECT(is_refused(atoll_Station_connect(&station, 2), atoll_Refusal_no_such_neighborhood));
+  EXPECT(is_refused(atoll_Station_set_demand(&station, 0, -1), atoll_Refusal_out_of_range));
   atoll_drop_Station(&station);
 }
 
