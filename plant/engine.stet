@@ -26,6 +26,9 @@ pub data EngineSpec {
 
   // How long the engine takes to run up from rest to the nominal speed.
   start_ticks: Ticks,
+
+  // How long a cold engine has to run before it can give all its power.
+  warmup_ticks: Ticks,
 }
 
 // Returns a typical small diesel of the given size, for the caller to adjust.
@@ -37,11 +40,19 @@ export fn EngineSpec.typical(rated_watts: RatedWatts) -> EngineSpec {
     droop_permille: 40,
     response_ticks: 25,
     start_ticks: 8 * ticks_per_second,
+    warmup_ticks: 60 * ticks_per_second,
   }
 }
 
 // Power at the shaft, after friction. It's negative while the engine is being dragged around.
 pub type ShaftWatts = Int where -max_watts <= it <= 2 * max_watts
+
+// The most that an engine can give, as a percentage of its rating.
+const cold_percent = 50
+const warm_percent = 110
+
+// An engine takes this many times as long to cool down as to warm up.
+const cooling_factor = 10
 
 pub type Engine {
   pub readonly spec: EngineSpec,
@@ -49,7 +60,10 @@ pub type Engine {
   // The speed that the governor holds at no load.
   pub set_speed: Microhertz,
   pub readonly shaft_watts: ShaftWatts = 0,
-}
+
+  // How many more ticks of rest would leave it cold.
+  heat: Int = 0,
+} where 0 <= heat <= spec.warmup_ticks * cooling_factor
 
 pub fn Engine.new(spec: EngineSpec, set_speed: Microhertz) -> Engine { Engine { spec, set_speed } }
 
@@ -58,8 +72,16 @@ pub fn Engine.inertia(self) -> Int { @spec.rated_watts * @spec.inertia_ms }
 
 pub fn Engine.friction_watts(self) -> Int { @spec.rated_watts / 10 }
 
-// Returns the most that the engine can give.
-pub fn Engine.available_watts(self) -> Int { @spec.rated_watts * 110 / 100 }
+fn Engine.full_heat(self) -> Int { @spec.warmup_ticks * cooling_factor }
+
+pub fn Engine.warmth_percent(self) -> Int { 100 * @heat / @full_heat() }
+
+// Returns the most that the engine can give, which rises steadily as it warms.
+pub fn Engine.available_watts(self) -> Int {
+  cold = @spec.rated_watts * cold_percent / 100
+  warm = @spec.rated_watts * warm_percent / 100
+  cold + (warm - cold) * @heat / @full_heat()
+}
 
 // Runs for one tick under the governor, which asks for more power the further the speed is below
 // its setting. That droop is also what makes engines on one grid share its load.
@@ -70,14 +92,22 @@ pub fn Engine.govern(edit self, speed: Microhertz, nominal: Nominal) {
 
   // Rounding away from zero closes the last few watts of the gap.
   @shaft_watts += gap.sign() * gap.abs().ceil_div(@spec.response_ticks)
+  @burn()
 }
 
 // Runs up for one tick, in which all the power goes into gaining speed, and returns the new speed.
 pub fn Engine.run_up(edit self, speed: Microhertz, nominal: Nominal) -> Microhertz {
   @shaft_watts = 0
+  @burn()
   if speed >= @set_speed { return speed }
   min(speed + nominal.ceil_div(@spec.start_ticks), @set_speed)
 }
 
 // Spends one tick with the fuel shut off.
-pub fn Engine.rest(edit self) { @shaft_watts = -@friction_watts() }
+pub fn Engine.rest(edit self) {
+  @shaft_watts = -@friction_watts()
+  if @heat > 0 { @heat -= 1 }
+}
+
+// Spends one tick with the fuel on.
+fn Engine.burn(edit self) { @heat = min(@heat + cooling_factor, @full_heat()) }

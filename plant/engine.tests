@@ -4,10 +4,10 @@ const nominal = 50 * hertz
 
 fn typical_engine() -> Engine { Engine.new(EngineSpec.typical(100_000), nominal) }
 
-// Returns the power that an engine settles at, if it's held at one speed.
+// Returns the power that a warm engine settles at, if it's held at one speed.
 fn settled_watts(speed: Microhertz) -> Int {
   var engine = typical_engine()
-  for _ in 0..1000 { engine.govern(speed, nominal) }
+  for _ in 0..7000 { engine.govern(speed, nominal) }
   engine.shaft_watts
 }
 
@@ -24,4 +24,29 @@ test "the power covers about 63% of a change in its response time" {
   var engine = typical_engine()
   for _ in 0..engine.spec.response_ticks { engine.govern(49 * hertz, nominal) }
   expect 31_500 <= engine.shaft_watts <= 32_500
+}
+
+test "a cold engine gives half its rating, and gains the rest as it warms" {
+  var engine = typical_engine()
+  expect engine.available_watts() == 50_000 and engine.warmth_percent() == 0
+
+  for _ in 0..3000 {
+    engine.govern(40 * hertz, nominal)
+    expect engine.shaft_watts <= engine.available_watts()
+  }
+
+  expect engine.available_watts() == 80_000 and engine.warmth_percent() == 50
+
+  for _ in 0..3000 { engine.govern(nominal, nominal) }
+  expect engine.available_watts() == 110_000 and engine.warmth_percent() == 100
+}
+
+test "an engine cools ten times as slowly as it warms, however long it has run" {
+  var engine = typical_engine()
+  for _ in 0..each(6000, 9000) { engine.govern(nominal, nominal) }
+  for _ in 0..30_000 { engine.rest() }
+  expect engine.warmth_percent() == 50
+
+  for _ in 0..31_000 { engine.rest() }
+  expect engine.available_watts() == 50_000
 }

@@ -13,6 +13,10 @@ pub data GeneratorMeters {
   // What it delivers to the grid. This is negative while the grid is driving it like a motor.
   watts: Int,
 
+  // How warm the engine is, from 0 to 100, and the most that it can give as a result.
+  warmth_percent: Int,
+  available_watts: Int,
+
   // The frequency that this alternator makes.
   speed: Microhertz,
 
@@ -56,6 +60,8 @@ pub fn of_generator(
     state: generator.state,
     rpm: (generator.rotor.speed * generator.engine.spec.rated_rpm + nominal / 2) / nominal,
     watts,
+    warmth_percent: generator.engine.warmth_percent(),
+    available_watts: generator.engine.available_watts(),
     speed: generator.rotor.speed,
     set_speed: generator.engine.set_speed,
     synchroscope: grid.map(live => synchronizing.compare(generator.rotor, live)),

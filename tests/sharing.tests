@@ -62,3 +62,16 @@ test "a station with too many parts is refused" {
   expect station_of(List.filled(1001, 100)) fails :too_many_generators
   expect station_of([], loads: List.filled(1001, 1)) fails :too_many_neighborhoods
 }
+
+test "a warm generator makes up for a cold one" {
+  slow_to_warm = EngineSpec { ..EngineSpec.typical(100_000), warmup_ticks: 360_000 }
+  var station =
+    Station.new(typical, [EngineSpec.typical(100_000), slow_to_warm], [steady_load(130)])
+  for generator in 0..2 { bring_online(edit station, generator) }
+  run_seconds(edit station, 60)
+  station.connect(0)
+  run_seconds(edit station, 10)
+  expect panel(station, 0).warmth_percent == 100 and panel(station, 1).warmth_percent == 2
+  expect is_near(panel(station, 1).watts, panel(station, 1).available_watts, 20)
+  expect is_near(panel(station, 0).watts, 78_500, 200)
+}
