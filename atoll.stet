@@ -37,6 +37,16 @@ pub type Station {
       if @generators[i].state == :online { (old @generators)[i].state == :online }
     }
   }
+  // Fuel used never goes down, and an engine that's shut off burns none.
+  claim every method {
+    @generators.size == (old @generators).size
+      and every i in 0..@generators.size { fuel_is_sound((old @generators)[i], @generators[i]) }
+  }
+
+spec fn fuel_is_sound(before: Generator, after: Generator) -> Bool {
+  burned = after.engine.fuel_used_ml() - before.engine.fuel_used_ml()
+  if before.state == :stopped { burned == 0 } else { burned >= 0 }
+}
 
 // Builds a station whose engines are all stopped, and whose neighborhoods are all switched off.
 export fn Station.new(

@@ -9,6 +9,9 @@ pub type InertiaMs = Int where 500 <= it <= 10_000
 pub type DroopPermille = Int where 20 <= it <= 100
 pub type ResponseTicks = Int where 10 <= it <= 200
 
+pub type MlPerHour = Int where 0 <= it <= 1_000_000
+pub type MlPerKwh = Int where 0 <= it <= 1000
+
 pub data EngineSpec {
   rated_watts: RatedWatts,
 
@@ -29,6 +32,10 @@ pub data EngineSpec {
 
   // How long a cold engine has to run before it can give all its power.
   warmup_ticks: Ticks,
+
+  // The fuel that it burns at no load, and what each kilowatt-hour adds to that.
+  idle_ml_per_hour: MlPerHour,
+  ml_per_kwh: MlPerKwh,
 }
 
 // Returns a typical small diesel of the given size, for the caller to adjust.
@@ -41,6 +48,8 @@ export fn EngineSpec.typical(rated_watts: RatedWatts) -> EngineSpec {
     response_ticks: 25,
     start_ticks: 8 * ticks_per_second,
     warmup_ticks: 60 * ticks_per_second,
+    idle_ml_per_hour: rated_watts / 40,
+    ml_per_kwh: 250,
   }
 }
 
@@ -63,6 +72,9 @@ pub type Engine {
 
   // How many more ticks of rest would leave it cold.
   heat: Int = 0,
+
+  // The sum of every tick's rate in milliliters an hour, which loses nothing to rounding.
+  fuel_rate_sum: Int = 0,
 } where 0 <= heat <= spec.warmup_ticks * cooling_factor
 
 pub fn Engine.new(spec: EngineSpec, set_speed: Microhertz) -> Engine { Engine { spec, set_speed } }
@@ -82,6 +94,14 @@ pub fn Engine.available_watts(self) -> Int {
   warm = @spec.rated_watts * warm_percent / 100
   cold + (warm - cold) * @heat / @full_heat()
 }
+
+// Returns the rate at which it burns fuel while the fuel is on. If the engine is dragged around
+// hard enough, its governor injects none.
+pub fn Engine.fuel_ml_per_hour(self) -> Int {
+  max(0, @spec.idle_ml_per_hour + @shaft_watts * @spec.ml_per_kwh / 1000)
+}
+
+pub fn Engine.fuel_used_ml(self) -> Int { @fuel_rate_sum / (3600 * ticks_per_second) }
 
 // Runs for one tick under the governor, which asks for more power the further the speed is below
 // its setting. That droop is also what makes engines on one grid share its load.
@@ -110,4 +130,8 @@ pub fn Engine.rest(edit self) {
 }
 
 // Spends one tick with the fuel on.
-fn Engine.burn(edit self) { @heat = min(@heat + cooling_factor, @full_heat()) }
+fn Engine.burn(edit self) {
+  @heat = min(@heat + cooling_factor, @full_heat())
+  @fuel_rate_sum = @fuel_rate_sum.checked_add(@fuel_ml_per_hour())
+    else panic("the largest engine takes over a century at full power to overflow this")
+}

@@ -50,3 +50,10 @@ test "an engine cools ten times as slowly as it warms, however long it has run" 
   for _ in 0..31_000 { engine.rest() }
   expect engine.available_watts() == 50_000
 }
+
+test "an engine that's dragged around never makes fuel" {
+  var engine =
+    Engine.new(EngineSpec { ..EngineSpec.typical(100_000), idle_ml_per_hour: 0 }, nominal)
+  for _ in 0..10_000 { engine.govern(55 * hertz, nominal) }
+  expect engine.shaft_watts == -10_000 and engine.fuel_used_ml() == 0
+}

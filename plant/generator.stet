@@ -26,6 +26,8 @@ pub fn Generator.new(spec: EngineSpec, nominal: Nominal) -> Generator {
   Generator { engine: Engine.new(spec, nominal) }
 }
 
+pub fn Generator.is_firing(self) -> Bool { @state is :starting | :running | :online }
+
 pub fn Generator.start(edit self) {
   if @state == :stopped { @state = :starting }
 }

@@ -17,6 +17,10 @@ pub data GeneratorMeters {
   warmth_percent: Int,
   available_watts: Int,
 
+  // The rate at which it's burning fuel, and all that it has burned, rounded down.
+  fuel_ml_per_hour: Int,
+  fuel_used_ml: Int,
+
   // The frequency that this alternator makes.
   speed: Microhertz,
 
@@ -62,6 +66,8 @@ pub fn of_generator(
     watts,
     warmth_percent: generator.engine.warmth_percent(),
     available_watts: generator.engine.available_watts(),
+    fuel_ml_per_hour: if generator.is_firing() { generator.engine.fuel_ml_per_hour() } else { 0 },
+    fuel_used_ml: generator.engine.fuel_used_ml(),
     speed: generator.rotor.speed,
     set_speed: generator.engine.set_speed,
     synchroscope: grid.map(live => synchronizing.compare(generator.rotor, live)),

@@ -1,0 +1,25 @@
+import ./drills { bring_online, panel, run_seconds, station_of }
+
+test "an hour at idle burns the idle rate, and a stopped engine burns nothing" {
+  var station = station_of([100, 100])
+  station.start(0)
+  run_seconds(edit station, 3600)
+  expect panel(station, 0).fuel_used_ml == 2500 and panel(station, 0).fuel_ml_per_hour == 2500
+
+  station.stop(0)
+  run_seconds(edit station, 60)
+  expect station.meters().generators.map(meter => meter.fuel_used_ml) == [2500, 0]
+  expect station.meters().generators.all(meter => meter.fuel_ml_per_hour == 0)
+}
+
+test "each kilowatt-hour adds its fuel" {
+  var station = station_of([100], loads: [40])
+  bring_online(edit station, 0)
+  station.connect(0)
+  run_seconds(edit station, 60)
+  before = panel(station, 0).fuel_used_ml
+  run_seconds(edit station, 360)
+
+  // A tenth of an hour burns 250 ml for idling, and 1,000 ml for the 4 kWh.
+  expect (panel(station, 0).fuel_used_ml - before - 1250).abs() <= 1
+}
