@@ -60,7 +60,7 @@ export fn Station.new(
   Station {
     settings,
     generators: generators.map(spec => Generator.new(spec, settings.nominal)),
-    neighborhoods: neighborhoods.map(Neighborhood.new),
+    neighborhoods: neighborhoods.map(spec => Neighborhood.new(spec, settings.surge)),
   }
 }
 
@@ -124,10 +124,10 @@ export fn Station.disconnect(edit self, neighborhood: Int) fails Refusal {
   place.feeder = :open
 }
 
-// Changes what a neighborhood asks for, from 0 to 10 MW.
+// Changes what a neighborhood asks for apart from its refrigerators, from 0 to 10 MW.
 export fn Station.set_demand(edit self, neighborhood: Int, base_watts: Int) fails Refusal {
   edit place = @neighborhoods.get(neighborhood) else fail :no_such_neighborhood
-  place.set_demand(Watts.of(base_watts) else fail :out_of_range)
+  place.base_watts = Watts.of(base_watts) else fail :out_of_range
 }
 
 // Advances the station by one tick.
@@ -135,6 +135,8 @@ export fn Station.step(edit self) {
   @tick += 1
   for edit set in @generators { set.step(@settings.nominal) }
   grid.turn(edit @generators, @load(), @settings.nominal)
+  is_live = @is_live()
+  for edit place in @neighborhoods { place.step(is_live) }
 }
 
 // Reads every meter on the panel.

@@ -36,6 +36,9 @@ pub data NeighborhoodMeters {
 
   // What it draws, which is 0 unless it has power.
   watts: Int,
+
+  // What it would draw if it had power now, including the refrigerators' surge.
+  demand_watts: Int,
 }
 
 pub data Meters {
@@ -75,5 +78,9 @@ pub fn of_generator(
 }
 
 pub fn of_neighborhood(place: Neighborhood, is_live: Bool) -> NeighborhoodMeters {
-  NeighborhoodMeters { feeder: place.feeder, watts: place.draw(is_live) }
+  NeighborhoodMeters {
+    feeder: place.feeder,
+    watts: place.draw(is_live),
+    demand_watts: place.demand(),
+  }
 }

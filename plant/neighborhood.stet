@@ -1,8 +1,15 @@
 // One neighborhood, and the switch at the station that feeds it.
 
+import ./fridges { Fridges, SurgeSpec, max_surge_percent }
 import ./units { Watts, max_watts }
 
-pub data NeighborhoodSpec { base_watts: Watts }
+pub data NeighborhoodSpec {
+  // What everything but its refrigerators draws.
+  base_watts: Watts,
+
+  // What its refrigerators draw while they're taking turns as usual.
+  fridge_watts: Watts,
+}
 
 pub type Feeder =
   // The operator has it switched off, as it is at first.
@@ -10,18 +17,18 @@ pub type Feeder =
   // It's switched on, so it has power whenever the grid is live.
   | closed
 
-pub type Neighborhood { pub readonly spec: NeighborhoodSpec, pub feeder: Feeder = :open }
+pub type Neighborhood { pub base_watts: Watts, pub feeder: Feeder = :open, fridges: Fridges }
 
-pub fn Neighborhood.new(spec: NeighborhoodSpec) -> Neighborhood { Neighborhood { spec } }
+pub fn Neighborhood.new(spec: NeighborhoodSpec, surge: SurgeSpec) -> Neighborhood {
+  Neighborhood { base_watts: spec.base_watts, fridges: Fridges.new(spec.fridge_watts, surge) }
+}
 
-pub fn Neighborhood.set_demand(edit self, base_watts: Watts) { @spec.base_watts = base_watts }
-
-pub const max_draw = max_watts
+pub const max_draw = max_watts + max_watts * max_surge_percent / 100
 
 pub type Draw = Int where 0 <= it <= max_draw
 
 // Returns what the neighborhood would draw now, if it had power.
-pub fn Neighborhood.demand(self) -> Draw { @spec.base_watts }
+pub fn Neighborhood.demand(self) -> Draw { @base_watts + @fridges.demand() }
 
 pub fn Neighborhood.has_power(self, is_grid_live: Bool) -> Bool {
   is_grid_live and @feeder == :closed
@@ -30,3 +37,5 @@ pub fn Neighborhood.has_power(self, is_grid_live: Bool) -> Bool {
 pub fn Neighborhood.draw(self, is_grid_live: Bool) -> Draw {
   if @has_power(is_grid_live) { @demand() } else { 0 }
 }
+
+pub fn Neighborhood.step(edit self, is_grid_live: Bool) { @fridges.step(@has_power(is_grid_live)) }

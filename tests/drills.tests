@@ -19,7 +19,7 @@ pub fn station_of(kilowatts: [Int], loads: [Int] = []) -> Station {
 }
 
 pub fn steady_load(kilowatts: Int) -> NeighborhoodSpec {
-  NeighborhoodSpec { base_watts: kilowatts * 1000 }
+  NeighborhoodSpec { base_watts: kilowatts * 1000, fridge_watts: 0 }
 }
 
 pub fn run_ticks(edit station: Station, ticks: Int) {

@@ -1,6 +1,7 @@
 import ./drills { bring_online, panel, run_seconds, station_of, steady_load, typical }
 import /atoll { Station }
 import /plant/engine { EngineSpec }
+import /plant/neighborhood { NeighborhoodSpec }
 import /plant/units { hertz }
 
 fn is_near(value: Int, expected: Int, tolerance: Int) -> Bool {
@@ -74,4 +75,24 @@ test "a warm generator makes up for a cold one" {
   expect panel(station, 0).warmth_percent == 100 and panel(station, 1).warmth_percent == 2
   expect is_near(panel(station, 1).watts, panel(station, 1).available_watts, 20)
   expect is_near(panel(station, 0).watts, 78_500, 200)
+}
+
+test "refrigerators surge when the power returns, however it was lost" {
+  village = NeighborhoodSpec { base_watts: 10_000, fridge_watts: 5000 }
+  var station = Station.new(typical, [EngineSpec.typical(100_000)], [village])
+  bring_online(edit station, 0)
+  station.connect(0)
+  expect station.meters().load_watts == 30_000
+
+  run_seconds(edit station, 8)
+  expect station.meters().load_watts == 15_000
+
+  if each(true, false) { station.disconnect(0) } else { station.open_breaker(0) }
+  run_seconds(edit station, 100)
+  expect station.meters().load_watts == 0
+  expect station.meters().neighborhoods[0].demand_watts == 20_000
+
+  station.connect(0)
+  station.close_breaker(0)
+  expect station.meters().load_watts == 20_000
 }
