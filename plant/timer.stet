@@ -1,0 +1,34 @@
+// The timer behind every protective relay.
+
+import ./units { Ticks }
+
+pub type Timer {
+  pub readonly limit: Ticks,
+  bad_ticks: Int = 0,
+
+  // Whether each tick was bad, since the timer was made or last tripped.
+  pub readonly history: ProofOnly<List<Bool>> = proof_only([]),
+} where 0 <= bad_ticks < limit
+  // The count is the length of the latest run of bad ticks.
+  claim ends_with_bad_run(@history, @bad_ticks) and not ends_with_bad_run(@history, @bad_ticks + 1)
+
+pub spec fn ends_with_bad_run(history: [Bool], length: Int) -> Bool {
+  length <= history.size and every i in history.size - length..history.size { history[i] }
+}
+
+pub fn Timer.new(limit: Ticks) -> Timer { Timer { limit } }
+
+// Call this once a tick. Returns true if the timer trips, after which it counts afresh.
+pub fn Timer.observe(edit self, is_bad: Bool) -> Bool {
+  spec seen = old @history + [is_bad]
+
+  claim result == ends_with_bad_run(seen, @limit)
+  claim @history == if result { [] } else { seen }
+  claim @limit == old @limit
+
+  run = if is_bad { @bad_ticks + 1 } else { 0 }
+  trips = run == @limit
+  @bad_ticks = if trips { 0 } else { run }
+  @history = proof_only(if trips { [] } else { @history + [is_bad] })
+  trips
+}
