@@ -12,6 +12,7 @@ import ./plant/neighborhood { Neighborhood, NeighborhoodSpec }
 import ./plant/refusal { Refusal }
 import ./plant/settings { Settings }
 import ./plant/synchronizing { is_close_enough }
+import ./plant/trips { GeneratorTrip, Trip, names_generator }
 import ./plant/units { Watts, max_count }
 
 pub type BadSetup = too_many_generators | too_many_neighborhoods
@@ -23,6 +24,7 @@ pub type Station {
   generators: List<Generator>,
   neighborhoods: List<Neighborhood>,
   tick: Int = 0,
+  account: List<Trip> = [],
 }
   claim @generators.size <= max_count and @neighborhoods.size <= max_count
   // The generators on the grid are always in step.
@@ -42,10 +44,35 @@ pub type Station {
     @generators.size == (old @generators).size
       and every i in 0..@generators.size { fuel_is_sound((old @generators)[i], @generators[i]) }
   }
+  // Only `reset` releases a generator that has tripped.
+  claim every method except [reset] {
+    @generators.size == (old @generators).size and every i in 0..@generators.size {
+      if (old @generators)[i].state == :tripped { @generators[i].state == :tripped }
+    }
+  }
+  // The account is in order of time.
+  claim every trip in @account { trip.tick <= @tick }
+  claim every i in 1..@account.size { @account[i - 1].tick <= @account[i].tick }
+  // It only grows, and it gains just what has happened.
+  claim every pub method { is_accounted_for(old self, self) }
+
+spec fn is_accounted_for(before: Station, after: Station) -> Bool {
+  known = before.account.size
+  if after.account.size < known or after.generators.size != before.generators.size { return false }
+
+  added = after.account[known..]
+  after.account[..known] == before.account
+    and added.all(trip => trip.tick == after.tick)
+    and added.any(trip => trip.event == :blackout) == (before.is_live() and not after.is_live())
+    and every i in 0..after.generators.size {
+      added.any(trip => names_generator(trip, i))
+        == (before.generators[i].state != :tripped and after.generators[i].state == :tripped)
+    }
+}
 
 spec fn fuel_is_sound(before: Generator, after: Generator) -> Bool {
   burned = after.engine.fuel_used_ml() - before.engine.fuel_used_ml()
-  if before.state == :stopped { burned == 0 } else { burned >= 0 }
+  if before.state is :stopped | :tripped { burned == 0 } else { burned >= 0 }
 }
 
 // Builds a station whose engines are all stopped, and whose neighborhoods are all switched off.
@@ -108,8 +135,33 @@ spec fn may_join(joining: Generator, generators: [Generator], settings: Settings
 
 // Takes a generator off the grid, and leaves its engine running.
 export fn Station.open_breaker(edit self, generator: Int) fails Refusal {
+  blackout = @blackout_entry()
   edit set = @generators.get(generator) else fail :no_such_generator
   set.open_breaker()
+  @record_if_dark(blackout)
+}
+
+// Trips a generator at once, as its emergency stop does. An instructor can use this for a fault.
+export fn Station.trip(edit self, generator: Int) fails Refusal {
+  set = @generators.get(generator) else fail :no_such_generator
+  if set.state == :tripped { return }
+
+  blackout = @blackout_entry()
+  @account.push(Trip {
+    tick: @tick,
+    event: :generator_tripped(GeneratorTrip { generator, cause: :emergency_stop }),
+    frequency: set.rotor.speed,
+    watts: grid.outputs(@generators, @load())[generator],
+  })
+
+  @generators[generator].trip()
+  @record_if_dark(blackout)
+}
+
+// Releases a generator that has tripped, so that it can be started again.
+export fn Station.reset(edit self, generator: Int) fails Refusal {
+  edit set = @generators.get(generator) else fail :no_such_generator
+  set.reset()
 }
 
 // Switches a neighborhood on.
@@ -161,6 +213,21 @@ export fn Station.meters(self) -> Meters {
     ),
     neighborhoods: @neighborhoods.map(place => meters.of_neighborhood(place, live is not none)),
   }
+}
+
+// Returns every trip so far, oldest first. It's borrowed until the next command or step.
+export fn Station.trips(self) -> [Trip] { @account }
+
+// Returns what to record if the grid were to go dark now, or none if it already is.
+fn Station.blackout_entry(self) -> Trip? {
+  live = try grid.rotor(@generators)
+  Trip { tick: @tick, event: :blackout, frequency: live.speed, watts: @load() }
+}
+
+fn Station.record_if_dark(edit self, blackout: Trip?) {
+  proved require if blackout is some(entry) { entry.tick == @tick }
+
+  if blackout is some(entry) and not @is_live() { @account.push(entry) }
 }
 
 fn Station.is_live(self) -> Bool { grid.rotor(@generators) is not none }

@@ -15,6 +15,8 @@ pub type State =
   | running
   // Its breaker is closed, so it's on the grid.
   | online
+  // Its breaker is open and its fuel is off, and they stay so until it's reset.
+  | tripped
 
 pub type Generator {
   pub readonly state: State = :stopped,
@@ -28,13 +30,20 @@ pub fn Generator.new(spec: EngineSpec, nominal: Nominal) -> Generator {
 
 pub fn Generator.is_firing(self) -> Bool { @state is :starting | :running | :online }
 
-pub fn Generator.start(edit self) {
+pub fn Generator.start(edit self) fails Refusal {
+  if @state == :tripped { fail :needs_reset }
   if @state == :stopped { @state = :starting }
 }
 
 pub fn Generator.stop(edit self) fails Refusal {
   if @state == :online { fail :breaker_closed }
-  @state = :stopped
+  if @state != :tripped { @state = :stopped }
+}
+
+pub fn Generator.trip(edit self) { @state = :tripped }
+
+pub fn Generator.reset(edit self) {
+  if @state == :tripped { @state = :stopped }
 }
 
 // Joins the grid, which pulls the rotor into step. `grid` is none if it's dead.
@@ -56,7 +65,7 @@ pub fn Generator.open_breaker(edit self) {
 // Runs the engine for one tick. If it's on the grid, `follow` then has to turn its rotor.
 pub fn Generator.step(edit self, nominal: Nominal) {
   match @state {
-    :stopped => {
+    :stopped | :tripped => {
       @engine.rest()
       @spin_alone(nominal)
     }

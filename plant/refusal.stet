@@ -6,7 +6,9 @@ pub type Refusal =
   | out_of_range
   // An engine can't be stopped while it's on the grid.
   | breaker_closed
-  // The engine is stopped, or still running up.
+  // A generator that has tripped can't be started until it's reset.
+  | needs_reset
+  // The engine is stopped, tripped, or still running up.
   | not_running
   // The generator's speed is too far above the grid's.
   | too_fast

@@ -5,6 +5,7 @@ import /plant/engine { EngineSpec }
 import /plant/meters { GeneratorMeters }
 import /plant/neighborhood { NeighborhoodSpec }
 import /plant/settings { Settings }
+import /plant/trips { Cause, Event, GeneratorTrip }
 import /plant/units { hertz, ticks_per_second }
 
 pub const typical = Settings.typical(50 * hertz)
@@ -54,4 +55,10 @@ pub fn bring_online(edit station: Station, generator: Int) {
   }
 
   panic("the generator never came into step")
+}
+
+pub fn events(station: Station) -> List<Event> { station.trips().map(trip => trip.event) }
+
+pub fn tripped(generator: Int, cause: Cause) -> Event {
+  :generator_tripped(GeneratorTrip { generator, cause })
 }

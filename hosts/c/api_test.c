@@ -56,7 +56,26 @@ static void test_wild_numbers_are_refused(void) {
   atoll_drop_Station(&station);
 }
 
+static void test_the_account_reaches_c(void) {
+  atoll_Station station = new_station();
+  EXPECT(is_done(atoll_Station_start(&station, 1)));
+  run_seconds(&station, 10);
+  EXPECT(is_done(atoll_Station_close_breaker(&station, 1)));
+  EXPECT(is_done(atoll_Station_connect(&station, 0)));
+  EXPECT(is_done(atoll_Station_trip(&station, 1)));
+  EXPECT(is_refused(atoll_Station_start(&station, 1), atoll_Refusal_needs_reset));
+
+  atoll_TripSlice trips = atoll_Station_trips(&station);
+  EXPECT(trips.size == 2 && trips.data[0].tick == 1000 && trips.data[0].watts == 28000);
+  EXPECT(trips.data[0].event.kind == atoll_Event_generator_tripped);
+  EXPECT(trips.data[0].event.generator_tripped.generator == 1);
+  EXPECT(trips.data[0].event.generator_tripped.cause == atoll_Cause_emergency_stop);
+  EXPECT(trips.data[1].event.kind == atoll_Event_blackout);
+  atoll_drop_Station(&station);
+}
+
 int main(void) {
   test_an_engine_starts();
   test_wild_numbers_are_refused();
+  test_the_account_reaches_c();
 }
