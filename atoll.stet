@@ -12,10 +12,14 @@ import ./plant/neighborhood { Neighborhood, NeighborhoodSpec }
 import ./plant/refusal { Refusal }
 import ./plant/settings { Settings }
 import ./plant/synchronizing { is_close_enough }
-import ./plant/trips { GeneratorTrip, Trip, names_generator }
+import ./plant/trips { Trip, names_generator }
 import ./plant/units { Watts, max_count }
 
-pub type BadSetup = too_many_generators | too_many_neighborhoods
+pub type BadSetup =
+  | too_many_generators
+  | too_many_neighborhoods
+  // A frequency limit is on the wrong side of the nominal, so a healthy grid would trip.
+  | limits_exclude_nominal
 
 // Generators and neighborhoods are named by their positions in the lists that built the station,
 // starting from 0.
@@ -83,10 +87,11 @@ export fn Station.new(
 ) -> Station fails BadSetup {
   if generators.size > max_count { fail :too_many_generators }
   if neighborhoods.size > max_count { fail :too_many_neighborhoods }
+  if not settings.allow_nominal() { fail :limits_exclude_nominal }
 
   Station {
     settings,
-    generators: generators.map(spec => Generator.new(spec, settings.nominal)),
+    generators: generators.map(spec => Generator.new(spec, settings)),
     neighborhoods: neighborhoods.map(spec => Neighborhood.new(spec, settings.surge)),
   }
 }
@@ -147,13 +152,8 @@ export fn Station.trip(edit self, generator: Int) fails Refusal {
   if set.state == :tripped { return }
 
   blackout = @blackout_entry()
-  @account.push(Trip {
-    tick: @tick,
-    event: :generator_tripped(GeneratorTrip { generator, cause: :emergency_stop }),
-    frequency: set.rotor.speed,
-    watts: grid.outputs(@generators, @load())[generator],
-  })
-
+  watts = grid.outputs(@generators, @load())[generator]
+  @account.push(trips.of_generator(@tick, generator, :emergency_stop, set.rotor.speed, watts))
   @generators[generator].trip()
   @record_if_dark(blackout)
 }
@@ -182,13 +182,33 @@ export fn Station.set_demand(edit self, neighborhood: Int, base_watts: Int) fail
   place.base_watts = Watts.of(base_watts) else fail :out_of_range
 }
 
-// Advances the station by one tick.
+// Advances the station by one tick. The machines move first, and then every relay judges the same
+// readings, so a trip only affects the other relays from the next tick.
 export fn Station.step(edit self) {
+  @move()
+  @protect()
+}
+
+fn Station.move(edit self) {
+  claim @account == old @account and @is_live() == old @is_live()
+  claim every i in 0..@generators.size {
+    (@generators[i].state == :tripped) == ((old @generators)[i].state == :tripped)
+  }
+
   @tick += 1
   for edit set in @generators { set.step(@settings.nominal) }
   grid.turn(edit @generators, @load(), @settings.nominal)
   is_live = @is_live()
   for edit place in @neighborhoods { place.step(is_live) }
+}
+
+fn Station.protect(edit self) {
+  claim is_accounted_for(old self, self)
+
+  blackout = @blackout_entry()
+  outputs = grid.outputs(@generators, @load())
+  @account.append(generator.protect_all(edit @generators, outputs, @tick))
+  @record_if_dark(blackout)
 }
 
 // Reads every meter on the panel.

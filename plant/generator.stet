@@ -1,9 +1,13 @@
-// One generating set: an engine, its rotor, and the switches that the operator has for it.
+// One generating set: an engine, its rotor, its relays, and the switches that the operator has for
+// it.
 
 import ./engine { Engine, EngineSpec }
+import ./protection { Reading, Relays }
 import ./refusal { Refusal }
 import ./rotor { Rotor }
+import ./settings { Settings }
 import ./synchronizing { SyncWindow }
+import ./trips { Cause }
 import ./units { Microhertz, Nominal }
 
 pub type State =
@@ -22,10 +26,14 @@ pub type Generator {
   pub readonly state: State = :stopped,
   pub readonly rotor: Rotor = Rotor {},
   pub engine: Engine,
+  relays: Relays,
 }
 
-pub fn Generator.new(spec: EngineSpec, nominal: Nominal) -> Generator {
-  Generator { engine: Engine.new(spec, nominal) }
+pub fn Generator.new(spec: EngineSpec, settings: Settings) -> Generator {
+  Generator {
+    engine: Engine.new(spec, settings.nominal),
+    relays: Relays.new(settings.protection, settings.nominal),
+  }
 }
 
 pub fn Generator.is_firing(self) -> Bool { @state is :starting | :running | :online }
@@ -87,4 +95,66 @@ pub fn Generator.follow(edit self, grid: Rotor) {
 
 fn Generator.spin_alone(edit self, nominal: Nominal) {
   @rotor = @rotor.pushed(@engine.shaft_watts, @engine.inertia(), nominal)
+}
+
+// Shows the relays one tick, in which the generator delivered `watts`. Returns why it has tripped,
+// which is empty if it hasn't.
+pub fn Generator.protect(edit self, watts: Int) -> List<Cause> {
+  claim @state == if result.is_empty() { old @state } else { :tripped }
+  claim old @is_firing() or result.is_empty()
+  claim @rotor == old @rotor and @engine == old @engine
+
+  causes = @relays.observe(Reading {
+    is_firing: @is_firing(),
+    is_online: @state == :online,
+    speed: @rotor.speed,
+    watts,
+    rated_watts: @engine.spec.rated_watts,
+  })
+
+  if not causes.is_empty() { @trip() }
+  causes
+}
+
+// Shows each generator's relays its output, and returns the trips.
+pub fn protect_all(edit generators: [Generator], outputs: [Int], tick: Int) -> List<trips.Trip> {
+  require outputs.size == generators.size
+
+  claim every trip in result { trip.tick == tick and trip.event is :generator_tripped(_) }
+  claim every i in 0..generators.size {
+    is_protected((old generators)[i], generators[i], i, result)
+  }
+
+  var found = List<trips.Trip>()
+  for index, edit set in generators {
+    invariant every trip in found {
+      trip.tick == tick and trip.event is :generator_tripped(details) and details.generator < index
+    }
+
+    invariant every i in 0..index { is_protected((old generators)[i], generators[i], i, found) }
+
+    watts = outputs[index]
+    causes = set.protect(watts)
+    added = causes.map(cause => trips.of_generator(tick, index, cause, set.rotor.speed, watts))
+    prove if not causes.is_empty() { trips.names_generator(added[0], index) }
+    found.append(added)
+  }
+
+  found
+}
+
+// Either the generator has just tripped and is named, or it's as it was and isn't.
+pub spec fn is_protected(
+  before: Generator,
+  after: Generator,
+  index: Int,
+  found: [trips.Trip],
+) -> Bool {
+  after.rotor == before.rotor
+    and after.engine == before.engine
+    and if found.any(trip => trips.names_generator(trip, index)) {
+      before.is_firing() and after.state == :tripped
+    } else {
+      after.state == before.state
+    }
 }

@@ -1,9 +1,15 @@
 import ./fridges { SurgeSpec }
+import ./protection { FrequencyLimit, PowerLimit, ProtectionSpec }
 import ./synchronizing { SyncWindow }
 import ./units { Nominal, degree, hertz, ticks_per_second }
 
 // What the whole station is set to.
-pub data Settings { nominal: Nominal, sync: SyncWindow, surge: SurgeSpec }
+pub data Settings {
+  nominal: Nominal,
+  sync: SyncWindow,
+  surge: SurgeSpec,
+  protection: ProtectionSpec,
+}
 
 // Returns typical settings for a 50 or 60 Hz grid, for the caller to adjust.
 export fn Settings.typical(nominal: Nominal) -> Settings {
@@ -12,5 +18,17 @@ export fn Settings.typical(nominal: Nominal) -> Settings {
     nominal,
     sync: SyncWindow { max_slip: hertz / 5, max_angle: 10 * degree },
     surge: SurgeSpec { peak_percent: 400, outage_ticks: 300 * second, fade_ticks: 8 * second },
+    protection: ProtectionSpec {
+      overload: PowerLimit { percent: 105, ticks: 10 * second },
+      reverse_power: PowerLimit { percent: 5, ticks: 3 * second },
+      underfrequency: FrequencyLimit { frequency: nominal * 85 / 100, ticks: 2 * second },
+      overspeed: FrequencyLimit { frequency: nominal * 112 / 100, ticks: second / 2 },
+    },
   }
+}
+
+// Returns false if a healthy grid would set off a relay, as when a 50 Hz station's limits are kept
+// for one at 60 Hz.
+pub fn Settings.allow_nominal(self) -> Bool {
+  @protection.underfrequency.frequency <= @nominal <= @protection.overspeed.frequency
 }

@@ -3,6 +3,16 @@
 import ./units { Microhertz }
 
 pub type Cause =
+  // It delivered too much, for too long.
+  | overload
+  // The grid drove it like a motor, for too long.
+  | reverse_power
+  // The grid was too slow, for too long.
+  | underfrequency
+  // It ran too fast for too long, on the grid or off it.
+  | overspeed
+  // The grid dragged it below half its nominal speed. This has no timer.
+  | stall
   // The console called `trip`.
   | emergency_stop
 
@@ -26,4 +36,19 @@ pub data Trip {
 
 pub spec fn names_generator(trip: Trip, generator: Int) -> Bool {
   trip.event is :generator_tripped(details) and details.generator == generator
+}
+
+pub fn of_generator(
+  tick: Int,
+  generator: Int,
+  cause: Cause,
+  speed: Microhertz,
+  watts: Int,
+) -> Trip {
+  Trip {
+    tick,
+    event: :generator_tripped(GeneratorTrip { generator, cause }),
+    frequency: speed,
+    watts,
+  }
 }

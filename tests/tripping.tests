@@ -1,0 +1,88 @@
+import ./drills {
+  bring_online, events, panel, run_seconds, run_ticks, station_of, steady_load, tripped, typical,
+}
+import /atoll { Station }
+import /plant/engine { EngineSpec }
+import /plant/settings { Settings }
+import /plant/units { hertz }
+
+// Returns a station whose 100 kW generators are warm and on the grid, with the load switched off.
+fn warm_station(count: Int, load: Int, settings: Settings = typical) -> Station {
+  engines = List.filled(count, EngineSpec.typical(100_000))
+  var station = Station.new(settings, engines, [steady_load(load)])
+  for generator in 0..count { bring_online(edit station, generator) }
+  run_seconds(edit station, 60)
+  station
+}
+
+test "an overload trips on its thousandth tick, and one good tick starts the count again" {
+  var station = warm_station(1, load: 106)
+  station.set_speed(0, 52 * hertz)
+  station.connect(0)
+  run_ticks(edit station, 999)
+  station.set_demand(0, 105_000)
+  station.step()
+  station.set_demand(0, 106_000)
+  run_ticks(edit station, 999)
+  expect events(station) == []
+
+  station.step()
+  expect events(station) == [tripped(0, :overload), :blackout]
+  expect station.trips()[0].watts == 106_000 and station.trips()[0].tick == station.meters().tick
+}
+
+test "a generator whose governor is set too low is motored, and trips" {
+  var station = warm_station(2, load: 10)
+  station.connect(0)
+  station.set_speed(1, 49 * hertz)
+  run_seconds(edit station, 5)
+  expect events(station) == [tripped(1, :reverse_power)]
+  expect station.meters().is_live and panel(station, 0).watts == 10_000
+}
+
+test "losing a large load overspeeds an engine, even with its breaker open" {
+  var station = warm_station(1, load: 100)
+  station.set_speed(0, 55 * hertz)
+  station.connect(0)
+  run_seconds(edit station, 5)
+  station.open_breaker(0)
+  run_seconds(edit station, 5)
+  expect events(station) == [:blackout, tripped(0, :overspeed)]
+}
+
+test "generators that fail together are listed by position, and then the blackout" {
+  var station = warm_station(2, load: 260)
+  station.connect(0)
+  run_seconds(edit station, 10)
+  expect events(station) == [tripped(0, :underfrequency), tripped(1, :underfrequency), :blackout]
+  expect station.trips().all(trip => trip.tick == station.trips()[0].tick)
+}
+
+test "a hopeless load stalls the engine before any timer runs out" {
+  var station = warm_station(1, load: 10_000)
+  station.connect(0)
+  run_seconds(edit station, 1)
+  expect events(station) == [tripped(0, :stall), :blackout]
+}
+
+test "two relays that come due together are both recorded" {
+  var settings = typical
+  settings.protection.overload.ticks = 1
+  settings.protection.underfrequency.frequency = 49 * hertz
+  settings.protection.underfrequency.ticks = 1
+  var station = warm_station(1, load: 1000, settings)
+  station.connect(0)
+  station.step()
+  expect events(station) == [tripped(0, :overload), tripped(0, :underfrequency), :blackout]
+}
+
+test "limits for one nominal frequency are refused for the other" {
+  expect Station.new(
+    Settings { ..typical, nominal: 60 * hertz },
+    [],
+    [],
+  ) fails :limits_exclude_nominal
+
+  at_50 = Settings { ..Settings.typical(60 * hertz), nominal: 50 * hertz }
+  expect Station.new(at_50, [], []) fails :limits_exclude_nominal
+}
