@@ -11,6 +11,7 @@ import ./plant/meters { Meters }
 import ./plant/neighborhood { Neighborhood, NeighborhoodSpec }
 import ./plant/refusal { Refusal }
 import ./plant/settings { Settings }
+import ./plant/shedding { ShedRelay, is_next }
 import ./plant/synchronizing { is_close_enough }
 import ./plant/trips { Trip, names_generator }
 import ./plant/units { Watts, max_count }
@@ -27,6 +28,7 @@ pub type Station {
   settings: Settings,
   generators: List<Generator>,
   neighborhoods: List<Neighborhood>,
+  shed_relay: ShedRelay,
   tick: Int = 0,
   account: List<Trip> = [],
 }
@@ -63,6 +65,7 @@ pub type Station {
 spec fn is_accounted_for(before: Station, after: Station) -> Bool {
   known = before.account.size
   if after.account.size < known or after.generators.size != before.generators.size { return false }
+  if after.neighborhoods.size != before.neighborhoods.size { return false }
 
   added = after.account[known..]
   after.account[..known] == before.account
@@ -71,6 +74,10 @@ spec fn is_accounted_for(before: Station, after: Station) -> Bool {
     and every i in 0..after.generators.size {
       added.any(trip => names_generator(trip, i))
         == (before.generators[i].state != :tripped and after.generators[i].state == :tripped)
+    }
+    and every i in 0..after.neighborhoods.size {
+      added.any(trip => trip.event == :neighborhood_shed(i))
+        == (before.neighborhoods[i].feeder != :shed and after.neighborhoods[i].feeder == :shed)
     }
 }
 
@@ -93,6 +100,7 @@ export fn Station.new(
     settings,
     generators: generators.map(spec => Generator.new(spec, settings)),
     neighborhoods: neighborhoods.map(spec => Neighborhood.new(spec, settings.surge)),
+    shed_relay: ShedRelay.new(settings.shedding),
   }
 }
 
@@ -164,7 +172,7 @@ export fn Station.reset(edit self, generator: Int) fails Refusal {
   set.reset()
 }
 
-// Switches a neighborhood on.
+// Switches a neighborhood on, including one that low frequency has disconnected.
 export fn Station.connect(edit self, neighborhood: Int) fails Refusal {
   edit place = @neighborhoods.get(neighborhood) else fail :no_such_neighborhood
   place.feeder = :closed
@@ -185,8 +193,27 @@ export fn Station.set_demand(edit self, neighborhood: Int, base_watts: Int) fail
 // Advances the station by one tick. The machines move first, and then every relay judges the same
 // readings, so a trip only affects the other relays from the next tick.
 export fn Station.step(edit self) {
+  claim is_shed_in_order(old @neighborhoods, @neighborhoods)
+
+  // The clinic never goes dark while an ordinary neighborhood is left on.
+  claim every i in 0..@neighborhoods.size {
+    if @neighborhoods[i].is_essential
+        and @neighborhoods[i].feeder != (old @neighborhoods)[i].feeder {
+      every place in @neighborhoods { place.is_essential or place.feeder != :closed }
+    }
+  }
+
   @move()
   @protect()
+}
+
+// The only switch that can have moved is that of the neighborhood that was next in the order.
+spec fn is_shed_in_order(before: [Neighborhood], after: [Neighborhood]) -> Bool {
+  after.size == before.size and every i in 0..after.size {
+    after[i].shed_rank == before[i].shed_rank
+      and after[i].is_essential == before[i].is_essential
+      and (after[i].feeder == before[i].feeder or (after[i].feeder == :shed and is_next(before, i)))
+  }
 }
 
 fn Station.move(edit self) {
@@ -204,11 +231,26 @@ fn Station.move(edit self) {
 
 fn Station.protect(edit self) {
   claim is_accounted_for(old self, self)
+  claim is_shed_in_order(old @neighborhoods, @neighborhoods)
 
   blackout = @blackout_entry()
   outputs = grid.outputs(@generators, @load())
+  @shed()
   @account.append(generator.protect_all(edit @generators, outputs, @tick))
   @record_if_dark(blackout)
+}
+
+fn Station.shed(edit self) {
+  live = grid.rotor(@generators)
+  index = @shed_relay.observe(live, @neighborhoods) else return
+  @account.push(Trip {
+    tick: @tick,
+    event: :neighborhood_shed(index),
+    frequency: live?.speed else never,
+    watts: @neighborhoods[index].demand(),
+  })
+
+  @neighborhoods[index].feeder = :shed
 }
 
 // Reads every meter on the panel.

@@ -9,6 +9,13 @@ pub data NeighborhoodSpec {
 
   // What its refrigerators draw while they're taking turns as usual.
   fridge_watts: Watts,
+
+  // Low frequency disconnects the lowest rank first, and of equal ranks, the one that's listed
+  // first.
+  shed_rank: Int,
+
+  // An essential neighborhood goes after every ordinary one, whatever their ranks.
+  is_essential: Bool,
 }
 
 pub type Feeder =
@@ -16,11 +23,24 @@ pub type Feeder =
   | open
   // It's switched on, so it has power whenever the grid is live.
   | closed
+  // Low frequency has disconnected it. It stays off until the operator connects it.
+  | shed
 
-pub type Neighborhood { pub base_watts: Watts, pub feeder: Feeder = :open, fridges: Fridges }
+pub type Neighborhood {
+  pub readonly shed_rank: Int,
+  pub readonly is_essential: Bool,
+  pub base_watts: Watts,
+  pub feeder: Feeder = :open,
+  fridges: Fridges,
+}
 
 pub fn Neighborhood.new(spec: NeighborhoodSpec, surge: SurgeSpec) -> Neighborhood {
-  Neighborhood { base_watts: spec.base_watts, fridges: Fridges.new(spec.fridge_watts, surge) }
+  Neighborhood {
+    shed_rank: spec.shed_rank,
+    is_essential: spec.is_essential,
+    base_watts: spec.base_watts,
+    fridges: Fridges.new(spec.fridge_watts, surge),
+  }
 }
 
 pub const max_draw = max_watts + max_watts * max_surge_percent / 100

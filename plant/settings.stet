@@ -9,6 +9,9 @@ pub data Settings {
   sync: SyncWindow,
   surge: SurgeSpec,
   protection: ProtectionSpec,
+
+  // One neighborhood is disconnected each time the grid has been below this for this long.
+  shedding: FrequencyLimit,
 }
 
 // Returns typical settings for a 50 or 60 Hz grid, for the caller to adjust.
@@ -24,6 +27,7 @@ export fn Settings.typical(nominal: Nominal) -> Settings {
       underfrequency: FrequencyLimit { frequency: nominal * 85 / 100, ticks: 2 * second },
       overspeed: FrequencyLimit { frequency: nominal * 112 / 100, ticks: second / 2 },
     },
+    shedding: FrequencyLimit { frequency: nominal * 95 / 100, ticks: second / 2 },
   }
 }
 
@@ -31,4 +35,5 @@ export fn Settings.typical(nominal: Nominal) -> Settings {
 // for one at 60 Hz.
 pub fn Settings.allow_nominal(self) -> Bool {
   @protection.underfrequency.frequency <= @nominal <= @protection.overspeed.frequency
+    and @shedding.frequency <= @nominal
 }

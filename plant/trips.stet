@@ -20,6 +20,8 @@ pub data GeneratorTrip { generator: Int, cause: Cause }
 
 pub type Event =
   | generator_tripped(GeneratorTrip)
+  // Low frequency disconnected the neighborhood at this position.
+  | neighborhood_shed(Int)
   // The last generator left the grid, whether it tripped or its breaker was opened.
   | blackout
 
@@ -28,8 +30,8 @@ pub data Trip {
   tick: Int,
   event: Event,
 
-  // What the meters showed just before. These are the generator's speed and output, or for a
-  // blackout, the grid's frequency and load.
+  // What the meters showed just before. These are the generator's speed and output, or else the
+  // grid's frequency and the load that was lost.
   frequency: Microhertz,
   watts: Int,
 }

@@ -20,7 +20,12 @@ pub fn station_of(kilowatts: [Int], loads: [Int] = []) -> Station {
 }
 
 pub fn steady_load(kilowatts: Int) -> NeighborhoodSpec {
-  NeighborhoodSpec { base_watts: kilowatts * 1000, fridge_watts: 0 }
+  NeighborhoodSpec {
+    base_watts: kilowatts * 1000,
+    fridge_watts: 0,
+    shed_rank: 0,
+    is_essential: false,
+  }
 }
 
 pub fn run_ticks(edit station: Station, ticks: Int) {

@@ -78,7 +78,7 @@ test "a warm generator makes up for a cold one" {
 }
 
 test "refrigerators surge when the power returns, however it was lost" {
-  village = NeighborhoodSpec { base_watts: 10_000, fridge_watts: 5000 }
+  village = NeighborhoodSpec { ..steady_load(10), fridge_watts: 5000 }
   var station = Station.new(typical, [EngineSpec.typical(100_000)], [village])
   bring_online(edit station, 0)
   station.connect(0)

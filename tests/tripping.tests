@@ -3,11 +3,15 @@ import ./drills {
 }
 import /atoll { Station }
 import /plant/engine { EngineSpec }
+import /plant/protection { FrequencyLimit }
 import /plant/settings { Settings }
 import /plant/units { hertz }
 
+// With shedding turned off, it's the generators that give way.
+const no_shedding = Settings { ..typical, shedding: FrequencyLimit { frequency: 0, ticks: 1 } }
+
 // Returns a station whose 100 kW generators are warm and on the grid, with the load switched off.
-fn warm_station(count: Int, load: Int, settings: Settings = typical) -> Station {
+fn warm_station(count: Int, load: Int, settings: Settings = no_shedding) -> Station {
   engines = List.filled(count, EngineSpec.typical(100_000))
   var station = Station.new(settings, engines, [steady_load(load)])
   for generator in 0..count { bring_online(edit station, generator) }
@@ -66,7 +70,7 @@ test "a hopeless load stalls the engine before any timer runs out" {
 }
 
 test "two relays that come due together are both recorded" {
-  var settings = typical
+  var settings = no_shedding
   settings.protection.overload.ticks = 1
   settings.protection.underfrequency.frequency = 49 * hertz
   settings.protection.underfrequency.ticks = 1

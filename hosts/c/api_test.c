@@ -25,8 +25,8 @@ static atoll_Station new_station(void) {
   atoll_Settings settings = atoll_Settings_typical(50 * atoll_hertz);
   atoll_EngineSpec generators[] = {atoll_EngineSpec_typical(200000), atoll_EngineSpec_typical(100000)};
   atoll_NeighborhoodSpec neighborhoods[] = {
-    {.base_watts = 20000, .fridge_watts = 2000},
-    {.base_watts = 40000, .fridge_watts = 10000},
+    {.base_watts = 20000, .fridge_watts = 2000, .shed_rank = 0, .is_essential = true},
+    {.base_watts = 40000, .fridge_watts = 10000, .shed_rank = 1, .is_essential = false},
   };
   atoll_StationOrBadSetup made = atoll_Station_new(
     &settings, (atoll_EngineSpecSlice){generators, 2}, (atoll_NeighborhoodSpecSlice){neighborhoods, 2});
