@@ -56,6 +56,19 @@ pub type Station {
       if (old @generators)[i].state == :tripped { @generators[i].state == :tripped }
     }
   }
+  // A command that's refused changes nothing.
+  claim every method {
+    if fails { identical(self, old self) }
+  }
+  // The settings and the order of shedding stay as they were given.
+  claim every method {
+    @settings == old @settings
+      and @neighborhoods.size == (old @neighborhoods).size
+      and every i in 0..@neighborhoods.size {
+        @neighborhoods[i].shed_rank == (old @neighborhoods)[i].shed_rank
+          and @neighborhoods[i].is_essential == (old @neighborhoods)[i].is_essential
+      }
+  }
   // The account is in order of time.
   claim every trip in @account { trip.tick <= @tick }
   claim every i in 1..@account.size { @account[i - 1].tick <= @account[i].tick }
@@ -92,6 +105,17 @@ export fn Station.new(
   generators: [EngineSpec],
   neighborhoods: [NeighborhoodSpec],
 ) -> Station fails BadSetup {
+  claim if succeeds {
+    result.settings == settings
+      and result.account.is_empty()
+      and not result.is_live()
+      and result.neighborhoods.size == neighborhoods.size
+      and every i in 0..neighborhoods.size {
+        result.neighborhoods[i].shed_rank == neighborhoods[i].shed_rank
+          and result.neighborhoods[i].is_essential == neighborhoods[i].is_essential
+      }
+  }
+
   if generators.size > max_count { fail :too_many_generators }
   if neighborhoods.size > max_count { fail :too_many_neighborhoods }
   if not settings.allow_nominal() { fail :limits_exclude_nominal }

@@ -1,0 +1,29 @@
+// Compares the station with the textbook equations, solved in floating point with much finer steps.
+
+import ./drills { bring_online, run_seconds, steady_load, typical }
+import /atoll { Station }
+import /plant/engine { EngineSpec }
+
+test "the frequency after a load step follows the swing equation" {
+  inertia_ms = each(1000, 2000, 10_000)
+  response_ticks = each(10, 25, 100)
+  engine = EngineSpec { ..EngineSpec.typical(100_000), inertia_ms, response_ticks }
+  var station = Station.new(typical, [engine], [steady_load(20)])
+  bring_online(edit station, 0)
+  run_seconds(edit station, 60)
+  station.connect(0)
+
+  // These are fractions of the nominal speed and of the rated power.
+  var speed = 1.0, power = 0.0
+  seconds = 0.0001
+  for _ in 0..1000 {
+    for _ in 0..100 {
+      asked = ((1.0 - speed) / 0.04).clamp(-0.1, 1.1)
+      power += (asked - power) * seconds / (F64(response_ticks) / 100.0)
+      speed += (power - 0.2) * seconds / (2.0 * F64(inertia_ms) / 1000.0)
+    }
+
+    station.step()
+    expect (F64(station.meters().frequency) / 1e6 - 50.0 * speed).abs() < 0.05
+  }
+}
