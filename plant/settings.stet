@@ -27,7 +27,7 @@ export fn Settings.typical(nominal: Nominal) -> Settings {
       underfrequency: FrequencyLimit { frequency: nominal * 85 / 100, ticks: 2 * second },
       overspeed: FrequencyLimit { frequency: nominal * 112 / 100, ticks: second / 2 },
     },
-    shedding: FrequencyLimit { frequency: nominal * 95 / 100, ticks: second / 2 },
+    shedding: FrequencyLimit { frequency: nominal * 95 / 100, ticks: second / 5 },
   }
 }
 

@@ -11,3 +11,15 @@ compile() {
 
 compile api_test
 dist/api_test
+
+compile console
+for drill in drills/*.txt; do
+  dist/console < "$drill" > dist/printed
+  diff "${drill%.txt}.expected" dist/printed
+done
+
+for line in 'dance' 'speed big fast' 'speed big nan' 'wait -1' 'start big small'; do
+  status=0
+  echo "$line" | dist/console 2> /dev/null || status=$?
+  [ "$status" = 2 ]
+done

@@ -30,7 +30,7 @@ test "neighborhoods go by rank, then by position, and essential ones last" {
   start = station.meters().tick
   run_seconds(edit station, 10)
   expect events(station) == shed([2, 5, 1, 4, 3, 0])
-  expect station.trips().map(trip => trip.tick - start) == [50, 100, 150, 200, 250, 300]
+  expect station.trips().map(trip => trip.tick - start) == [20, 40, 60, 80, 100, 120]
   expect station.trips().all(trip => trip.watts == 1000 and trip.frequency < 47_500_000)
   expect station.meters().neighborhoods.all(meter => meter.feeder == :shed)
 }
@@ -38,7 +38,7 @@ test "neighborhoods go by rank, then by position, and essential ones last" {
 test "one that's off is skipped, and one that's switched back on goes again before the clinic" {
   var station = slow_grid([ranked(0, true), ranked(1), ranked(2)])
   station.disconnect(1)
-  run_ticks(edit station, 60)
+  run_ticks(edit station, 30)
   station.connect(2)
   run_seconds(edit station, 10)
   expect events(station) == shed([2, 2, 0])
@@ -82,7 +82,7 @@ test "when a generator trips, shedding saves the rest of the island" {
 
 test "within a tick, a neighborhood is listed before a generator, and a blackout last" {
   var settings = typical
-  settings.protection.overload.ticks = 50
+  settings.protection.overload.ticks = 20
   var station = slow_grid([steady_load(106)], settings)
   run_seconds(edit station, 1)
   expect events(station) == [:neighborhood_shed(0), tripped(0, :overload), :blackout]

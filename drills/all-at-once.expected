@@ -1,0 +1,14 @@
+  10.27 s  SHED resort, at 41.17 Hz and 89.0 kW
+  10.47 s  SHED harbor, at 37.18 Hz and 115.6 kW
+  10.67 s  SHED village, at 35.86 Hz and 101.2 kW
+  10.87 s  SHED clinic, at 36.76 Hz and 26.0 kW
+  20.00 s  50.00 Hz, 0.0 kW
+  big      stopped     0.0 kW     0 rpm    0% warm    0.0 L/h    0.00 L used
+  small    online      0.0 kW  1500 rpm   33% warm    3.0 L/h    0.03 L used
+  clinic   SHED        0.0 kW  (would draw 26.3)
+  village  SHED        0.0 kW  (would draw 102.6)
+  harbor   SHED        0.0 kW  (would draw 118.0)
+  resort   SHED        0.0 kW  (would draw 90.0)
+ 110.00 s  TRIP small: overload, at 49.87 Hz and 128.0 kW
+ 110.00 s  BLACKOUT, at 49.87 Hz and 128.0 kW
+Can't start small: it has tripped, so reset it first.

@@ -1,0 +1,190 @@
+// A small training console. It reads one command a line, and prints the panel and each trip.
+#include <stdio.h>
+#include <stdlib.h>
+#include <string.h>
+#include "atoll.h"
+
+#define COUNT(array) (sizeof(array) / sizeof *(array))
+
+static const char help[] =
+  "start|stop|close|open|trip|reset GENERATOR\n"
+  "speed GENERATOR HZ       set its governor's no-load speed\n"
+  "sync GENERATOR           keep trying to close its breaker, for up to 30 seconds\n"
+  "connect|disconnect PLACE\n"
+  "demand PLACE KW          set what it draws apart from its refrigerators\n"
+  "wait SECONDS\n"
+  "panel\n";
+
+static const char *const generator_names[] = {"big", "small"};
+static const char *const place_names[] = {"clinic", "village", "harbor", "resort"};
+
+static const char *const states[] = {
+  [atoll_State_stopped] = "stopped", [atoll_State_starting] = "starting", [atoll_State_running] = "running",
+  [atoll_State_online] = "online", [atoll_State_tripped] = "TRIPPED",
+};
+static const char *const feeders[] = {
+  [atoll_Feeder_open] = "off", [atoll_Feeder_closed] = "on", [atoll_Feeder_shed] = "SHED",
+};
+static const char *const causes[] = {
+  [atoll_Cause_overload] = "overload", [atoll_Cause_reverse_power] = "reverse power",
+  [atoll_Cause_underfrequency] = "low frequency", [atoll_Cause_overspeed] = "overspeed",
+  [atoll_Cause_stall] = "stall", [atoll_Cause_emergency_stop] = "emergency stop",
+};
+static const char *const refusals[] = {
+  [atoll_Refusal_no_such_generator] = "there's no such generator",
+  [atoll_Refusal_no_such_neighborhood] = "there's no such place",
+  [atoll_Refusal_out_of_range] = "the number is out of range",
+  [atoll_Refusal_breaker_closed] = "open its breaker first",
+  [atoll_Refusal_needs_reset] = "it has tripped, so reset it first",
+  [atoll_Refusal_not_running] = "it isn't running at speed",
+  [atoll_Refusal_too_fast] = "it's too fast for the grid",
+  [atoll_Refusal_too_slow] = "it's too slow for the grid",
+  [atoll_Refusal_out_of_phase] = "it's out of phase with the grid",
+};
+
+static atoll_StationOrBadSetup build_station(void) {
+  atoll_Settings settings = atoll_Settings_typical(50 * atoll_hertz);
+  atoll_EngineSpec generators[] = {atoll_EngineSpec_typical(200000), atoll_EngineSpec_typical(120000)};
+  atoll_NeighborhoodSpec places[] = {
+    {.base_watts = 15000, .fridge_watts = 3000, .shed_rank = 0, .is_essential = true},
+    {.base_watts = 45000, .fridge_watts = 15000, .shed_rank = 3, .is_essential = false},
+    {.base_watts = 20000, .fridge_watts = 25000, .shed_rank = 2, .is_essential = false},
+    {.base_watts = 50000, .fridge_watts = 10000, .shed_rank = 1, .is_essential = false},
+  };
+  return atoll_Station_new(&settings, (atoll_EngineSpecSlice){generators, COUNT(generators)},
+                           (atoll_NeighborhoodSpecSlice){places, COUNT(places)});
+}
+
+static double seconds(int64_t ticks) { return (double)ticks / atoll_ticks_per_second; }
+static double hz(int64_t microhertz) { return (double)microhertz / atoll_hertz; }
+static double kw(int64_t watts) { return (double)watts / 1000; }
+
+static void print_panel(const atoll_Station *station) {
+  atoll_Meters meters = atoll_Station_meters(station);
+  printf("%7.2f s  ", seconds(meters.tick));
+  if (meters.is_live) printf("%.2f Hz, %.1f kW\n", hz(meters.frequency), kw(meters.load_watts));
+  else puts("the grid is dead");
+
+  for (size_t i = 0; i < meters.generators.size; i++) {
+    const atoll_GeneratorMeters *set = &meters.generators.data[i];
+    printf("  %-8s %-8s %6.1f kW  %4d rpm  %3d%% warm  %5.1f L/h  %6.2f L used", generator_names[i],
+           states[set->state], kw(set->watts), (int)set->rpm, (int)set->warmth_percent,
+           set->fuel_ml_per_hour / 1000.0, set->fuel_used_ml / 1000.0);
+    if (set->state == atoll_State_running && set->synchroscope.is_some) {
+      atoll_Synchroscope scope = set->synchroscope.value;
+      printf("  slip %+.2f Hz at %+.0f deg", hz(scope.slip), (double)scope.angle / atoll_degree);
+    }
+    putchar('\n');
+  }
+
+  for (size_t i = 0; i < meters.neighborhoods.size; i++) {
+    const atoll_NeighborhoodMeters *place = &meters.neighborhoods.data[i];
+    printf("  %-8s %-8s %6.1f kW", place_names[i], feeders[place->feeder], kw(place->watts));
+    if (place->watts != place->demand_watts) printf("  (would draw %.1f)", kw(place->demand_watts));
+    putchar('\n');
+  }
+  atoll_drop_Meters(&meters);
+}
+
+static void print_trip(const atoll_Trip *trip) {
+  const atoll_Event *event = &trip->event;
+  printf("%7.2f s  ", seconds(trip->tick));
+  if (event->kind == atoll_Event_generator_tripped) {
+    printf("TRIP %s: %s", generator_names[event->generator_tripped.generator], causes[event->generator_tripped.cause]);
+  } else if (event->kind == atoll_Event_neighborhood_shed) {
+    printf("SHED %s", place_names[event->neighborhood_shed]);
+  } else {
+    printf("BLACKOUT");
+  }
+  printf(", at %.2f Hz and %.1f kW\n", hz(trip->frequency), kw(trip->watts));
+}
+
+// Returns -1 for an unknown name, which the library refuses.
+static int64_t find(const char *const *names, size_t count, const char *name) {
+  for (size_t i = 0; i < count; i++) {
+    if (strcmp(names[i], name) == 0) return (int64_t)i;
+  }
+  return -1;
+}
+
+// Reads a number, and converts it to the library's unit. Returns false unless it's from 0 to a million.
+static bool read_amount(const char *word, int64_t unit, int64_t *amount) {
+  char *end;
+  double number = strtod(word, &end);
+  if (end == word || *end != '\0' || !(number >= 0 && number <= 1e6)) return false;
+  *amount = (int64_t)(number * (double)unit + 0.5);
+  return true;
+}
+
+// Watches the synchroscope as an operator would, and closes the breaker when the needle comes around.
+static atoll_NothingOrRefusal synchronize(atoll_Station *station, int64_t generator) {
+  for (int waited = 0;; waited++) {
+    atoll_NothingOrRefusal answer = atoll_Station_close_breaker(station, generator);
+    bool is_worth_waiting = answer.kind == atoll_NothingOrRefusal_failed && answer.failed == atoll_Refusal_out_of_phase;
+    if (!is_worth_waiting || waited == 30 * atoll_ticks_per_second) return answer;
+    atoll_Station_step(station);
+  }
+}
+
+// Returns false if the line isn't a command.
+static bool obey(atoll_Station *station, const char *line) {
+  char verb[32], name[32], number[32], extra[2];
+  int words = sscanf(line, "%31s %31s %31s %1s", verb, name, number, extra);
+  if (words < 1 || verb[0] == '#') return true;
+
+  int64_t generator = words > 1 ? find(generator_names, COUNT(generator_names), name) : -1;
+  int64_t place = words > 1 ? find(place_names, COUNT(place_names), name) : -1;
+  int64_t amount;
+  atoll_NothingOrRefusal answer = {.kind = atoll_NothingOrRefusal_ok};
+
+#define IS(command, word_count) (words == (word_count) && strcmp(verb, command) == 0)
+  if (IS("panel", 1)) print_panel(station);
+  else if (IS("start", 2)) answer = atoll_Station_start(station, generator);
+  else if (IS("stop", 2)) answer = atoll_Station_stop(station, generator);
+  else if (IS("close", 2)) answer = atoll_Station_close_breaker(station, generator);
+  else if (IS("sync", 2)) answer = synchronize(station, generator);
+  else if (IS("open", 2)) answer = atoll_Station_open_breaker(station, generator);
+  else if (IS("trip", 2)) answer = atoll_Station_trip(station, generator);
+  else if (IS("reset", 2)) answer = atoll_Station_reset(station, generator);
+  else if (IS("connect", 2)) answer = atoll_Station_connect(station, place);
+  else if (IS("disconnect", 2)) answer = atoll_Station_disconnect(station, place);
+  else if (IS("speed", 3) && read_amount(number, atoll_hertz, &amount)) {
+    answer = atoll_Station_set_speed(station, generator, amount);
+  } else if (IS("demand", 3) && read_amount(number, 1000, &amount)) {
+    answer = atoll_Station_set_demand(station, place, amount);
+  } else if (IS("wait", 2) && read_amount(name, atoll_ticks_per_second, &amount)) {
+    for (int64_t tick = 0; tick < amount; tick++) atoll_Station_step(station);
+  } else {
+    return false;
+  }
+
+  if (answer.kind == atoll_NothingOrRefusal_failed) printf("Can't %s %s: %s.\n", verb, name, refusals[answer.failed]);
+  return true;
+}
+
+int main(void) {
+  atoll_StationOrBadSetup made = build_station();
+  if (made.kind == atoll_StationOrBadSetup_failed) {
+    fputs("The station's setup was refused.\n", stderr);
+    return 1;
+  }
+
+  atoll_Station *station = &made.ok;
+  size_t trips_shown = 0, capacity = 0;
+  char *line = NULL;
+  int status = 0;
+  while (getline(&line, &capacity, stdin) != -1) {
+    if (!obey(station, line)) {
+      fprintf(stderr, "That isn't a command. Try:\n%s", help);
+      status = 2;
+    }
+
+    atoll_TripSlice trips = atoll_Station_trips(station);
+    while (trips_shown < trips.size) print_trip(&trips.data[trips_shown++]);
+    fflush(stdout);
+  }
+
+  free(line);
+  atoll_drop_Station(station);
+  return status;
+}
