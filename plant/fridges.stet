@@ -3,7 +3,7 @@
 
 import ./units { Ticks, Watts }
 
-pub const max_surge_percent = 1000
+export const max_surge_percent = 1000
 
 pub type SurgePercent = Int where 100 <= it <= max_surge_percent
 

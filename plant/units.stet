@@ -10,7 +10,8 @@ export const hertz = 1_000_000
 // Angles are in millionths of a degree.
 export const degree = 1_000_000
 
-pub const top_speed = 100 * hertz
+// No engine can turn faster than this, whatever its relays are set to.
+export const top_speed = 100 * hertz
 
 // An engine's speed is given as the frequency that its alternator makes.
 pub type Microhertz = Int where 0 <= it <= top_speed
@@ -18,7 +19,8 @@ pub type Microhertz = Int where 0 <= it <= top_speed
 // The frequency that the grid is meant to run at.
 pub type Nominal = Int where it == 50 * hertz or it == 60 * hertz
 
-pub const max_watts = 10_000_000
+// The largest rating of a generator, and the largest load of either kind in a neighborhood.
+export const max_watts = 10_000_000
 
 pub type Watts = Int where 0 <= it <= max_watts
 

@@ -74,8 +74,61 @@ static void test_the_account_reaches_c(void) {
   atoll_drop_Station(&station);
 }
 
+static void test_a_setup_out_of_range_can_be_survived(void) {
+  atoll_Settings settings = atoll_Settings_typical(50 * atoll_hertz);
+  atoll_EngineSpec engine = atoll_EngineSpec_typical(100000);
+  engine.droop_permille = 0;
+  atoll_EngineSpecSlice generators = {&engine, 1};
+  atoll_NeighborhoodSpecSlice neighborhoods = {NULL, 0};
+
+  atoll_Heap heap = {0};
+  EXPECT(atoll_TRY(&heap, atoll_Station_new(&settings, generators, neighborhoods)) == atoll_PANICKED);
+  atoll_free_heap(&heap);
+}
+
+// A thousand of the largest generators meet a thousand of the largest surges.
+static void test_the_largest_station(void) {
+  enum { COUNT = atoll_max_count, WATTS = atoll_max_watts, DAY = 24 * 3600 * atoll_ticks_per_second };
+  static atoll_EngineSpec generators[COUNT];
+  static atoll_NeighborhoodSpec neighborhoods[COUNT];
+  for (int i = 0; i < COUNT; i++) {
+    generators[i] = atoll_EngineSpec_typical(WATTS);
+    generators[i].inertia_ms = 10000;
+    generators[i].warmup_ticks = DAY;
+    neighborhoods[i] = (atoll_NeighborhoodSpec){.base_watts = WATTS, .fridge_watts = WATTS, .shed_rank = -i};
+  }
+
+  atoll_Settings settings = atoll_Settings_typical(60 * atoll_hertz);
+  settings.surge = (atoll_SurgeSpec){.peak_percent = 1000, .outage_ticks = DAY, .fade_ticks = DAY};
+  atoll_StationOrBadSetup made = atoll_Station_new(
+    &settings, (atoll_EngineSpecSlice){generators, COUNT}, (atoll_NeighborhoodSpecSlice){neighborhoods, COUNT});
+  EXPECT(made.kind == atoll_StationOrBadSetup_ok);
+
+  atoll_Station *station = &made.ok;
+  for (int i = 0; i < COUNT; i++) EXPECT(is_done(atoll_Station_start(station, i)));
+  run_seconds(station, 10);
+  for (int i = 0; i < COUNT; i++) {
+    EXPECT(is_done(atoll_Station_close_breaker(station, i)) && is_done(atoll_Station_connect(station, i)));
+  }
+
+  atoll_Meters meters = atoll_Station_meters(station);
+  EXPECT(meters.load_watts == 11LL * WATTS * COUNT && meters.generators.data[0].watts == 11LL * WATTS);
+  atoll_drop_Meters(&meters);
+
+  // The grid loses 31 Hz a second, so four neighborhoods go before every engine stalls.
+  run_seconds(station, 10);
+  atoll_TripSlice trips = atoll_Station_trips(station);
+  EXPECT(trips.size == 4 + COUNT + 1);
+  EXPECT(trips.data[0].event.kind == atoll_Event_neighborhood_shed && trips.data[0].event.neighborhood_shed == COUNT - 1);
+  EXPECT(trips.data[4].event.generator_tripped.cause == atoll_Cause_stall);
+  EXPECT(trips.data[trips.size - 1].event.kind == atoll_Event_blackout);
+  atoll_drop_Station(station);
+}
+
 int main(void) {
   test_an_engine_starts();
   test_wild_numbers_are_refused();
   test_the_account_reaches_c();
+  test_a_setup_out_of_range_can_be_survived();
+  test_the_largest_station();
 }
