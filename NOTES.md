@@ -3,6 +3,7 @@
 ## Open questions
 - **What if the configured order puts an essential neighborhood early?** Being essential wins. All the ordinary ones go first, and the configured order holds within each group.
 - **Are essential neighborhoods ever disconnected?** Yes, since the spec says "last" and not "never".
+- **Should shedding pause while the frequency is recovering?** It doesn't. Every tick below the limit is a bad one, so a deep dip can cost more neighborhoods than it had to, even essential ones. A longer delay sheds fewer, and risks a blackout.
 - **May a cold engine take load?** The spec's only conditions for joining are speed and phase, so it may, but it gives less power until it's warm.
 - **Does a blackout open the neighborhoods' switches?** No. The operator has to open them before restarting, or meet every refrigerator at once.
 
@@ -14,3 +15,21 @@
 5. The meters add up: the generators deliver exactly what the neighborhoods draw.
 6. A tripped generator stays off until the operator resets it, and a refused command changes nothing.
 7. Fuel used never goes down, and a stopped engine burns none.
+
+## Other rules
+- A station starts with cold, stopped engines, governors at the nominal, every neighborhood off and every refrigerator waiting to restart.
+- It has at most 1,000 generators and 1,000 neighborhoods. These limits and the setup's ranges keep the arithmetic exact and the governors stable.
+- A setup is refused if the nominal frequency would itself set off a relay.
+- A value that's exactly at a limit is within it, for the relays and for joining the grid.
+- Any running generator may close onto a dead grid. One that joins a live grid takes its speed and phase at once.
+- An engine gives up to 50% of its rating when cold, rising steadily to 110% when warm. It cools ten times as slowly as it warms.
+- Friction is 10% of an engine's rating. That slows a stopped engine, and is the most that the grid can steadily drive into one.
+- No engine turns backward, or faster than 100 Hz.
+- An engine can't be stopped until its breaker is open. A command that asks for what's already so succeeds, and does nothing.
+- A generator trips on timed overload, reverse power, low frequency or overspeed, and at once if the grid drags it below half speed. A trip opens its breaker and shuts off its fuel. After a reset, it has to be started again.
+- `trip` works in any state, so it can lock out a stopped generator.
+- Shedding takes one neighborhood each time its timer trips. The timer only counts while the grid is live and some neighborhood is on. Nothing is reconnected automatically.
+- All relays judge the same readings in a tick. The account then lists the shed neighborhood, the generators by position, and a blackout last. If two of a generator's relays trip together, both are listed.
+- Opening the last generator's breaker is recorded as a blackout. The operator's other switching isn't recorded.
+- The refrigerators' surge grows with the length of the outage, whatever caused it, and fades at a steady rate.
+- The fuel never runs out.
