@@ -7,6 +7,11 @@ import ./units { Nominal, max_count }
 
 // Returns the grid's speed and phase, or none if it's dead.
 pub fn rotor(generators: [Generator]) -> Rotor? {
+  claim (result is none) == every set in generators { set.state != :online }
+  claim if result is some(found) {
+    any set in generators { set.state == :online and set.rotor == found }
+  }
+
   generators.first_where(set => set.state == :online)?.rotor
 }
 
