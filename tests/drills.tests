@@ -11,9 +11,9 @@ import /plant/units { hertz, ticks_per_second }
 pub const typical = Settings.typical(50 * hertz)
 
 // Returns a station with a typical generator of each size, and a steady load of each size.
-pub fn station_of(kilowatts: [Int], loads: [Int] = []) -> Station {
+pub fn station_of(kilowatts: [Int], loads: [Int] = [], settings: Settings = typical) -> Station {
   Station.new(
-    typical,
+    settings,
     kilowatts.map(size => EngineSpec.typical(size * 1000)),
     loads.map(steady_load),
   )
@@ -41,8 +41,9 @@ pub fn panel(station: Station, generator: Int) -> GeneratorMeters {
 }
 
 // Starts a generator and puts it on the grid, a little fast so that its phase comes around. Its
-// governor is then set back to the nominal.
+// governor is then set back to where it was.
 pub fn bring_online(edit station: Station, generator: Int) {
+  set_speed = panel(station, generator).set_speed
   station.start(generator)
   if station.meters().is_live {
     station.set_speed(generator, station.meters().frequency + hertz / 10)
@@ -55,7 +56,7 @@ pub fn bring_online(edit station: Station, generator: Int) {
       continue
     }
 
-    station.set_speed(generator, typical.nominal)
+    station.set_speed(generator, set_speed)
     return
   }
 

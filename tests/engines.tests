@@ -1,4 +1,4 @@
-import ./drills { panel, run_seconds, run_ticks, station_of, typical }
+import ./drills { panel, run_seconds, run_ticks, station_of }
 import /atoll { Station }
 import /plant/engine { EngineSpec }
 import /plant/settings { Settings }
@@ -45,12 +45,13 @@ test "every governor that can be configured settles at its setting" {
     response_ticks: each(10, 200),
   }
 
-  var station = Station.new(typical, [engine], [])
+  nominal = each(50, 60) * hertz
+  var station = Station.new(Settings.typical(nominal), [engine], [])
   station.start(0)
   run_seconds(edit station, 10)
-  station.set_speed(0, 51 * hertz)
+  station.set_speed(0, nominal + hertz)
   run_seconds(edit station, 60)
-  expect (panel(station, 0).speed - 51 * hertz).abs() <= hertz / 100
+  expect (panel(station, 0).speed - (nominal + hertz)).abs() <= hertz / 100
 }
 
 test "a command with a bad number is refused" {

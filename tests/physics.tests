@@ -1,14 +1,17 @@
 // Compares the station with the textbook equations, solved in floating point with much finer steps.
 
-import ./drills { bring_online, run_seconds, steady_load, typical }
+import ./drills { bring_online, run_seconds, steady_load }
 import /atoll { Station }
 import /plant/engine { EngineSpec }
+import /plant/settings { Settings }
+import /plant/units { hertz }
 
 test "the frequency after a load step follows the swing equation" {
+  nominal = each(50, 60)
   inertia_ms = each(1000, 2000, 10_000)
   response_ticks = each(10, 25, 100)
   engine = EngineSpec { ..EngineSpec.typical(100_000), inertia_ms, response_ticks }
-  var station = Station.new(typical, [engine], [steady_load(20)])
+  var station = Station.new(Settings.typical(nominal * hertz), [engine], [steady_load(20)])
   bring_online(edit station, 0)
   run_seconds(edit station, 60)
   station.connect(0)
@@ -24,6 +27,6 @@ test "the frequency after a load step follows the swing equation" {
     }
 
     station.step()
-    expect (F64(station.meters().frequency) / 1e6 - 50.0 * speed).abs() < 0.05
+    expect (F64(station.meters().frequency) / 1e6 - F64(nominal) * speed).abs() < 0.05
   }
 }
