@@ -1,11 +1,15 @@
-// Runs generated drills, and checks every tick against a plain model of the relays. The model works
-// from the meters alone, and keeps each tick's verdict in place of a count.
+// Runs generated drills on generated stations, and checks every tick and command against a plain
+// model of the relays. The model works from the setup and the meters alone, and keeps each tick's
+// verdict in place of a count.
 
+import random
 import ./plant/meters { GeneratorMeters }
 import ./plant/protection { FrequencyLimit, PowerLimit, ProtectionSpec }
 import ./plant/synchronizing { SyncWindow }
 import ./plant/trips { Cause, Event, GeneratorTrip }
 import ./plant/units { degree, hertz }
+
+type Setup { settings: Settings, engines: List<EngineSpec>, places: List<NeighborhoodSpec> }
 
 // The limits are tight and the timers short, so that a brief drill sets off every relay.
 const touchy = Settings {
@@ -20,19 +24,12 @@ const touchy = Settings {
   shedding: FrequencyLimit { frequency: 48 * hertz, ticks: 7 },
 }
 
-const ratings = [100_000, 60_000, 33_333]
+fn quick_engine(watts: Int) -> EngineSpec {
+  EngineSpec { ..EngineSpec.typical(watts), start_ticks: 2, warmup_ticks: 40 }
+}
 
-// The first is essential, and the others are ranked against the order of the list.
-const shedding_order = [2, 1, 0]
-
-// Returns a station with everything switched on, so that a drill starts with plenty to lose.
-fn busy_station() -> Station {
-  engines = ratings.map(watts => EngineSpec {
-    ..EngineSpec.typical(watts),
-    start_ticks: 2,
-    warmup_ticks: 40,
-  })
-
+// The first neighborhood is essential, and the others are ranked against the order of the list.
+fn touchy_setup() -> Setup {
   places = [0, 5, 4].map(shed_rank => NeighborhoodSpec {
     base_watts: 25_000,
     fridge_watts: 4000,
@@ -40,18 +37,57 @@ fn busy_station() -> Station {
     is_essential: shed_rank == 0,
   })
 
-  var station = Station.new(touchy, engines, places)
-  for index in 0..3 { station.start(index) }
-  for _ in 0..2 { station.step() }
-  for index in 0..3 {
-    station.close_breaker(index)
-    station.connect(index)
+  Setup { settings: touchy, engines: [100_000, 60_000, 33_333].map(quick_engine), places }
+}
+
+// Returns a station of either frequency, in which each relay has a limit and a delay of its own.
+fn random_setup(edit rng: random.Rng) -> Setup {
+  nominal = [50, 60][rng.below(2)] * hertz
+  settings = Settings {
+    ..touchy,
+    nominal,
+    protection: ProtectionSpec {
+      overload: PowerLimit { percent: rng.below(200), ticks: 1 + rng.below(25) },
+      reverse_power: PowerLimit { percent: rng.below(12), ticks: 1 + rng.below(25) },
+      underfrequency: random_limit(edit rng, nominal, -1),
+      overspeed: random_limit(edit rng, nominal, 1),
+    },
+    shedding: random_limit(edit rng, nominal, -1),
   }
 
+  engines = List.filled_by(1 + rng.below(3), _ => EngineSpec {
+    ..quick_engine(1000 + rng.below(150_000)),
+    inertia_ms: 500 + rng.below(3000),
+  })
+
+  // There are few ranks, so that some are tied.
+  places = List.filled_by(rng.below(6), _ => NeighborhoodSpec {
+    base_watts: rng.below(30_000),
+    fridge_watts: rng.below(4000),
+    shed_rank: rng.below(3) - 1,
+    is_essential: rng.below(3) == 0,
+  })
+
+  Setup { settings, engines, places }
+}
+
+// Returns a limit that's at the nominal, or up to 3.5 Hz from it in the given direction.
+fn random_limit(edit rng: random.Rng, nominal: Int, direction: Int) -> FrequencyLimit {
+  frequency = nominal + direction * rng.below(8) * hertz / 2
+  FrequencyLimit { frequency, ticks: 1 + rng.below(25) }
+}
+
+// Returns a station with everything switched on, so that a drill starts with plenty to lose.
+fn busy_station(setup: Setup) -> Station {
+  var station = Station.new(setup.settings, setup.engines, setup.places)
+  for index in 0..setup.engines.size { station.start(index) }
+  for _ in 0..2 { station.step() }
+  for index in 0..setup.engines.size { station.close_breaker(index) }
+  for index in 0..setup.places.size { station.connect(index) }
   station
 }
 
-type Model { verdicts: Map<Text, List<Bool>> = Map() }
+type Model { setup: Setup, verdicts: Map<Text, List<Bool>> = Map() }
 
 fn Model.is_due(edit self, relay: Str, is_bad: Bool, ticks: Int) -> Bool {
   edit seen = @verdicts.get_or_insert(relay, [])
@@ -62,14 +98,18 @@ fn Model.is_due(edit self, relay: Str, is_bad: Bool, ticks: Int) -> Bool {
 }
 
 fn Model.causes(edit self, index: Int, meter: GeneratorMeters) -> List<Cause> {
+  ProtectionSpec { overload, reverse_power, underfrequency: low, overspeed: high } =
+    @setup.settings.protection
+  rating = @setup.engines[index].rated_watts
   is_on = meter.state == :online
   has_fuel = meter.state is not :stopped | :tripped
-  rules = [
-    (Cause.overload, is_on and meter.watts > ratings[index], 23),
-    (Cause.reverse_power, is_on and -20 * meter.watts > ratings[index], 11),
-    (Cause.underfrequency, is_on and meter.speed < 47 * hertz, 17),
-    (Cause.overspeed, has_fuel and meter.speed > 53 * hertz, 5),
-    (Cause.stall, is_on and meter.speed < 25 * hertz, 1),
+  is_motored = -100 * meter.watts > rating * reverse_power.percent
+  rules: List<(Cause, Bool, Int)> = [
+    (:overload, is_on and 100 * meter.watts > rating * overload.percent, overload.ticks),
+    (:reverse_power, is_on and is_motored, reverse_power.ticks),
+    (:underfrequency, is_on and meter.speed < low.frequency, low.ticks),
+    (:overspeed, has_fuel and meter.speed > high.frequency, high.ticks),
+    (:stall, is_on and 2 * meter.speed < @setup.settings.nominal, 1),
   ]
 
   var causes = List<Cause>()
@@ -80,14 +120,27 @@ fn Model.causes(edit self, index: Int, meter: GeneratorMeters) -> List<Cause> {
   causes
 }
 
+// Returns the neighborhood that would go next, or none if they're all off.
+fn Model.next_to_go(self, panel: Meters) -> Int? {
+  var still_on = List<(Bool, Int, Int)>()
+  for index, place in @setup.places {
+    if panel.neighborhoods[index].feeder == :closed {
+      still_on.push((place.is_essential, place.shed_rank, index))
+    }
+  }
+
+  still_on.sorted().first().map(((_, _, index)) => index)
+}
+
 // Returns what has to be recorded for a tick in which the relays saw `panel`.
 fn Model.expected_trips(edit self, panel: Meters) -> List<Trip> {
   var expected = List<Trip>()
-  still_on = shedding_order.filter(index => panel.neighborhoods[index].feeder == :closed)
-  is_low = panel.is_live and panel.frequency < 48 * hertz and not still_on.is_empty()
-  if @is_due("shedding", is_low, 7) {
-    watts = panel.neighborhoods[still_on[0]].watts
-    expected.push(entry(panel, :neighborhood_shed(still_on[0]), panel.frequency, watts))
+  limit = @setup.settings.shedding
+  next = @next_to_go(panel)
+  is_low = panel.is_live and panel.frequency < limit.frequency and next is not none
+  if @is_due("shedding", is_low, limit.ticks) and next is some(index) {
+    watts = panel.neighborhoods[index].watts
+    expected.push(entry(panel, :neighborhood_shed(index), panel.frequency, watts))
   }
 
   var survivors = 0
@@ -111,6 +164,24 @@ fn entry(panel: Meters, event: Event, frequency: Int, watts: Int) -> Trip {
   Trip { tick: panel.tick, event, frequency, watts }
 }
 
+// Returns what has to be recorded for a command that's given while the meters show `panel`.
+fn expected_for_command(action: Action, panel: Meters) -> List<Trip> {
+  :trip(generator) | :open_breaker(generator) = action else return []
+  meter = panel.generators.get(generator) else return []
+
+  var expected = List<Trip>()
+  if action is :trip(_) and meter.state != :tripped {
+    event = Event.generator_tripped(GeneratorTrip { generator, cause: :emergency_stop })
+    expected.push(entry(panel, event, meter.speed, meter.watts))
+  }
+
+  if meter.state == :online and panel.generators.count(other => other.state == :online) == 1 {
+    expected.push(entry(panel, :blackout, panel.frequency, panel.load_watts))
+  }
+
+  expected
+}
+
 fn step_and_check(edit station: Station, edit model: Model) {
   var before_trips = copy station
   before_trips.move()
@@ -120,7 +191,7 @@ fn step_and_check(edit station: Station, edit model: Model) {
 }
 
 type Index = Int where 0 <= it <= 2
-type WholeHertz = Int where 45 <= it <= 55
+type HertzFromNominal = Int where -6 <= it <= 6
 type Kilowatts = Int where 0 <= it <= 1500
 type Pause = Int where 0 <= it <= 30
 
@@ -130,7 +201,7 @@ type Action =
   | trip(Index)
   | close_breaker(Index)
   | open_breaker(Index)
-  | set_speed((Index, WholeHertz))
+  | set_speed((Index, HertzFromNominal))
   | connect(Index)
   | disconnect(Index)
   | set_demand((Index, Kilowatts))
@@ -145,18 +216,38 @@ fn perform(edit station: Station, action: Action) {
     :trip(index) => station.trip(index)
     :close_breaker(index) => station.close_breaker(index)
     :open_breaker(index) => station.open_breaker(index)
-    :set_speed((index, speed)) => station.set_speed(index, speed * hertz)
+    :set_speed((index, offset)) =>
+      station.set_speed(index, station.settings.nominal + offset * hertz)
     :connect(index) => station.connect(index)
     :disconnect(index) => station.disconnect(index)
     :set_demand((index, kilowatts)) => station.set_demand(index, kilowatts * 1000)
   }
 }
 
+fn random_action(edit rng: random.Rng) -> Action {
+  index = Index(rng.below(3))
+  actions: List<Action> = [
+    :restart(index),
+    :stop(index),
+    :trip(index),
+    :close_breaker(index),
+    :open_breaker(index),
+    :set_speed((index, HertzFromNominal(rng.below(13) - 6))),
+    :connect(index),
+    :disconnect(index),
+    :set_demand((index, Kilowatts(rng.below(1501)))),
+  ]
+
+  actions[rng.below(actions.size)]
+}
+
 // Returns the station after a drill, in which each action is followed by a pause.
-fn checked_drill(drill: [(Action, Pause)]) -> Station {
-  var station = busy_station(), model = Model {}
+fn checked_drill(setup: Setup, drill: [(Action, Pause)]) -> Station {
+  var station = busy_station(setup), model = Model { setup }
   for (action, pause) in drill {
+    expected = station.trips() + expected_for_command(action, station.meters())
     perform(edit station, action) catch _ {}  // A trainee's commands are often refused.
+    expect station.trips() == expected
     for _ in 0..pause { step_and_check(edit station, edit model) }
   }
 
@@ -165,11 +256,35 @@ fn checked_drill(drill: [(Action, Pause)]) -> Station {
 }
 
 test "every trip of any drill comes on the tick that the model says" (drill: [(Action, Pause)]) {
-  _ = checked_drill(drill)
+  _ = checked_drill(touchy_setup(), drill)
+}
+
+test "any station agrees with the model" (seed: u64, drill: [(Action, Pause)]) {
+  var rng = random.new(seed)
+  _ = checked_drill(random_setup(edit rng), drill)
+}
+
+test "random stations reach every kind of entry, at both frequencies" {
+  var rng = random.new(1), reached = Set<(Int, Text)>()
+  for _ in 0..200 {
+    setup = random_setup(edit rng)
+    drill = List.filled_by(12, _ => (random_action(edit rng), Pause(rng.below(12))))
+    for trip in checked_drill(setup, drill).trips() {
+      kind = match trip.event {
+        :generator_tripped(details) => details.cause.name
+        :neighborhood_shed(_) => "shed"
+        :blackout => "blackout"
+      }
+
+      reached.add((setup.settings.nominal, kind))
+    }
+  }
+
+  expect reached.size == 2 * (Cause.all.size + 2)
 }
 
 fn drill_causes(cause: Cause, actions: [Action]) -> Bool {
-  station = checked_drill(actions.map(action => (action, Pause(0))))
+  station = checked_drill(touchy_setup(), actions.map(action => (action, Pause(0))))
   station.trips().any(trip => trip.event is :generator_tripped(details) and details.cause == cause)
 }
 
@@ -181,6 +296,6 @@ test "short drills reach every relay" {
     :set_demand((1, 1500)),
     :set_demand((2, 1500)),
   ])
-  expect drill_causes(:reverse_power, [:set_speed((1, 45))])
-  expect drill_causes(:overspeed, [:open_breaker(1), :set_speed((1, 55))])
+  expect drill_causes(:reverse_power, [:set_speed((1, -5))])
+  expect drill_causes(:overspeed, [:open_breaker(1), :set_speed((1, 5))])
 }
