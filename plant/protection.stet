@@ -40,8 +40,61 @@ pub type Relays {
   underfrequency: Timer,
   overspeed: Timer,
 }
+  // Each timer has its own relay's delay.
+  claim @overload.limit == @limits.overload.ticks
+    and @reverse_power.limit == @limits.reverse_power.ticks
+    and @underfrequency.limit == @limits.underfrequency.ticks
+    and @overspeed.limit == @limits.overspeed.ticks
+
+pub spec fn Relays.are_set_to(self, limits: ProtectionSpec, nominal: Nominal) -> Bool {
+  @limits == limits and 2 * @stall_speed == nominal
+}
+
+pub spec fn Relays.have_seen_nothing(self) -> Bool {
+  @overload.history.is_empty()
+    and @reverse_power.history.is_empty()
+    and @underfrequency.history.is_empty()
+    and @overspeed.history.is_empty()
+}
+
+// Whether a tick is a bad one for a relay. The percentages are exact here, with no rounding.
+pub spec fn Relays.is_bad(self, relay: Cause, reading: Reading) -> Bool {
+  Reading { is_firing, is_online, speed, watts, rated_watts } = reading
+  match relay {
+    :overload => is_online and 100 * watts > rated_watts * @limits.overload.percent
+    :reverse_power => is_online and -100 * watts > rated_watts * @limits.reverse_power.percent
+    :underfrequency => is_online and speed < @limits.underfrequency.frequency
+    :overspeed => is_firing and speed > @limits.overspeed.frequency
+    :stall => is_online and speed < @stall_speed
+    :emergency_stop => false
+  }
+}
+
+// Whether a relay has to trip, if the next tick has this reading.
+pub spec fn Relays.is_due(self, relay: Cause, reading: Reading) -> Bool {
+  is_bad = @is_bad(relay, reading)
+  match relay {
+    :overload => @overload.is_due(is_bad)
+    :reverse_power => @reverse_power.is_due(is_bad)
+    :underfrequency => @underfrequency.is_due(is_bad)
+    :overspeed => @overspeed.is_due(is_bad)
+    :stall | :emergency_stop => is_bad
+  }
+}
+
+// Whether these are `before`, after each timer has been shown exactly one tick with this reading.
+pub spec fn Relays.have_counted(self, before: Relays, reading: Reading) -> Bool {
+  @limits == before.limits
+    and @stall_speed == before.stall_speed
+    and @overload.has_counted(before.overload, before.is_bad(:overload, reading))
+    and @reverse_power.has_counted(before.reverse_power, before.is_bad(:reverse_power, reading))
+    and @underfrequency.has_counted(before.underfrequency, before.is_bad(:underfrequency, reading))
+    and @overspeed.has_counted(before.overspeed, before.is_bad(:overspeed, reading))
+}
 
 pub fn Relays.new(limits: ProtectionSpec, nominal: Nominal) -> Relays {
+  claim result.are_set_to(limits, nominal) and result.have_seen_nothing()
+
   Relays {
     limits,
     stall_speed: nominal / 2,
@@ -54,6 +107,12 @@ pub fn Relays.new(limits: ProtectionSpec, nominal: Nominal) -> Relays {
 
 // Call this once a tick. Returns every reason to trip that has come due in it.
 pub fn Relays.observe(edit self, reading: Reading) -> List<Cause> {
+  claim @have_counted(old self, reading)
+  claim every relay: Cause { result.has(relay) == (old self).is_due(relay, reading) }
+  claim every j in 0..result.size {
+    every i in 0..j { Int(result[i]) < Int(result[j]) }
+  }
+
   claim not result.has(:emergency_stop)
   claim reading.is_firing or reading.is_online or result.is_empty()
 

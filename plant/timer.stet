@@ -16,15 +16,23 @@ pub spec fn ends_with_bad_run(history: [Bool], length: Int) -> Bool {
   length <= history.size and every i in history.size - length..history.size { history[i] }
 }
 
+// Whether one more tick would complete the set number of consecutive bad ones.
+pub spec fn Timer.is_due(self, is_bad: Bool) -> Bool {
+  ends_with_bad_run(@history + [is_bad], @limit)
+}
+
+// Whether this is `before`, after it has been shown exactly one tick.
+pub spec fn Timer.has_counted(self, before: Timer, is_bad: Bool) -> Bool {
+  @limit == before.limit
+    and @history == if before.is_due(is_bad) { [] } else { before.history + [is_bad] }
+}
+
 pub fn Timer.new(limit: Ticks) -> Timer { Timer { limit } }
 
 // Call this once a tick. Returns true if the timer trips, after which it counts afresh.
 pub fn Timer.observe(edit self, is_bad: Bool) -> Bool {
-  spec seen = old @history + [is_bad]
-
-  claim result == ends_with_bad_run(seen, @limit)
-  claim @history == if result { [] } else { seen }
-  claim @limit == old @limit
+  claim result == (old self).is_due(is_bad)
+  claim @has_counted(old self, is_bad)
 
   run = if is_bad { @bad_ticks + 1 } else { 0 }
   trips = run == @limit

@@ -2,6 +2,7 @@
 
 import ./units { Microhertz }
 
+// If several of a generator's relays trip in one tick, they're listed in this order.
 pub type Cause =
   // It delivered too much, for too long.
   | overload
