@@ -33,6 +33,13 @@ pub type Station {
   account: List<Trip> = [],
 }
   claim @generators.size <= max_count and @neighborhoods.size <= max_count
+  // Every relay has the limit and the delay that the settings give it.
+  claim @shed_relay.below == @settings.shedding.frequency
+    and @shed_relay.timer.limit == @settings.shedding.ticks
+  claim every set in @generators {
+    set.relays.are_set_to(@settings.protection, @settings.nominal)
+  }
+  claim is_nominal_healthy(@settings)
   // The generators on the grid are always in step.
   claim every a in @generators {
     every b in @generators {
@@ -69,11 +76,23 @@ pub type Station {
           and @neighborhoods[i].is_essential == (old @neighborhoods)[i].is_essential
       }
   }
+  // So do the engines' ratings, which the relays' percentages are of.
+  claim every method {
+    @generators.size == (old @generators).size and every i in 0..@generators.size {
+      @generators[i].engine.spec == (old @generators)[i].engine.spec
+    }
+  }
   // The account is in order of time.
   claim every trip in @account { trip.tick <= @tick }
   claim every i in 1..@account.size { @account[i - 1].tick <= @account[i].tick }
   // It only grows, and it gains just what has happened.
   claim every pub method { is_accounted_for(old self, self) }
+
+spec fn is_nominal_healthy(settings: Settings) -> Bool {
+  settings.nominal >= settings.shedding.frequency
+    and settings.nominal >= settings.protection.underfrequency.frequency
+    and settings.nominal <= settings.protection.overspeed.frequency
+}
 
 spec fn is_accounted_for(before: Station, after: Station) -> Bool {
   known = before.account.size
@@ -105,6 +124,8 @@ export fn Station.new(
   generators: [EngineSpec],
   neighborhoods: [NeighborhoodSpec],
 ) -> Station fails BadSetup {
+  claim succeeds
+    == (max(generators.size, neighborhoods.size) <= 1000 and is_nominal_healthy(settings))
   claim if succeeds {
     result.settings == settings
       and result.account.is_empty()
@@ -113,6 +134,16 @@ export fn Station.new(
       and every i in 0..neighborhoods.size {
         result.neighborhoods[i].shed_rank == neighborhoods[i].shed_rank
           and result.neighborhoods[i].is_essential == neighborhoods[i].is_essential
+      }
+  }
+
+  claim if succeeds {
+    result.tick == 0
+      and result.shed_relay.timer.history.is_empty()
+      and result.generators.size == generators.size
+      and every i in 0..generators.size {
+        result.generators[i].engine.spec == generators[i]
+          and result.generators[i].relays.have_seen_nothing()
       }
   }
 

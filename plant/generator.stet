@@ -26,7 +26,7 @@ pub type Generator {
   pub readonly state: State = :stopped,
   pub readonly rotor: Rotor = Rotor {},
   pub engine: Engine,
-  relays: Relays,
+  pub readonly relays: Relays,
 }
 
 pub fn Generator.new(spec: EngineSpec, settings: Settings) -> Generator {
