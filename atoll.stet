@@ -4,6 +4,8 @@
 // A panic would end the console, so every index and sum has to be proved safe.
 must only panic explicitly
 
+part rules
+
 import ./plant/engine { EngineSpec }
 import ./plant/generator { Generator }
 import ./plant/grid
@@ -248,6 +250,10 @@ export fn Station.set_demand(edit self, neighborhood: Int, base_watts: Int) fail
 // Advances the station by one tick. The machines move first, and then every relay judges the same
 // readings, so a trip only affects the other relays from the next tick.
 export fn Station.step(edit self) {
+  spec panel = (old self).moved().meters()
+
+  claim is_read_between(old self, panel, self)
+  claim has_shed(old self, panel, self)
   claim is_shed_in_order(old @neighborhoods, @neighborhoods)
 
   // The clinic never goes dark while an ordinary neighborhood is left on.
@@ -255,6 +261,15 @@ export fn Station.step(edit self) {
     if @neighborhoods[i].is_essential
         and @neighborhoods[i].feeder != (old @neighborhoods)[i].feeder {
       every place in @neighborhoods { place.is_essential or place.feeder != :closed }
+    }
+  }
+
+  // Nobody loses power while a generator that feeds them is turning at the nominal or faster.
+  claim every i in 0..@neighborhoods.size {
+    if @neighborhoods[i].feeder != (old @neighborhoods)[i].feeder {
+      old @is_live() and every g in 0..@generators.size {
+        if (old @generators)[g].state == :online { @generators[g].rotor.speed < @settings.nominal }
+      }
     }
   }
 
@@ -271,10 +286,19 @@ spec fn is_shed_in_order(before: [Neighborhood], after: [Neighborhood]) -> Bool 
   }
 }
 
+// Returns the station as its relays will see it in the next step. Only claims and tests call this.
+fn Station.moved(self) -> Station {
+  var next = copy self
+  next.move()
+  next
+}
+
 fn Station.move(edit self) {
   claim @account == old @account and @is_live() == old @is_live()
-  claim every i in 0..@generators.size {
-    (@generators[i].state == :tripped) == ((old @generators)[i].state == :tripped)
+  claim @tick == old @tick + 1 and @shed_relay == old @shed_relay
+  claim every i in 0..@generators.size { has_same_switches((old @generators)[i], @generators[i]) }
+  claim every i in 0..@neighborhoods.size {
+    @neighborhoods[i].feeder == (old @neighborhoods)[i].feeder
   }
 
   @tick += 1
@@ -284,7 +308,16 @@ fn Station.move(edit self) {
   for edit place in @neighborhoods { place.step(is_live) }
 }
 
+spec fn has_same_switches(before: Generator, after: Generator) -> Bool {
+  after.relays == before.relays
+    and (after.state == before.state or (before.state == :starting and after.state == :running))
+}
+
 fn Station.protect(edit self) {
+  spec panel = (old self).meters()
+
+  claim has_shed(old self, panel, self)
+  claim every i in 0..@generators.size { @generators[i].rotor == (old @generators)[i].rotor }
   claim is_accounted_for(old self, self)
   claim is_shed_in_order(old @neighborhoods, @neighborhoods)
 
@@ -310,6 +343,7 @@ fn Station.shed(edit self) {
 
 // Reads every meter on the panel.
 export fn Station.meters(self) -> Meters {
+  claim shows(result, self)
   claim result.generators.sum(meter => meter.watts) == result.load_watts
   claim result.neighborhoods.sum(meter => meter.watts) == result.load_watts
   claim every meter in result.generators {
@@ -330,6 +364,24 @@ export fn Station.meters(self) -> Meters {
     ),
     neighborhoods: @neighborhoods.map(place => meters.of_neighborhood(place, live is not none)),
   }
+}
+
+spec fn shows(panel: Meters, station: Station) -> Bool {
+  panel.tick == station.tick
+    and panel.is_live == station.generators.any(set => set.state == :online)
+    and panel.generators.size == station.generators.size
+    and panel.neighborhoods.size == station.neighborhoods.size
+    and every i, set in station.generators {
+      panel.generators[i].state == set.state
+        and panel.generators[i].speed == set.rotor.speed
+        and panel.generators[i].fuel_used_ml == set.engine.fuel_used_ml()
+        and (set.state != :online or panel.frequency == set.rotor.speed)
+    }
+    and every i, place in station.neighborhoods {
+      panel.neighborhoods[i].feeder == place.feeder
+        and panel.neighborhoods[i].watts
+          == if panel.is_live and place.feeder == :closed { place.demand() } else { 0 }
+    }
 }
 
 // Returns every trip so far, oldest first. It's borrowed until the next command or step.

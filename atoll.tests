@@ -183,9 +183,7 @@ fn expected_for_command(action: Action, panel: Meters) -> List<Trip> {
 }
 
 fn step_and_check(edit station: Station, edit model: Model) {
-  var before_trips = copy station
-  before_trips.move()
-  expected = station.trips() + model.expected_trips(before_trips.meters())
+  expected = station.trips() + model.expected_trips(station.moved().meters())
   station.step()
   expect station.trips() == expected
 }

@@ -3,7 +3,7 @@
 import ./neighborhood { Neighborhood }
 import ./protection { FrequencyLimit }
 import ./rotor { Rotor }
-import ./timer { Timer, ends_with_bad_run }
+import ./timer { Timer }
 import ./units { Microhertz }
 
 // Whether the neighborhood at `a` has to go before the one at `b`.
@@ -49,7 +49,8 @@ pub fn ShedRelay.observe(edit self, grid: Rotor?, neighborhoods: [Neighborhood])
     and live.speed < (old @below)
     and neighborhoods.any(place => place.feeder == :closed)
 
-  claim (result is not none) == ends_with_bad_run(old @timer.history + [is_bad], old @timer.limit)
+  claim (result is not none) == (old @timer).is_due(is_bad)
+  claim @timer.has_counted(old @timer, is_bad)
   claim if result is some(index) { is_bad and is_next(neighborhoods, index) }
   claim @below == old @below
 

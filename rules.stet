@@ -1,0 +1,40 @@
+// What one step has to do, in the words that the claims on `Station.step` use. In each rule,
+// `before` is the station as the step found it, and `panel` is what the meters showed once the
+// machines had moved, and before anything tripped.
+
+part of atoll
+
+// The relays see the switches as they were before the step, and the speeds as they are after it.
+spec fn is_read_between(before: Station, panel: Meters, after: Station) -> Bool {
+  panel.tick == after.tick == before.tick + 1
+    and panel.is_live == before.is_live()
+    and panel.generators.size == before.generators.size == after.generators.size
+    and every i, meter in panel.generators {
+      was = before.generators[i].state
+      (meter.state == was or (was == :starting and meter.state == :running))
+        and meter.speed == after.generators[i].rotor.speed
+        and (was != :online or meter.speed == panel.frequency)
+    }
+}
+
+// Whether the tick is a bad one for the shedding relay.
+spec fn is_low(before: Station, panel: Meters) -> Bool {
+  panel.is_live
+    and panel.frequency < before.settings.shedding.frequency
+    and before.neighborhoods.any(place => place.feeder == :closed)
+}
+
+spec fn must_shed(before: Station, panel: Meters, neighborhood: Int) -> Bool {
+  before.shed_relay.timer.is_due(is_low(before, panel))
+    and is_next(before.neighborhoods, neighborhood)
+}
+
+// The shedding relay has counted this tick once, and a switch has moved just if it had to.
+spec fn has_shed(before: Station, panel: Meters, after: Station) -> Bool {
+  after.shed_relay.timer.has_counted(before.shed_relay.timer, is_low(before, panel))
+    and after.neighborhoods.size == before.neighborhoods.size
+    and every i in 0..after.neighborhoods.size {
+      after.neighborhoods[i].feeder
+        == if must_shed(before, panel, i) { :shed } else { before.neighborhoods[i].feeder }
+    }
+}
