@@ -7,10 +7,11 @@ must only panic explicitly
 part rules
 
 import ./plant/engine { EngineSpec }
-import ./plant/generator { Generator }
+import ./plant/generator { Generator, is_judged }
 import ./plant/grid
-import ./plant/meters { Meters }
+import ./plant/meters { GeneratorMeters, Meters }
 import ./plant/neighborhood { Neighborhood, NeighborhoodSpec }
+import ./plant/protection { Reading }
 import ./plant/refusal { Refusal }
 import ./plant/settings { Settings }
 import ./plant/shedding { ShedRelay, is_next }
@@ -254,6 +255,7 @@ export fn Station.step(edit self) {
 
   claim is_read_between(old self, panel, self)
   claim has_shed(old self, panel, self)
+  claim has_judged_generators(old self, panel, self)
   claim is_shed_in_order(old @neighborhoods, @neighborhoods)
 
   // The clinic never goes dark while an ordinary neighborhood is left on.
@@ -317,6 +319,7 @@ fn Station.protect(edit self) {
   spec panel = (old self).meters()
 
   claim has_shed(old self, panel, self)
+  claim has_judged_generators(old self, panel, self)
   claim every i in 0..@generators.size { @generators[i].rotor == (old @generators)[i].rotor }
   claim is_accounted_for(old self, self)
   claim is_shed_in_order(old @neighborhoods, @neighborhoods)

@@ -38,3 +38,21 @@ spec fn has_shed(before: Station, panel: Meters, after: Station) -> Bool {
         == if must_shed(before, panel, i) { :shed } else { before.neighborhoods[i].feeder }
     }
 }
+
+// A generator's relays see its own meters, and its own rating.
+spec fn reading_of(meter: GeneratorMeters, set: Generator) -> Reading {
+  Reading {
+    is_firing: meter.state is not :stopped | :tripped,
+    is_online: meter.state == :online,
+    speed: meter.speed,
+    watts: meter.watts,
+    rated_watts: set.engine.spec.rated_watts,
+  }
+}
+
+spec fn has_judged_generators(before: Station, panel: Meters, after: Station) -> Bool {
+  panel.generators.size == before.generators.size == after.generators.size
+    and every i, set in before.generators {
+      is_judged(set, reading_of(panel.generators[i], set), after.generators[i])
+    }
+}

@@ -97,9 +97,23 @@ fn Generator.spin_alone(edit self, nominal: Nominal) {
   @rotor = @rotor.pushed(@engine.shaft_watts, @engine.inertia(), nominal)
 }
 
+pub spec fn Generator.reading(self, watts: Int) -> Reading {
+  Reading {
+    is_firing: @state is not :stopped | :tripped,
+    is_online: @state == :online,
+    speed: @rotor.speed,
+    watts,
+    rated_watts: @engine.spec.rated_watts,
+  }
+}
+
 // Shows the relays one tick, in which the generator delivered `watts`. Returns why it has tripped,
 // which is empty if it hasn't.
 pub fn Generator.protect(edit self, watts: Int) -> List<Cause> {
+  spec reading = (old self).reading(watts)
+
+  claim is_judged(old self, reading, self)
+  claim every relay: Cause { result.has(relay) == (old @relays).is_due(relay, reading) }
   claim @state == if result.is_empty() { old @state } else { :tripped }
   claim old @is_firing() or result.is_empty()
   claim @rotor == old @rotor and @engine == old @engine
@@ -116,6 +130,12 @@ pub fn Generator.protect(edit self, watts: Int) -> List<Cause> {
   causes
 }
 
+// Each relay has counted the reading once, and the generator has tripped just if one was due.
+pub spec fn is_judged(before: Generator, reading: Reading, after: Generator) -> Bool {
+  after.relays.have_counted(before.relays, reading)
+    and (after.state == :tripped) == (before.state == :tripped or before.relays.is_any_due(reading))
+}
+
 // Shows each generator's relays its output, and returns the trips.
 pub fn protect_all(edit generators: [Generator], outputs: [Int], tick: Int) -> List<trips.Trip> {
   require outputs.size == generators.size
@@ -125,6 +145,10 @@ pub fn protect_all(edit generators: [Generator], outputs: [Int], tick: Int) -> L
     is_protected((old generators)[i], generators[i], i, result)
   }
 
+  claim every i in 0..generators.size {
+    is_judged((old generators)[i], (old generators)[i].reading(outputs[i]), generators[i])
+  }
+
   var found = List<trips.Trip>()
   for index, edit set in generators {
     invariant every trip in found {
@@ -132,6 +156,9 @@ pub fn protect_all(edit generators: [Generator], outputs: [Int], tick: Int) -> L
     }
 
     invariant every i in 0..index { is_protected((old generators)[i], generators[i], i, found) }
+    invariant every i in 0..index {
+      is_judged((old generators)[i], (old generators)[i].reading(outputs[i]), generators[i])
+    }
 
     watts = outputs[index]
     causes = set.protect(watts)

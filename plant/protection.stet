@@ -82,6 +82,10 @@ pub spec fn Relays.is_due(self, relay: Cause, reading: Reading) -> Bool {
   }
 }
 
+pub spec fn Relays.is_any_due(self, reading: Reading) -> Bool {
+  any relay: Cause { @is_due(relay, reading) }
+}
+
 // Whether these are `before`, after each timer has been shown exactly one tick with this reading.
 pub spec fn Relays.have_counted(self, before: Relays, reading: Reading) -> Bool {
   @limits == before.limits
