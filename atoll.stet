@@ -16,7 +16,7 @@ import ./plant/refusal { Refusal }
 import ./plant/settings { Settings }
 import ./plant/shedding { ShedRelay, is_next }
 import ./plant/synchronizing { is_close_enough }
-import ./plant/trips { Trip, names_generator }
+import ./plant/trips { Trip, is_in_order, names_generator }
 import ./plant/units { Watts, max_count }
 
 pub type BadSetup =
@@ -88,7 +88,7 @@ pub type Station {
   // The account is in order of time.
   claim every trip in @account { trip.tick <= @tick }
   claim every i in 1..@account.size { @account[i - 1].tick <= @account[i].tick }
-  // It only grows, and it gains just what has happened.
+  // It only grows, and it gains just what has happened, in order and with nothing twice.
   claim every pub method { is_accounted_for(old self, self) }
 
 spec fn is_nominal_healthy(settings: Settings) -> Bool {
@@ -105,6 +105,7 @@ spec fn is_accounted_for(before: Station, after: Station) -> Bool {
   added = after.account[known..]
   after.account[..known] == before.account
     and added.all(trip => trip.tick == after.tick)
+    and is_in_order(added)
     and added.any(trip => trip.event == :blackout) == (before.is_live() and not after.is_live())
     and every i in 0..after.generators.size {
       added.any(trip => names_generator(trip, i))
@@ -256,6 +257,7 @@ export fn Station.step(edit self) {
   claim is_read_between(old self, panel, self)
   claim has_shed(old self, panel, self)
   claim has_judged_generators(old self, panel, self)
+  claim has_recorded(old self, panel, self)
   claim is_shed_in_order(old @neighborhoods, @neighborhoods)
 
   // The clinic never goes dark while an ordinary neighborhood is left on.
@@ -320,15 +322,49 @@ fn Station.protect(edit self) {
 
   claim has_shed(old self, panel, self)
   claim has_judged_generators(old self, panel, self)
+  claim has_recorded(old self, panel, self)
   claim every i in 0..@generators.size { @generators[i].rotor == (old @generators)[i].rotor }
   claim is_accounted_for(old self, self)
   claim is_shed_in_order(old @neighborhoods, @neighborhoods)
 
   blackout = @blackout_entry()
   outputs = grid.outputs(@generators, @load())
+  spec before = self
+  spec known = @account.size
+  prove shows(panel, before)
+  prove every i in 0..outputs.size { panel.generators[i].watts == outputs[i] }
+  prove if blackout is some(entry) { has_readings(entry, panel.frequency, panel.load_watts) }
+
   @shed()
-  @account.append(generator.protect_all(edit @generators, outputs, @tick))
+  spec shed = @account[known..]
+  prove shed.size <= 1
+  prove every trip in shed {
+    trip.event is :neighborhood_shed(_) and is_owed(before, panel, before, trip)
+  }
+
+  prove every trip: Trip {
+    if trip.event is :neighborhood_shed(_) and is_owed(before, panel, before, trip) {
+      shed == [trip]
+    }
+  }
+
+  tripped = generator.protect_all(edit @generators, outputs, @tick)
+  prove every trip: Trip {
+    tripped.has(trip)
+      == (trip.event is :generator_tripped(_) and is_owed(before, panel, before, trip))
+  }
+
+  spec listed = tripped
+  @account.append(tripped)
   @record_if_dark(blackout)
+  spec dark = @account[known + shed.size + listed.size..]
+  prove dark.size <= 1
+  prove every trip: Trip {
+    dark.has(trip) == (trip.event == :blackout and is_owed(before, panel, self, trip))
+  }
+
+  prove @account[known..] == shed + listed + dark
+  prove is_in_order(shed + listed + dark)
 }
 
 fn Station.shed(edit self) {

@@ -56,3 +56,36 @@ spec fn has_judged_generators(before: Station, panel: Meters, after: Station) ->
       is_judged(set, reading_of(panel.generators[i], set), after.generators[i])
     }
 }
+
+// Whether the step has to add this entry to the account.
+spec fn is_owed(before: Station, panel: Meters, after: Station, trip: Trip) -> Bool {
+  if trip.tick != panel.tick { return false }
+
+  match trip.event {
+    :neighborhood_shed(index) => {
+      meter = panel.neighborhoods.get(index) else return false
+      must_shed(before, panel, index) and has_readings(trip, panel.frequency, meter.watts)
+    }
+    :generator_tripped(details) => {
+      set = before.generators.get(details.generator) else return false
+      meter = panel.generators.get(details.generator) else return false
+      set.relays.is_due(details.cause, reading_of(meter, set))
+        and has_readings(trip, meter.speed, meter.watts)
+    }
+    :blackout => panel.is_live
+      and not after.is_live()
+      and has_readings(trip, panel.frequency, panel.load_watts)
+  }
+}
+
+spec fn has_readings(trip: Trip, frequency: Int, watts: Int) -> Bool {
+  trip.frequency == frequency and trip.watts == watts
+}
+
+// The account has gained the entries that were owed, and no others.
+spec fn has_recorded(before: Station, panel: Meters, after: Station) -> Bool {
+  if after.account.size < before.account.size { return false }
+
+  added = after.account[before.account.size..]
+  every trip: Trip { added.has(trip) == is_owed(before, panel, after, trip) }
+}

@@ -114,6 +114,10 @@ pub fn Generator.protect(edit self, watts: Int) -> List<Cause> {
 
   claim is_judged(old self, reading, self)
   claim every relay: Cause { result.has(relay) == (old @relays).is_due(relay, reading) }
+  claim every j in 0..result.size {
+    every i in 0..j { Int(result[i]) < Int(result[j]) }
+  }
+
   claim @state == if result.is_empty() { old @state } else { :tripped }
   claim old @is_firing() or result.is_empty()
   claim @rotor == old @rotor and @engine == old @engine
@@ -149,6 +153,12 @@ pub fn protect_all(edit generators: [Generator], outputs: [Int], tick: Int) -> L
     is_judged((old generators)[i], (old generators)[i].reading(outputs[i]), generators[i])
   }
 
+  claim every trip: trips.Trip {
+    result.has(trip) == is_due_entry(old generators, outputs, tick, trip)
+  }
+
+  claim trips.is_in_order(result)
+
   var found = List<trips.Trip>()
   for index, edit set in generators {
     invariant every trip in found {
@@ -160,14 +170,49 @@ pub fn protect_all(edit generators: [Generator], outputs: [Int], tick: Int) -> L
       is_judged((old generators)[i], (old generators)[i].reading(outputs[i]), generators[i])
     }
 
+    invariant every trip in found { is_due_entry(old generators, outputs, tick, trip) }
+    invariant every trip: trips.Trip {
+      if trip.event is :generator_tripped(details)
+          and details.generator < index
+          and is_due_entry(old generators, outputs, tick, trip) {
+        found.has(trip)
+      }
+    }
+
+    invariant trips.is_in_order(found)
+
     watts = outputs[index]
     causes = set.protect(watts)
     added = causes.map(cause => trips.of_generator(tick, index, cause, set.rotor.speed, watts))
     prove if not causes.is_empty() { trips.names_generator(added[0], index) }
+    prove every trip in added { is_due_entry(old generators, outputs, tick, trip) }
+    prove every trip: trips.Trip {
+      if trips.names_generator(trip, index) and is_due_entry(old generators, outputs, tick, trip) {
+        added.has(trip)
+      }
+    }
+
+    prove trips.is_in_order(added)
     found.append(added)
   }
 
   found
+}
+
+// Whether an entry names a relay that's due, and has its generator's readings.
+pub spec fn is_due_entry(
+  generators: [Generator],
+  outputs: [Int],
+  tick: Int,
+  trip: trips.Trip,
+) -> Bool {
+  :generator_tripped(details) = trip.event else return false
+  set = generators.get(details.generator) else return false
+  watts = outputs.get(details.generator) else return false
+  set.relays.is_due(details.cause, set.reading(watts))
+    and trip.tick == tick
+    and trip.frequency == set.rotor.speed
+    and trip.watts == watts
 }
 
 // Either the generator has just tripped and is named, or it's as it was and isn't.

@@ -41,6 +41,26 @@ pub spec fn names_generator(trip: Trip, generator: Int) -> Bool {
   trip.event is :generator_tripped(details) and details.generator == generator
 }
 
+// The order of one call's entries. No event comes before itself, and one call sheds only once.
+pub spec fn comes_before(first: Event, second: Event) -> Bool {
+  match first {
+    :neighborhood_shed(_) => second is not :neighborhood_shed(_)
+    :generator_tripped(a) => match second {
+      :neighborhood_shed(_) => false
+      :generator_tripped(b) =>
+        a.generator < b.generator or (a.generator == b.generator and Int(a.cause) < Int(b.cause))
+      :blackout => true
+    }
+    :blackout => false
+  }
+}
+
+pub spec fn is_in_order(entries: [Trip]) -> Bool {
+  every j in 0..entries.size {
+    every i in 0..j { comes_before(entries[i].event, entries[j].event) }
+  }
+}
+
 pub fn of_generator(
   tick: Int,
   generator: Int,
