@@ -7,7 +7,7 @@ must only panic explicitly
 part rules
 
 import ./plant/engine { EngineSpec }
-import ./plant/generator { Generator, is_judged }
+import ./plant/generator { Generator, State, is_judged }
 import ./plant/grid
 import ./plant/meters { GeneratorMeters, Meters }
 import ./plant/neighborhood { Neighborhood, NeighborhoodSpec }
@@ -66,6 +66,15 @@ pub type Station {
       if (old @generators)[i].state == :tripped { @generators[i].state == :tripped }
     }
   }
+  // Only a step moves the clock or a timer, so no command can hasten a trip or put it off.
+  claim every pub method except [step] {
+    @tick == old @tick
+      and @shed_relay == old @shed_relay
+      and @generators.size == (old @generators).size
+      and every i in 0..@generators.size { @generators[i].relays == (old @generators)[i].relays }
+  }
+  // Apart from these three, no call trips or sheds anything, or leaves the grid dead.
+  claim every pub method except [step, trip, open_breaker] { @account == old @account }
   // A command that's refused changes nothing.
   claim every method {
     if fails { identical(self, old self) }
@@ -165,18 +174,38 @@ export fn Station.new(
 
 // Starts a stopped engine, which runs up to its governor's setting.
 export fn Station.start(edit self, generator: Int) fails Refusal {
+  spec was = (old self).state_of(generator)
+
+  claim succeeds == (was is not none and was != :tripped)
+  claim @state_of(generator) == if was == :stopped { :starting } else { was }
+  claim changes_only_generator(old self, self, generator)
+
   edit set = @generators.get(generator) else fail :no_such_generator
   set.start()
 }
 
 // Shuts off an engine's fuel, and lets it coast to rest.
 export fn Station.stop(edit self, generator: Int) fails Refusal {
+  spec was = (old self).state_of(generator)
+
+  claim succeeds == (was is not none and was != :online)
+  claim @state_of(generator) == if was is some(:starting | :running) { :stopped } else { was }
+  claim changes_only_generator(old self, self, generator)
+
   edit set = @generators.get(generator) else fail :no_such_generator
   set.stop()
 }
 
 // Sets the speed that a governor holds at no load, in microhertz, within 10% of the nominal.
 export fn Station.set_speed(edit self, generator: Int, speed: Int) fails Refusal {
+  spec was = (old self).state_of(generator)
+
+  claim succeeds
+    == (was is not none and 10 * (speed - @settings.nominal).abs() <= @settings.nominal)
+  claim if succeeds { @generators[generator].engine.set_speed == speed }
+  claim @state_of(generator) == was
+  claim changes_only_generator(old self, self, generator)
+
   edit set = @generators.get(generator) else fail :no_such_generator
   nominal = @settings.nominal
   if not nominal * 9 / 10 <= speed <= nominal * 11 / 10 { fail :out_of_range }
@@ -191,8 +220,7 @@ export fn Station.close_breaker(edit self, generator: Int) fails Refusal {
   claim succeeds
     == (before.get(generator) is some(joining) and may_join(joining, before, @settings))
   claim if succeeds { @generators[generator].state == :online }
-  claim @generators.size == before.size
-  claim every i in 0..before.size { i == generator or @generators[i] == before[i] }
+  claim changes_only_generator(old self, self, generator)
 
   live = grid.rotor(@generators)
   edit set = @generators.get(generator) else fail :no_such_generator
@@ -207,6 +235,13 @@ spec fn may_join(joining: Generator, generators: [Generator], settings: Settings
 
 // Takes a generator off the grid, and leaves its engine running.
 export fn Station.open_breaker(edit self, generator: Int) fails Refusal {
+  spec was = (old self).state_of(generator)
+
+  claim succeeds == (was is not none)
+  claim @state_of(generator) == if was == :online { :running } else { was }
+  claim changes_only_generator(old self, self, generator)
+  claim has_recorded_command(old self, (old self).meters(), self, generator)
+
   blackout = @blackout_entry()
   edit set = @generators.get(generator) else fail :no_such_generator
   set.open_breaker()
@@ -215,6 +250,13 @@ export fn Station.open_breaker(edit self, generator: Int) fails Refusal {
 
 // Trips a generator at once, as its emergency stop does. An instructor can use this for a fault.
 export fn Station.trip(edit self, generator: Int) fails Refusal {
+  spec was = (old self).state_of(generator)
+
+  claim succeeds == (was is not none)
+  claim if succeeds { @state_of(generator) == :tripped }
+  claim changes_only_generator(old self, self, generator)
+  claim has_recorded_command(old self, (old self).meters(), self, generator)
+
   set = @generators.get(generator) else fail :no_such_generator
   if set.state == :tripped { return }
 
@@ -227,24 +269,46 @@ export fn Station.trip(edit self, generator: Int) fails Refusal {
 
 // Releases a generator that has tripped, so that it can be started again.
 export fn Station.reset(edit self, generator: Int) fails Refusal {
+  spec was = (old self).state_of(generator)
+
+  claim succeeds == (was is not none)
+  claim @state_of(generator) == if was == :tripped { :stopped } else { was }
+  claim changes_only_generator(old self, self, generator)
+
   edit set = @generators.get(generator) else fail :no_such_generator
   set.reset()
 }
 
 // Switches a neighborhood on, including one that low frequency has disconnected.
 export fn Station.connect(edit self, neighborhood: Int) fails Refusal {
+  claim succeeds == (0 <= neighborhood < @neighborhoods.size)
+  claim if succeeds { @neighborhoods[neighborhood].feeder == :closed }
+  claim changes_only_neighborhood(old self, self, neighborhood)
+
   edit place = @neighborhoods.get(neighborhood) else fail :no_such_neighborhood
   place.feeder = :closed
 }
 
 // Switches a neighborhood off.
 export fn Station.disconnect(edit self, neighborhood: Int) fails Refusal {
+  claim succeeds == (0 <= neighborhood < @neighborhoods.size)
+  claim if succeeds { @neighborhoods[neighborhood].feeder == :open }
+  claim changes_only_neighborhood(old self, self, neighborhood)
+
   edit place = @neighborhoods.get(neighborhood) else fail :no_such_neighborhood
   place.feeder = :open
 }
 
 // Changes what a neighborhood asks for apart from its refrigerators, from 0 to 10 MW.
 export fn Station.set_demand(edit self, neighborhood: Int, base_watts: Int) fails Refusal {
+  claim succeeds == (0 <= neighborhood < @neighborhoods.size and 0 <= base_watts <= 10_000_000)
+  claim if succeeds {
+    @neighborhoods[neighborhood].base_watts == base_watts
+      and @neighborhoods[neighborhood].feeder == (old @neighborhoods)[neighborhood].feeder
+  }
+
+  claim changes_only_neighborhood(old self, self, neighborhood)
+
   edit place = @neighborhoods.get(neighborhood) else fail :no_such_neighborhood
   place.base_watts = Watts.of(base_watts) else fail :out_of_range
 }
@@ -424,7 +488,11 @@ spec fn shows(panel: Meters, station: Station) -> Bool {
 }
 
 // Returns every trip so far, oldest first. It's borrowed until the next command or step.
-export fn Station.trips(self) -> [Trip] { @account }
+export fn Station.trips(self) -> [Trip] {
+  claim result == @account
+
+  @account
+}
 
 // Returns what to record if the grid were to go dark now, or none if it already is.
 fn Station.blackout_entry(self) -> Trip? {

@@ -1,6 +1,6 @@
-// What one step has to do, in the words that the claims on `Station.step` use. In each rule,
-// `before` is the station as the step found it, and `panel` is what the meters showed once the
-// machines had moved, and before anything tripped.
+// What a step or a command has to do, in the words that the station's claims use. In each rule,
+// `before` is the station as the call found it, and `panel` is what the meters showed just before
+// anything tripped. For a step, that's once the machines have moved.
 
 part of atoll
 
@@ -88,4 +88,36 @@ spec fn has_recorded(before: Station, panel: Meters, after: Station) -> Bool {
 
   added = after.account[before.account.size..]
   every trip: Trip { added.has(trip) == is_owed(before, panel, after, trip) }
+}
+
+// This is none if there's no such generator.
+spec fn Station.state_of(self, generator: Int) -> State? { @generators.get(generator)?.state }
+
+spec fn changes_only_generator(before: Station, after: Station, index: Int) -> Bool {
+  after.neighborhoods == before.neighborhoods
+    and after.generators.size == before.generators.size
+    and every i, set in after.generators { i == index or set == before.generators[i] }
+}
+
+spec fn changes_only_neighborhood(before: Station, after: Station, index: Int) -> Bool {
+  after.generators == before.generators
+    and after.neighborhoods.size == before.neighborhoods.size
+    and every i, place in after.neighborhoods { i == index or place == before.neighborhoods[i] }
+}
+
+// A command can only add its generator's emergency stop and a blackout, with the readings from just
+// before it. `is_accounted_for` says when it has to.
+spec fn has_recorded_command(before: Station, panel: Meters, after: Station, index: Int) -> Bool {
+  if after.account.size < before.account.size { return false }
+
+  every trip in after.account[before.account.size..] {
+    match trip.event {
+      :generator_tripped(details) => details.generator == index
+        and details.cause == :emergency_stop
+        and panel.generators.get(index) is some(meter)
+        and has_readings(trip, meter.speed, meter.watts)
+      :neighborhood_shed(_) => false
+      :blackout => has_readings(trip, panel.frequency, panel.load_watts)
+    }
+  }
 }
