@@ -341,8 +341,31 @@ export fn Station.step(edit self) {
     }
   }
 
+  // A grid that has been low for the whole delay is never left with all its neighborhoods on.
+  claim if (old @shed_relay).timer.is_due(is_low(old self, panel)) {
+    any i in 0..@neighborhoods.size {
+      (old @neighborhoods)[i].feeder == :closed and @neighborhoods[i].feeder == :shed
+    }
+  }
+
+  // No generator is left on the grid below half speed, and none leaves it without a trip.
+  claim every i, set in @generators {
+    if (old @generators)[i].state == :online {
+      set.state == :tripped or (set.state == :online and 2 * set.rotor.speed >= @settings.nominal)
+    }
+  }
+
+  // A trainee is never shown a trip whose own readings are within the station's limits.
+  claim every trip in @account[(old @account).size..] { is_beyond_limit(trip, old self) }
+
+  // If any neighborhood is on, one of them is next.
+  prove if @neighborhoods.any(place => place.feeder == :closed) {
+    shedding.next_to_shed(@neighborhoods) is some(next) and is_next(@neighborhoods, next)
+  }
+
   @move()
   @protect()
+  prove every trip in @account[(old @account).size..] { is_owed(old self, panel, self, trip) }
 }
 
 // The only switch that can have moved is that of the neighborhood that was next in the order.

@@ -50,10 +50,13 @@ spec fn reading_of(meter: GeneratorMeters, set: Generator) -> Reading {
   }
 }
 
+// Every generator has been judged, and is otherwise in the state that the panel showed.
 spec fn has_judged_generators(before: Station, panel: Meters, after: Station) -> Bool {
   panel.generators.size == before.generators.size == after.generators.size
     and every i, set in before.generators {
       is_judged(set, reading_of(panel.generators[i], set), after.generators[i])
+        and (after.generators[i].state == :tripped
+          or after.generators[i].state == panel.generators[i].state)
     }
 }
 
@@ -88,6 +91,26 @@ spec fn has_recorded(before: Station, panel: Meters, after: Station) -> Bool {
 
   added = after.account[before.account.size..]
   every trip: Trip { added.has(trip) == is_owed(before, panel, after, trip) }
+}
+
+spec fn is_beyond_limit(trip: Trip, station: Station) -> Bool {
+  limits = station.settings.protection
+  match trip.event {
+    :neighborhood_shed(_) => trip.frequency < station.settings.shedding.frequency
+    :generator_tripped(details) => {
+      set = station.generators.get(details.generator) else return false
+      rating = set.engine.spec.rated_watts
+      match details.cause {
+        :overload => 100 * trip.watts > rating * limits.overload.percent
+        :reverse_power => -100 * trip.watts > rating * limits.reverse_power.percent
+        :underfrequency => trip.frequency < limits.underfrequency.frequency
+        :overspeed => trip.frequency > limits.overspeed.frequency
+        :stall => 2 * trip.frequency < station.settings.nominal
+        :emergency_stop => false
+      }
+    }
+    :blackout => true
+  }
 }
 
 // This is none if there's no such generator.

@@ -18,6 +18,9 @@ pub spec fn ends_with_bad_run(history: [Bool], length: Int) -> Bool {
 
 // Whether one more tick would complete the set number of consecutive bad ones.
 pub spec fn Timer.is_due(self, is_bad: Bool) -> Bool {
+  // A good tick never trips a timer.
+  claim is_bad or not result
+
   ends_with_bad_run(@history + [is_bad], @limit)
 }
 
