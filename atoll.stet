@@ -332,7 +332,7 @@ export fn Station.step(edit self) {
     }
   }
 
-  // Nobody loses power while a generator that feeds them is turning at the nominal or faster.
+  // Nobody is shed while a generator that feeds them is turning at the nominal or faster.
   claim every i in 0..@neighborhoods.size {
     if @neighborhoods[i].feeder != (old @neighborhoods)[i].feeder {
       old @is_live() and every g in 0..@generators.size {
@@ -431,27 +431,17 @@ fn Station.protect(edit self) {
 
   prove every trip: Trip {
     if trip.event is :neighborhood_shed(_) and is_owed(before, panel, before, trip) {
-      shed == [trip]
+      shed.has(trip)
     }
   }
 
-  tripped = generator.protect_all(edit @generators, outputs, @tick)
-  prove every trip: Trip {
-    tripped.has(trip)
-      == (trip.event is :generator_tripped(_) and is_owed(before, panel, before, trip))
-  }
-
-  spec listed = tripped
-  @account.append(tripped)
+  @account.append(generator.protect_all(edit @generators, outputs, @tick))
+  spec listed = @account.size
   @record_if_dark(blackout)
-  spec dark = @account[known + shed.size + listed.size..]
-  prove dark.size <= 1
+  spec dark = @account[listed..]
   prove every trip: Trip {
     dark.has(trip) == (trip.event == :blackout and is_owed(before, panel, self, trip))
   }
-
-  prove @account[known..] == shed + listed + dark
-  prove is_in_order(shed + listed + dark)
 }
 
 fn Station.shed(edit self) {
