@@ -73,6 +73,11 @@ pub type Station {
       and @generators.size == (old @generators).size
       and every i in 0..@generators.size { @generators[i].relays == (old @generators)[i].relays }
   }
+  // No command changes an engine's speed or phase at once, apart from joining the grid.
+  claim every pub method except [step, close_breaker] {
+    @generators.size == (old @generators).size
+      and every i in 0..@generators.size { @generators[i].rotor == (old @generators)[i].rotor }
+  }
   // Apart from these three, no call trips or sheds anything, or leaves the grid dead.
   claim every pub method except [step, trip, open_breaker] { @account == old @account }
   // A command that's refused changes nothing.

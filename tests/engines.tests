@@ -1,8 +1,8 @@
-import ./drills { panel, run_seconds, run_ticks, station_of }
+import ./drills { bring_online, panel, run_seconds, run_ticks, station_of }
 import /atoll { Station }
 import /plant/engine { EngineSpec }
 import /plant/settings { Settings }
-import /plant/units { hertz }
+import /plant/units { degree, hertz }
 
 test "an engine runs up in its starting time, and then holds its speed" {
   var station = station_of([100])
@@ -37,6 +37,35 @@ test "a stopped engine coasts to rest" {
   expect panel(station, 0).speed == 0
 }
 
+test "a coasting engine restarts from the speed that it has, even one above its setting" {
+  var station = station_of([100])
+  station.start(0)
+  run_seconds(edit station, 10)
+  station.trip(0)
+  run_seconds(edit station, 2)
+  expect panel(station, 0).speed == 47_500_000
+
+  (setting, next_speed) = each((50 * hertz, 47_562_500), (45 * hertz, 47_500_000))
+  station.set_speed(0, setting)
+  station.reset(0)
+  station.start(0)
+  station.step()
+  expect panel(station, 0).speed == next_speed
+}
+
+test "an engine that's running up shows on the tachometer and the synchroscope" {
+  var station = station_of([100, 100])
+  bring_online(edit station, 0)
+  before = panel(station, 1).synchroscope else panic("the grid is live")
+  station.start(1)
+  run_ticks(edit station, 2)
+  after = panel(station, 1).synchroscope else panic("the grid is live")
+
+  // The grid has made one whole turn. The engine has turned 0.225° and 0.45°, and reached 3.75 rpm.
+  expect (after.angle - before.angle).floor_mod(360 * degree) == 675_000
+  expect panel(station, 1).rpm == 4
+}
+
 test "every governor that can be configured settles at its setting" {
   engine = EngineSpec {
     ..EngineSpec.typical(each(1000, 10_000_000)),
@@ -59,4 +88,19 @@ test "a command with a bad number is refused" {
   expect station.start(each(-1, 1)) fails :no_such_generator
   expect station.set_speed(0, each(45 * hertz - 1, 55 * hertz + 1)) fails :out_of_range
   station.set_speed(0, each(45 * hertz, 55 * hertz))
+}
+
+test "each command says which of its numbers was bad" {
+  var station = station_of([100], loads: [10])
+  missing = each(-1, 1, Int.min_value(), Int.max_value())
+  expect station.stop(missing) fails :no_such_generator
+  expect station.set_speed(missing, 50 * hertz) fails :no_such_generator
+  expect station.close_breaker(missing) fails :no_such_generator
+  expect station.open_breaker(missing) fails :no_such_generator
+  expect station.trip(missing) fails :no_such_generator
+  expect station.reset(missing) fails :no_such_generator
+  expect station.connect(missing) fails :no_such_neighborhood
+  expect station.disconnect(missing) fails :no_such_neighborhood
+  expect station.set_demand(missing, 0) fails :no_such_neighborhood
+  expect station.set_demand(0, each(-1, 10_000_001)) fails :out_of_range
 }
