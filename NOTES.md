@@ -9,9 +9,9 @@
 
 ## Rules that must always hold
 1. A generator joins a live grid only when its speed and phase are close enough, and then it always can.
-2. Low frequency disconnects neighborhoods in the configured order. The clinic never goes while an ordinary neighborhood is still on.
+2. Low frequency disconnects neighborhoods in the configured order, and a healthy frequency disconnects none. The clinic never goes while an ordinary neighborhood is still on.
 3. A protective timer trips after exactly its set number of consecutive bad ticks, never sooner and never later.
-4. Every trip is in the account, in the order that it happened, and nothing there is ever changed.
+4. Every trip is in the account once, with its cause and readings, in the order that it happened, and nothing there is ever changed.
 5. The meters add up: the generators deliver exactly what the neighborhoods draw.
 6. A tripped generator stays off until the operator resets it, and a refused command changes nothing.
 7. Fuel used never goes down, and a stopped engine burns none.
@@ -24,12 +24,14 @@
 - Any running generator may close onto a dead grid. One that joins a live grid takes its speed and phase at once.
 - An engine gives up to 50% of its rating when cold, rising steadily to 110% when warm. It cools ten times as slowly as it warms.
 - Friction is 10% of an engine's rating. That slows a stopped engine, and is the most that the grid can steadily drive into one.
+- An engine that's started while it's coasting runs up from the speed that it has.
 - No engine turns backward, or faster than 100 Hz.
 - An engine can't be stopped until its breaker is open. A command that asks for what's already so succeeds, and does nothing.
 - A generator trips on timed overload, reverse power, low frequency or overspeed, and at once if the grid drags it below half speed. A trip opens its breaker and shuts off its fuel. After a reset, it has to be started again.
 - `trip` works in any state, so it can lock out a stopped generator.
 - Shedding takes one neighborhood each time its timer trips. The timer only counts while the grid is live and some neighborhood is on. Nothing is reconnected automatically.
-- All relays judge the same readings in a tick. The account then lists the shed neighborhood, the generators by position, and a blackout last. If two of a generator's relays trip together, both are listed.
+- All relays judge the same readings in a tick. The account then lists the shed neighborhood, the generators by position, and a blackout last. If several of a generator's relays trip together, each is listed, in the order overload, reverse power, low frequency, overspeed, stall.
+- A blackout's entry has the whole load from before that tick's trips, including a neighborhood that was shed in the same tick.
 - Opening the last generator's breaker is recorded as a blackout. The operator's other switching isn't recorded.
 - The refrigerators' surge grows with the length of the outage, whatever caused it, and fades at a steady rate.
 - The fuel never runs out.

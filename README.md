@@ -68,14 +68,48 @@ dist/c/atoll.h describes every call and field, with its range.
 The generators on the grid turn as one mass, which speeds up or slows down by the difference between their engines' power and the load. Each governor gives more power the further the speed is below its setting, so they share the load, and the operator trims the frequency with `set_speed`. There's no voltage or reactive power, and load doesn't vary with frequency. NOTES.md has the remaining rules.
 
 ## What's proved
-- A running generator's breaker closes exactly when the grid is dead, or its speed and phase are both within the window. Nothing else puts a generator on the grid.
-- A step only ever disconnects the neighborhood that's next in the configured order, and never an essential one while an ordinary one is still on. That it does so when the frequency is low is proved of the shedding relay, but only tested of the whole station.
-- A timer trips exactly when its set number of consecutive ticks have been bad, counting from when it last tripped. Which ticks the station counts as bad, and that each relay gets its own setting, are only tested.
-- The account is in order of time, and old entries never change. A call adds an entry for a generator, a neighborhood or a blackout exactly when that call trips it, sheds it or leaves the grid dead. An entry's cause and readings, and the order within a tick, are only tested.
-- On the meters, the generators' outputs and the neighborhoods' draws add up to the same load, and a generator that's off the grid delivers nothing. The size of each draw and each share is only tested.
-- A tripped generator stays tripped until it's reset, and a refused command changes nothing.
-- Fuel used never goes down, and doesn't rise for an engine that's stopped or tripped. How much a running one burns is only tested.
-- No index is out of range and no arithmetic overflows, apart from the running totals of ticks and fuel. Those are checked at run time, and last for over a century of simulated time.
+These hold for the calls that C makes, on any station, at 50 or 60 Hz. The claims are in atoll.stet, and rules.stet defines most of their words.
+
+**Joining.** A running generator's breaker closes exactly when the grid is dead, or its speed and phase are both within the window. Nothing else puts a generator on the grid.
+
+**Timers.**
+- Each relay has the limit and the delay that the settings give it, and starts with no ticks counted.
+- A step shows every relay one tick, and no command moves a timer or the clock.
+- A tick is bad exactly when the meters are beyond that relay's limit while it applies. Overspeed applies while the fuel is on, and a generator's other relays while it's on the grid. Shedding applies while the grid is live and some neighborhood is on.
+- A timer trips exactly when its set number of consecutive ticks have been bad, counting from when it last tripped.
+- A step trips a generator exactly when one of its timers trips, or it's on the grid below half speed. It takes none off the grid otherwise.
+
+**Shedding.** A step disconnects a neighborhood exactly when the shedding timer trips, and then just the one that's next in the configured order. It never sheds at the nominal frequency or above, and never an essential neighborhood while an ordinary one is still on. No command sheds one.
+
+**The account.**
+- It's in order of time, and old entries never change.
+- A call adds one entry for each relay that trips, for an emergency stop and for leaving the grid dead, and no others.
+- Each entry has the right tick and cause, and what the meters showed just before. A relay's entry has a reading that's beyond its limit.
+- One call's entries list the neighborhood, then the generators by position and cause, and then the blackout. None is there twice.
+
+**Commands.**
+- Just which setups and commands are accepted. Which reason a refusal gives is only tested.
+- A refused command changes nothing. One that's accepted sets its switch or its number, and leaves the other generators and neighborhoods alone. Only `close_breaker` can change a speed or a phase at once.
+- A tripped generator stays tripped until that generator is reset.
+
+**Meters and fuel.**
+- The generators' outputs and the neighborhoods' draws add up to the same load. A generator that's off the grid delivers nothing, and a neighborhood without power draws nothing.
+- Fuel used never goes down, and doesn't rise for an engine that's stopped or tripped.
+
+**Safety.** No index is out of range and no arithmetic overflows, apart from the totals below.
+
+### Where the proofs stop
+A step moves the machines, and then the relays judge the meters. The proofs say what the relays do with those readings, and not that the speeds, shares, draws and fuel rates are the right ones.
+
+`stet prove` lists one assumption, which is that `Station.moved` returns. That's the first half of `step`, run on a copy, so it returns whenever the step does.
+
+## What's checked at run time
+- Each setup value from C is checked against the header's range.
+- The running totals of ticks and fuel are checked for overflow. They last for over a century of simulated time.
 
 ## What's only tested
-The physics: running up, governing, warmup, sharing, the surge and fuel rates. The frequency after a load step is compared with a floating-point solution of the same equations, but not with a real station. Generated drills compare every trip with a plain model of the relays. test/hosts.sh runs the C callers, the drills and the largest station.
+- The physics: running up, governing, warmup, sharing, the surge and fuel rates. The frequency after a load step is compared with a floating-point solution of the same equations, at 50 and 60 Hz, but not with a real station.
+- The `typical` settings, by drills that join, shed and set off each relay at both frequencies.
+- The C callers. test/hosts.sh runs them, with the drills and the largest station.
+
+As a check on the claims themselves, generated drills on generated stations compare every entry in the account with a plain model of the relays.
