@@ -3,6 +3,7 @@ import ./drills {
 }
 import /atoll { Station }
 import /plant/engine { EngineSpec }
+import /plant/neighborhood { NeighborhoodSpec }
 import /plant/protection { FrequencyLimit }
 import /plant/settings { Settings }
 import /plant/units { hertz }
@@ -33,6 +34,26 @@ test "an overload trips on its thousandth tick, and one good tick starts the cou
   station.step()
   expect events(station) == [tripped(0, :overload), :blackout]
   expect station.trips()[0].watts == 106_000 and station.trips()[0].tick == station.meters().tick
+}
+
+test "every tick of a surge counts toward an overload, including the first" {
+  // The surge starts at 112 kW and fades by 105 W a tick, so it's above 105 kW for 67 ticks.
+  ice_plant = NeighborhoodSpec { ..steady_load(0), fridge_watts: 28_000 }
+  delay = each(67, 68, 1)
+  var settings = no_shedding
+  settings.protection.overload.ticks = delay
+  var station = Station.new(settings, [EngineSpec.typical(100_000)], [ice_plant])
+  bring_online(edit station, 0)
+  run_seconds(edit station, 60)
+  station.connect(0)
+  run_seconds(edit station, 1)
+
+  if delay == 68 {
+    expect events(station) == []
+  } else {
+    expect events(station) == [tripped(0, :overload), :blackout]
+    expect station.trips()[0].watts == 112_000 - 105 * (delay - 1)
+  }
 }
 
 test "a generator whose governor is set too low is motored, and trips" {
