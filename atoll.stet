@@ -321,13 +321,22 @@ export fn Station.set_demand(edit self, neighborhood: Int, base_watts: Int) fail
 // Advances the station by one tick. The machines move first, and then every relay judges the same
 // readings, so a trip only affects the other relays from the next tick.
 export fn Station.step(edit self) {
-  spec panel = (old self).moved().meters()
+  spec moved = (old self).moved()
+  spec panel = moved.meters()
 
   claim is_read_between(old self, panel, self)
   claim has_shed(old self, panel, self)
   claim has_judged_generators(old self, panel, self)
   claim has_recorded(old self, panel, self)
   claim is_shed_in_order(old @neighborhoods, @neighborhoods)
+
+  // The load that the relays judge is the one that the engines have just carried.
+  claim grid.has_carried(
+    grid.rotor(old @generators),
+    moved.generators,
+    panel.load_watts,
+    @settings.nominal,
+  )
 
   // The clinic never goes dark while an ordinary neighborhood is left on.
   claim every i in 0..@neighborhoods.size {
@@ -396,6 +405,8 @@ fn Station.move(edit self) {
   claim every i in 0..@neighborhoods.size {
     @neighborhoods[i].feeder == (old @neighborhoods)[i].feeder
   }
+
+  claim grid.has_carried(grid.rotor(old @generators), @generators, @load(), @settings.nominal)
 
   @tick += 1
   for edit set in @generators { set.step(@settings.nominal) }

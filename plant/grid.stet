@@ -2,7 +2,7 @@
 
 import ./generator { Generator }
 import ./neighborhood { Neighborhood, max_draw }
-import ./rotor { Rotor }
+import ./rotor { Rotor, has_swung }
 import ./units { Nominal, max_count }
 
 // Returns the grid's speed and phase, or none if it's dead.
@@ -57,6 +57,21 @@ pub fn outputs(generators: [Generator], load_watts: Load) -> List<Int> {
   watts
 }
 
+// Whether the generators on the grid have turned for one tick under this load, from `before`.
+pub spec fn has_carried(
+  before: Rotor?,
+  after: [Generator],
+  load_watts: Int,
+  nominal: Nominal,
+) -> Bool {
+  surplus = after.sum(shaft_watts) - load_watts
+  every set in after {
+    if set.state == :online {
+      before is some(live) and has_swung(live, set.rotor, surplus, after.sum(inertia), nominal)
+    }
+  }
+}
+
 // Turns the generators that are on the grid for one tick.
 pub fn turn(edit generators: [Generator], load_watts: Load, nominal: Nominal) {
   require generators.size <= max_count
@@ -68,6 +83,7 @@ pub fn turn(edit generators: [Generator], load_watts: Load, nominal: Nominal) {
   }
 
   claim every i in 0..generators.size { generators[i].state == (old generators)[i].state }
+  claim has_carried(rotor(old generators), generators, load_watts, nominal)
 
   before = rotor(generators) else return
   after = before.pushed(generators.sum(shaft_watts) - load_watts, generators.sum(inertia), nominal)
