@@ -33,5 +33,6 @@
 - All relays judge the same readings in a tick. The account then lists the shed neighborhood, the generators by position, and a blackout last. If several of a generator's relays trip together, each is listed, in the order overload, reverse power, low frequency, overspeed, stall.
 - A blackout's entry has the whole load from before that tick's trips, including a neighborhood that was shed in the same tick.
 - Opening the last generator's breaker is recorded as a blackout. The operator's other switching isn't recorded.
-- The refrigerators' surge grows with the length of the outage, whatever caused it, and fades at a steady rate.
+- The refrigerators' surge grows with the length of the outage, whatever caused it, and fades at a steady rate. Its first tick has the whole peak.
+- After a step, the meters show the load that the engines carried in that tick, less any that has just tripped or been shed.
 - The fuel never runs out.

@@ -409,10 +409,14 @@ fn Station.move(edit self) {
   claim grid.has_carried(grid.rotor(old @generators), @generators, @load(), @settings.nominal)
 
   @tick += 1
-  for edit set in @generators { set.step(@settings.nominal) }
-  grid.turn(edit @generators, @load(), @settings.nominal)
   is_live = @is_live()
   for edit place in @neighborhoods { place.step(is_live) }
+  for edit set in @generators { set.step(@settings.nominal) }
+  prove grid.rotor(@generators) == grid.rotor(old @generators)
+  load_watts = @load()
+  grid.turn(edit @generators, load_watts, @settings.nominal)
+  prove @is_live() == is_live
+  prove @load() == load_watts
 }
 
 spec fn has_same_switches(before: Generator, after: Generator) -> Bool {

@@ -24,6 +24,9 @@ pub type Fridges {
 
   // How many are waiting or starting, on a scale where both rates of change are whole numbers.
   backlog: Int,
+
+  // Whether they had power in the latest tick.
+  had_power: Bool = false,
 } where 0 <= backlog <= full_backlog(surge)
 
 fn full_backlog(surge: SurgeSpec) -> Int { surge.outage_ticks * surge.fade_ticks }
@@ -41,10 +44,12 @@ pub fn Fridges.demand(self) -> Int {
   @usual_watts + (full_extra.mul_div(@backlog, full_backlog(@surge), :floor) else never)
 }
 
+// Begins a tick. Only a tick of power that's over fades the surge, so the first one has its peak.
 pub fn Fridges.step(edit self, has_power: Bool) {
-  @backlog = if has_power {
-    max(@backlog - @surge.outage_ticks, 0)
-  } else {
-    min(@backlog + @surge.fade_ticks, full_backlog(@surge))
+  if @had_power { @backlog = max(@backlog - @surge.outage_ticks, 0) }
+  if not has_power {
+    @backlog = min(@backlog + @surge.fade_ticks, full_backlog(@surge))
   }
+
+  @had_power = has_power
 }

@@ -15,10 +15,22 @@ test demand_after {
   500, 0   => 2500
   1000, 0  => 4000
   9000, 0  => 4000
-  9000, 25 => 2500
-  9000, 49 => 1060
-  9000, 50 => 1000
-  500, 25  => 1000
+  9000, 1  => 4000
+  9000, 26 => 2500
+  9000, 50 => 1060
+  9000, 51 => 1000
+  500, 25  => 1060
+  500, 26  => 1000
+}
+
+test "every tick of power fades the surge, even one just before an outage" {
+  var fridges = Fridges.new(1000, fourfold)
+  for _ in 0..10 {
+    fridges.step(true)
+    fridges.step(false)
+  }
+
+  expect fridges.demand() == 4000 - 10 * 60 + 10 * 3
 }
 
 expect Fridges.new(1000, fourfold).demand() == 4000

@@ -84,7 +84,11 @@ test "refrigerators surge when the power returns, however it was lost" {
   station.connect(0)
   expect station.meters().load_watts == 30_000
 
+  // The last tick of the fade has the last 800th of the surge.
   run_seconds(edit station, 8)
+  expect station.meters().load_watts == 15_018
+
+  station.step()
   expect station.meters().load_watts == 15_000
 
   if each(true, false) { station.disconnect(0) } else { station.open_breaker(0) }
