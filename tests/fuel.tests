@@ -23,3 +23,15 @@ test "each kilowatt-hour adds its fuel" {
   // A tenth of an hour burns 250 ml for idling, and 1,000 ml for the 4 kWh.
   expect (panel(station, 0).fuel_used_ml - before - 1250).abs() <= 1
 }
+
+test "an engine that has just been started shows its idle rate, whatever it did before" {
+  var station = station_of([100], loads: [40])
+  bring_online(edit station, 0)
+  station.connect(0)
+  run_seconds(edit station, 10)
+  station.trip(0)
+  station.reset(0)
+  run_seconds(edit station, each(1, 0))
+  station.start(0)
+  expect panel(station, 0).fuel_ml_per_hour == 2500
+}
