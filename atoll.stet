@@ -510,6 +510,7 @@ spec fn shows(panel: Meters, station: Station) -> Bool {
     and every i, set in station.generators {
       panel.generators[i].state == set.state
         and panel.generators[i].speed == set.rotor.speed
+        and panel.generators[i].fuel_ml_per_hour == set.fuel_ml_per_hour()
         and panel.generators[i].fuel_used_ml == set.engine.fuel_used_ml()
         and (set.state != :online or panel.frequency == set.rotor.speed)
     }

@@ -74,7 +74,7 @@ pub type Engine {
   heat: Int = 0,
 
   // The sum of every tick's rate in milliliters an hour, which loses nothing to rounding.
-  fuel_rate_sum: Int = 0,
+  pub readonly fuel_rate_sum: Int = 0,
 } where 0 <= heat <= spec.warmup_ticks * cooling_factor
 
 pub fn Engine.new(spec: EngineSpec, set_speed: Microhertz) -> Engine { Engine { spec, set_speed } }

@@ -38,6 +38,19 @@ pub fn Generator.new(spec: EngineSpec, settings: Settings) -> Generator {
 
 pub fn Generator.is_firing(self) -> Bool { @state is :starting | :running | :online }
 
+// Returns the rate that its fuel meter shows.
+pub fn Generator.fuel_ml_per_hour(self) -> Int {
+  if @is_firing() { @engine.fuel_ml_per_hour() } else { 0 }
+}
+
+// Whether a tick has burned just the rate that the meter shows. Only a governor changes that rate,
+// so any other engine's meter showed it before the tick too.
+pub spec fn has_burned_as_shown(before: Generator, after: Generator) -> Bool {
+  burned = after.engine.fuel_rate_sum - before.engine.fuel_rate_sum
+  burned == after.fuel_ml_per_hour()
+    and (before.state is :running | :online or burned == before.fuel_ml_per_hour())
+}
+
 pub fn Generator.start(edit self) fails Refusal {
   if @state == :tripped { fail :needs_reset }
   if @state == :stopped { @state = :starting }
@@ -72,6 +85,8 @@ pub fn Generator.open_breaker(edit self) {
 
 // Runs the engine for one tick. If it's on the grid, `follow` then has to turn its rotor.
 pub fn Generator.step(edit self, nominal: Nominal) {
+  claim has_burned_as_shown(old self, self)
+
   match @state {
     :stopped | :tripped => {
       @engine.rest()

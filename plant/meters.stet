@@ -69,7 +69,7 @@ pub fn of_generator(
     watts,
     warmth_percent: generator.engine.warmth_percent(),
     available_watts: generator.engine.available_watts(),
-    fuel_ml_per_hour: if generator.is_firing() { generator.engine.fuel_ml_per_hour() } else { 0 },
+    fuel_ml_per_hour: generator.fuel_ml_per_hour(),
     fuel_used_ml: generator.engine.fuel_used_ml(),
     speed: generator.rotor.speed,
     set_speed: generator.engine.set_speed,
