@@ -24,7 +24,7 @@
 - Any running generator may close onto a dead grid. One that joins a live grid takes its speed and phase at once.
 - An engine gives up to 50% of its rating when cold, rising steadily to 110% when warm. It cools ten times as slowly as it warms.
 - Friction is 10% of an engine's rating. That slows a stopped engine, and is the most that the grid can steadily drive into one.
-- An engine that's started while it's coasting runs up from the speed that it has.
+- An engine that's started while it's coasting runs up from the speed that it has. Running up burns fuel at the idle rate.
 - No engine turns backward, or faster than 100 Hz.
 - An engine can't be stopped until its breaker is open. A command that asks for what's already so succeeds, and does nothing.
 - A generator trips on timed overload, reverse power, low frequency or overspeed, and at once if the grid drags it below half speed. A trip opens its breaker and shuts off its fuel. After a reset, it has to be started again.

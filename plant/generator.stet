@@ -40,7 +40,11 @@ pub fn Generator.is_firing(self) -> Bool { @state is :starting | :running | :onl
 
 // Returns the rate that its fuel meter shows.
 pub fn Generator.fuel_ml_per_hour(self) -> Int {
-  if @is_firing() { @engine.fuel_ml_per_hour() } else { 0 }
+  match @state {
+    :stopped | :tripped => 0
+    :starting => @engine.spec.idle_ml_per_hour
+    :running | :online => @engine.fuel_ml_per_hour()
+  }
 }
 
 // Whether a tick has burned just the rate that the meter shows. Only a governor changes that rate,
