@@ -17,6 +17,17 @@ test "an engine runs up in its starting time, and then holds its speed" {
   expect panel(station, 0).speed == 50 * hertz and panel(station, 0).rpm == 1500
 }
 
+test "an engine that takes ten minutes to run up isn't ready early" {
+  slow = EngineSpec { ..EngineSpec.typical(100_000), start_ticks: 60_000 }
+  var station = Station.new(Settings.typical(50 * hertz), [slow], [])
+  station.start(0)
+  run_ticks(edit station, 59_999)
+  expect station.close_breaker(0) fails :not_running
+
+  station.step()
+  station.close_breaker(0)
+}
+
 test "a 60 Hz set turns at its own rated speed" {
   spec_60 = EngineSpec { ..EngineSpec.typical(100_000), rated_rpm: 1800 }
   var station = Station.new(Settings.typical(60 * hertz), [spec_60], [])
