@@ -117,10 +117,22 @@ pub fn Engine.govern(edit self, speed: Microhertz, nominal: Nominal) {
 
 // Runs up for one tick, in which all the power goes into gaining speed, and returns the new speed.
 pub fn Engine.run_up(edit self, speed: Microhertz, nominal: Nominal) -> Microhertz {
+  // An engine that's on schedule stays on it, so from rest it takes exactly its starting time.
+  claim every ticks: Int {
+    if speed == @scheduled_speed(ticks, nominal) and speed < @set_speed {
+      result == min(@scheduled_speed(ticks + 1, nominal), @set_speed)
+    }
+  }
+
   @shaft_watts = 0
   @burn()
   if speed >= @set_speed { return speed }
   min(speed + nominal.ceil_div(@spec.start_ticks), @set_speed)
+}
+
+// The speed after `ticks` of a steady run-up from rest.
+spec fn Engine.scheduled_speed(self, ticks: Int, nominal: Nominal) -> Int {
+  (ticks * nominal).ceil_div(@spec.start_ticks)
 }
 
 // Spends one tick with the fuel shut off.
