@@ -127,7 +127,12 @@ pub fn Engine.run_up(edit self, speed: Microhertz, nominal: Nominal) -> Microher
   @shaft_watts = 0
   @burn()
   if speed >= @set_speed { return speed }
-  min(speed + nominal.ceil_div(@spec.start_ticks), @set_speed)
+
+  // It's the speed since rest that's rounded, and not each tick's gain, so no error builds up.
+  whole = @spec.start_ticks
+  done = speed * whole / nominal
+  gain = ((done + 1) * nominal).ceil_div(whole) - (done * nominal).ceil_div(whole)
+  min(speed + gain, @set_speed)
 }
 
 // The speed after `ticks` of a steady run-up from rest.

@@ -57,3 +57,12 @@ test "an engine that's dragged around never makes fuel" {
   for _ in 0..10_000 { engine.govern(55 * hertz, nominal) }
   expect engine.shaft_watts == -10_000 and engine.fuel_used_ml() == 0
 }
+
+test "a run-up takes exactly its starting time, from the shortest to the longest" {
+  start_ticks = each(1, 7, 18_000, 8_640_000)
+  target = each(50, 60) * hertz
+  var engine = Engine.new(EngineSpec { ..EngineSpec.typical(100_000), start_ticks }, target)
+  var speed: Microhertz = 0
+  for _ in 1..start_ticks { speed = engine.run_up(speed, target) }
+  expect speed < target and engine.run_up(speed, target) == target
+}
