@@ -23,3 +23,12 @@ for line in 'dance' 'speed big fast' 'speed big nan' 'wait -1' 'start big small'
   echo "$line" | dist/console 2> /dev/null || status=$?
   [ "$status" = 2 ]
 done
+
+# A drill that can't be read, or whose output can't be written, mustn't pass for one that ran.
+status=0
+dist/console < drills 2> /dev/null || status=$?
+[ "$status" = 1 ]
+
+status=0
+dist/console < drills/morning.txt >&- 2> /dev/null || status=$?
+[ "$status" = 1 ]
