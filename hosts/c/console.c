@@ -184,6 +184,11 @@ int main(void) {
     fflush(stdout);
   }
 
+  if (!feof(stdin) || ferror(stdout)) {
+    fputs(ferror(stdout) ? "The output couldn't be written.\n" : "The commands couldn't be read.\n", stderr);
+    status = 1;
+  }
+
   free(line);
   atoll_drop_Station(station);
   return status;
