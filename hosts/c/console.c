@@ -9,7 +9,7 @@
 static const char help[] =
   "start|stop|close|open|trip|reset GENERATOR\n"
   "speed GENERATOR HZ       set its governor's no-load speed\n"
-  "sync GENERATOR           keep trying to close its breaker, for up to 30 seconds\n"
+  "sync GENERATOR           close its breaker, waiting up to 30 seconds if only its phase is wrong\n"
   "connect|disconnect PLACE\n"
   "demand PLACE KW          set what it draws apart from its refrigerators\n"
   "wait SECONDS\n"
