@@ -78,6 +78,28 @@ pub type Station {
     @generators.size == (old @generators).size
       and every i in 0..@generators.size { @generators[i].rotor == (old @generators)[i].rotor }
   }
+  // No command warms an engine, changes its power, burns fuel, or changes a surge.
+  claim every pub method except [step] {
+    @generators.size == (old @generators).size and every i in 0..@generators.size {
+      @generators[i].engine.runs_like((old @generators)[i].engine)
+    }
+  }
+  claim every pub method except [step] {
+    @neighborhoods.size == (old @neighborhoods).size and every i in 0..@neighborhoods.size {
+      @neighborhoods[i].fridges == (old @neighborhoods)[i].fridges
+    }
+  }
+  // A governor's setting and a neighborhood's demand stay as the operator left them.
+  claim every method except [set_speed] {
+    @generators.size == (old @generators).size and every i in 0..@generators.size {
+      @generators[i].engine.set_speed == (old @generators)[i].engine.set_speed
+    }
+  }
+  claim every method except [set_demand] {
+    @neighborhoods.size == (old @neighborhoods).size and every i in 0..@neighborhoods.size {
+      @neighborhoods[i].base_watts == (old @neighborhoods)[i].base_watts
+    }
+  }
   // Apart from these three, no call trips or sheds anything, or leaves the grid dead.
   claim every pub method except [step, trip, open_breaker] { @account == old @account }
   // A command that's refused changes nothing.
@@ -225,6 +247,10 @@ export fn Station.close_breaker(edit self, generator: Int) fails Refusal {
   claim succeeds
     == (before.get(generator) is some(joining) and may_join(joining, before, @settings))
   claim if succeeds { @generators[generator].state == :online }
+  claim if succeeds and not old @is_live() {
+    @generators[generator].rotor == before[generator].rotor
+  }
+
   claim changes_only_generator(old self, self, generator)
 
   live = grid.rotor(@generators)

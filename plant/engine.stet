@@ -79,6 +79,13 @@ pub type Engine {
 
 pub fn Engine.new(spec: EngineSpec, set_speed: Microhertz) -> Engine { Engine { spec, set_speed } }
 
+// Whether the two have the same power, warmth and fuel used.
+pub spec fn Engine.runs_like(self, other: Engine) -> Bool {
+  @shaft_watts == other.shaft_watts
+    and @heat == other.heat
+    and @fuel_rate_sum == other.fuel_rate_sum
+}
+
 // Returns the millijoules that the spinning mass stores at nominal speed.
 pub fn Engine.inertia(self) -> Int { @spec.rated_watts * @spec.inertia_ms }
 

@@ -31,7 +31,7 @@ pub type Neighborhood {
   pub readonly is_essential: Bool,
   pub base_watts: Watts,
   pub feeder: Feeder = :open,
-  fridges: Fridges,
+  pub readonly fridges: Fridges,
 }
 
 pub fn Neighborhood.new(spec: NeighborhoodSpec, surge: SurgeSpec) -> Neighborhood {
