@@ -7,7 +7,7 @@ must only panic explicitly
 part rules
 
 import ./plant/engine { EngineSpec }
-import ./plant/generator { Generator, State, is_judged }
+import ./plant/generator { Generator, State, has_burned_as_shown, is_judged }
 import ./plant/grid
 import ./plant/meters { GeneratorMeters, Meters }
 import ./plant/neighborhood { Neighborhood, NeighborhoodSpec }
@@ -364,6 +364,12 @@ export fn Station.step(edit self) {
     @settings.nominal,
   )
 
+  // The relays only work switches, so the machines are left as the relays saw them.
+  claim changes_only_switches(moved, self)
+  claim every i in 0..@generators.size {
+    has_burned_as_shown((old @generators)[i], moved.generators[i])
+  }
+
   // The clinic never goes dark while an ordinary neighborhood is left on.
   claim every i in 0..@neighborhoods.size {
     if @neighborhoods[i].is_essential
@@ -428,6 +434,7 @@ fn Station.move(edit self) {
   claim @account == old @account and @is_live() == old @is_live()
   claim @tick == old @tick + 1 and @shed_relay == old @shed_relay
   claim every i in 0..@generators.size { has_same_switches((old @generators)[i], @generators[i]) }
+  claim every i in 0..@generators.size { has_burned_as_shown((old @generators)[i], @generators[i]) }
   claim every i in 0..@neighborhoods.size {
     @neighborhoods[i].feeder == (old @neighborhoods)[i].feeder
   }
@@ -456,7 +463,7 @@ fn Station.protect(edit self) {
   claim has_shed(old self, panel, self)
   claim has_judged_generators(old self, panel, self)
   claim has_recorded(old self, panel, self)
-  claim every i in 0..@generators.size { @generators[i].rotor == (old @generators)[i].rotor }
+  claim changes_only_switches(old self, self)
   claim is_accounted_for(old self, self)
   claim is_shed_in_order(old @neighborhoods, @neighborhoods)
 

@@ -60,6 +60,15 @@ spec fn has_judged_generators(before: Station, panel: Meters, after: Station) ->
     }
 }
 
+spec fn changes_only_switches(before: Station, after: Station) -> Bool {
+  after.generators.size == before.generators.size
+    and after.neighborhoods.size == before.neighborhoods.size
+    and every i, set in after.generators {
+      set.engine == before.generators[i].engine and set.rotor == before.generators[i].rotor
+    }
+    and every i, place in after.neighborhoods { place.fridges == before.neighborhoods[i].fridges }
+}
+
 // Whether the step has to add this entry to the account.
 spec fn is_owed(before: Station, panel: Meters, after: Station, trip: Trip) -> Bool {
   if trip.tick != panel.tick { return false }
