@@ -21,6 +21,7 @@
 - It has at most 1,000 generators and 1,000 neighborhoods. These limits and the setup's ranges keep the arithmetic exact and the governors stable.
 - A setup is refused if the nominal frequency would itself set off a relay.
 - A value that's exactly at a limit is within it, for the relays and for joining the grid.
+- A breaker that's refused for both speed and phase reports the speed.
 - Any running generator may close onto a dead grid. One that joins a live grid takes its speed and phase at once.
 - An engine gives up to 50% of its rating when cold, rising steadily to 110% when warm. It cools ten times as slowly as it warms.
 - Friction is 10% of an engine's rating. That slows a stopped engine, and is the most that the grid can steadily drive into one.

@@ -88,7 +88,7 @@ These hold for the calls that C makes, on any station, at 50 or 60 Hz. The claim
 - One call's entries list the neighborhood, then the generators by position and cause, and then the blackout. None is there twice.
 
 **Commands.**
-- Just which setups and commands are accepted. Which reason a refusal gives is only tested.
+- Just which setups and commands are accepted, and which reason each refusal gives.
 - A refused command changes nothing. One that's accepted sets its switch or its number, and leaves the other generators and neighborhoods alone. Only `close_breaker` can change a speed or a phase at once.
 - A tripped generator stays tripped until that generator is reset.
 

@@ -166,6 +166,14 @@ export fn Station.new(
 ) -> Station fails BadSetup {
   claim succeeds
     == (max(generators.size, neighborhoods.size) <= 1000 and is_nominal_healthy(settings))
+  claim if generators.size > 1000 {
+    fails :too_many_generators
+  } else if neighborhoods.size > 1000 {
+    fails :too_many_neighborhoods
+  } else {
+    succeeds or fails :limits_exclude_nominal
+  }
+
   claim if succeeds {
     result.settings == settings
       and result.account.is_empty()
@@ -204,6 +212,8 @@ export fn Station.start(edit self, generator: Int) fails Refusal {
   spec was = (old self).state_of(generator)
 
   claim succeeds == (was is not none and was != :tripped)
+  claim if was is none { fails :no_such_generator }
+  claim if was == :tripped { fails :needs_reset }
   claim @state_of(generator) == if was == :stopped { :starting } else { was }
   claim changes_only_generator(old self, self, generator)
 
@@ -216,6 +226,8 @@ export fn Station.stop(edit self, generator: Int) fails Refusal {
   spec was = (old self).state_of(generator)
 
   claim succeeds == (was is not none and was != :online)
+  claim if was is none { fails :no_such_generator }
+  claim if was == :online { fails :breaker_closed }
   claim @state_of(generator) == if was is some(:starting | :running) { :stopped } else { was }
   claim changes_only_generator(old self, self, generator)
 
@@ -229,6 +241,7 @@ export fn Station.set_speed(edit self, generator: Int, speed: Int) fails Refusal
 
   claim succeeds
     == (was is not none and 10 * (speed - @settings.nominal).abs() <= @settings.nominal)
+  claim if was is none { fails :no_such_generator } else { succeeds or fails :out_of_range }
   claim if succeeds { @generators[generator].engine.set_speed == speed }
   claim @state_of(generator) == was
   claim changes_only_generator(old self, self, generator)
@@ -243,6 +256,7 @@ export fn Station.set_speed(edit self, generator: Int, speed: Int) fails Refusal
 // the settings' window.
 export fn Station.close_breaker(edit self, generator: Int) fails Refusal {
   spec before = old @generators
+  spec was = (old self).state_of(generator)
 
   claim succeeds
     == (before.get(generator) is some(joining) and may_join(joining, before, @settings))
@@ -252,6 +266,22 @@ export fn Station.close_breaker(edit self, generator: Int) fails Refusal {
   }
 
   claim changes_only_generator(old self, self, generator)
+
+  // A refusal tells the operator what to put right, and the speed comes before the phase.
+  claim if was is none { fails :no_such_generator }
+  claim if was is some(:stopped | :starting | :tripped) { fails :not_running }
+  claim every other in before {
+    if was == :running and other.state == :online {
+      slip = before[generator].rotor.speed - other.rotor.speed
+      if slip > @settings.sync.max_slip {
+        fails :too_fast
+      } else if -slip > @settings.sync.max_slip {
+        fails :too_slow
+      } else {
+        succeeds or fails :out_of_phase
+      }
+    }
+  }
 
   live = grid.rotor(@generators)
   edit set = @generators.get(generator) else fail :no_such_generator
@@ -269,6 +299,7 @@ export fn Station.open_breaker(edit self, generator: Int) fails Refusal {
   spec was = (old self).state_of(generator)
 
   claim succeeds == (was is not none)
+  claim if was is none { fails :no_such_generator }
   claim @state_of(generator) == if was == :online { :running } else { was }
   claim changes_only_generator(old self, self, generator)
   claim has_recorded_command(old self, (old self).meters(), self, generator)
@@ -284,6 +315,7 @@ export fn Station.trip(edit self, generator: Int) fails Refusal {
   spec was = (old self).state_of(generator)
 
   claim succeeds == (was is not none)
+  claim if was is none { fails :no_such_generator }
   claim if succeeds { @state_of(generator) == :tripped }
   claim changes_only_generator(old self, self, generator)
   claim has_recorded_command(old self, (old self).meters(), self, generator)
@@ -303,6 +335,7 @@ export fn Station.reset(edit self, generator: Int) fails Refusal {
   spec was = (old self).state_of(generator)
 
   claim succeeds == (was is not none)
+  claim if was is none { fails :no_such_generator }
   claim @state_of(generator) == if was == :tripped { :stopped } else { was }
   claim changes_only_generator(old self, self, generator)
 
@@ -313,6 +346,7 @@ export fn Station.reset(edit self, generator: Int) fails Refusal {
 // Switches a neighborhood on, including one that low frequency has disconnected.
 export fn Station.connect(edit self, neighborhood: Int) fails Refusal {
   claim succeeds == (0 <= neighborhood < @neighborhoods.size)
+  claim succeeds or fails :no_such_neighborhood
   claim if succeeds { @neighborhoods[neighborhood].feeder == :closed }
   claim changes_only_neighborhood(old self, self, neighborhood)
 
@@ -323,6 +357,7 @@ export fn Station.connect(edit self, neighborhood: Int) fails Refusal {
 // Switches a neighborhood off.
 export fn Station.disconnect(edit self, neighborhood: Int) fails Refusal {
   claim succeeds == (0 <= neighborhood < @neighborhoods.size)
+  claim succeeds or fails :no_such_neighborhood
   claim if succeeds { @neighborhoods[neighborhood].feeder == :open }
   claim changes_only_neighborhood(old self, self, neighborhood)
 
@@ -333,6 +368,12 @@ export fn Station.disconnect(edit self, neighborhood: Int) fails Refusal {
 // Changes what a neighborhood asks for apart from its refrigerators, from 0 to 10 MW.
 export fn Station.set_demand(edit self, neighborhood: Int, base_watts: Int) fails Refusal {
   claim succeeds == (0 <= neighborhood < @neighborhoods.size and 0 <= base_watts <= 10_000_000)
+  claim if 0 <= neighborhood < @neighborhoods.size {
+    succeeds or fails :out_of_range
+  } else {
+    fails :no_such_neighborhood
+  }
+
   claim if succeeds {
     @neighborhoods[neighborhood].base_watts == base_watts
       and @neighborhoods[neighborhood].feeder == (old @neighborhoods)[neighborhood].feeder
