@@ -180,7 +180,9 @@ export fn Station.new(
       and not result.is_live()
       and result.neighborhoods.size == neighborhoods.size
       and every i in 0..neighborhoods.size {
-        result.neighborhoods[i].shed_rank == neighborhoods[i].shed_rank
+        result.neighborhoods[i].feeder == :open
+          and result.neighborhoods[i].base_watts == neighborhoods[i].base_watts
+          and result.neighborhoods[i].shed_rank == neighborhoods[i].shed_rank
           and result.neighborhoods[i].is_essential == neighborhoods[i].is_essential
       }
   }
@@ -190,7 +192,9 @@ export fn Station.new(
       and result.shed_relay.timer.history.is_empty()
       and result.generators.size == generators.size
       and every i in 0..generators.size {
-        result.generators[i].engine.spec == generators[i]
+        result.generators[i].state == :stopped
+          and result.generators[i].engine.spec == generators[i]
+          and result.generators[i].engine.set_speed == settings.nominal
           and result.generators[i].relays.have_seen_nothing()
       }
   }
@@ -560,6 +564,18 @@ export fn Station.meters(self) -> Meters {
     if meter.state != :online { meter.watts == 0 }
   }
 
+  claim result.is_live or result.frequency == 0
+
+  // A synchroscope shows the very slip and angle that its breaker goes by.
+  claim every i, set in @generators {
+    (result.generators[i].synchroscope is not none) == result.is_live
+      and every other in @generators {
+        if other.state == :online and result.generators[i].synchroscope is some(scope) {
+          scope.is_between(set.rotor, other.rotor)
+        }
+      }
+  }
+
   live = grid.rotor(@generators)
   load_watts = @load()
   outputs = grid.outputs(@generators, load_watts)
@@ -584,12 +600,14 @@ spec fn shows(panel: Meters, station: Station) -> Bool {
     and every i, set in station.generators {
       panel.generators[i].state == set.state
         and panel.generators[i].speed == set.rotor.speed
+        and panel.generators[i].set_speed == set.engine.set_speed
         and panel.generators[i].fuel_ml_per_hour == set.fuel_ml_per_hour()
         and panel.generators[i].fuel_used_ml == set.engine.fuel_used_ml()
         and (set.state != :online or panel.frequency == set.rotor.speed)
     }
     and every i, place in station.neighborhoods {
       panel.neighborhoods[i].feeder == place.feeder
+        and panel.neighborhoods[i].demand_watts == place.demand()
         and panel.neighborhoods[i].watts
           == if panel.is_live and place.feeder == :closed { place.demand() } else { 0 }
     }

@@ -18,6 +18,13 @@ pub data Synchroscope {
   angle: Int,
 }
 
+// Whether the grid's speed and phase, plus this reading, are the generator's.
+pub spec fn Synchroscope.is_between(self, generator: Rotor, grid: Rotor) -> Bool {
+  grid.speed + @slip == generator.speed
+    and (grid.phase + @angle).floor_mod(360 * degree) == generator.phase
+    and -180 * degree < @angle <= 180 * degree
+}
+
 pub fn compare(generator: Rotor, grid: Rotor) -> Synchroscope {
   lead = (generator.phase - grid.phase).floor_mod(full_turn)
   Synchroscope {
