@@ -35,6 +35,9 @@ pub fn outputs(generators: [Generator], load_watts: Load) -> List<Int> {
   }
 
   claim result.sum() == if rotor(generators) is none { 0 } else { load_watts }
+  claim if rotor(generators) is not none {
+    every i in 0..generators.size { is_share(result[i], generators[i], generators, load_watts) }
+  }
 
   if rotor(generators) is none { return List.filled(generators.size, 0) }
 
@@ -47,6 +50,8 @@ pub fn outputs(generators: [Generator], load_watts: Load) -> List<Int> {
     invariant inertia_so_far == generators[..at].sum(inertia)
     invariant covered == shortfall * inertia_so_far / total_inertia
     invariant watts.sum() == generators[..at].sum(shaft_watts) + covered
+    invariant watts.size == at
+      and every i in 0..at { is_share(watts[i], generators[i], generators, load_watts) }
 
     inertia_so_far += inertia(set)
     covered_now = Int(i128(shortfall) * inertia_so_far / total_inertia)
@@ -55,6 +60,13 @@ pub fn outputs(generators: [Generator], load_watts: Load) -> List<Int> {
   }
 
   watts
+}
+
+// Whether a generator's output, to within a watt, leaves it slowing at the same rate as the grid.
+spec fn is_share(watts: Int, set: Generator, generators: [Generator], load_watts: Int) -> Bool {
+  total_inertia = generators.sum(inertia)
+  shortfall = load_watts - generators.sum(shaft_watts)
+  ((watts - shaft_watts(set)) * total_inertia - shortfall * inertia(set)).abs() < total_inertia
 }
 
 // Whether the generators on the grid have turned for one tick under this load, from `before`.
