@@ -10,8 +10,10 @@ test "the frequency after a load step follows the swing equation" {
   nominal = each(50, 60)
   inertia_ms = each(1000, 2000, 10_000)
   response_ticks = each(10, 25, 100)
-  engine = EngineSpec { ..EngineSpec.typical(100_000), inertia_ms, response_ticks }
-  var station = Station.new(Settings.typical(nominal * hertz), [engine], [steady_load(20)])
+  rated_watts = each(100_000, 1000)
+  engine = EngineSpec { ..EngineSpec.typical(rated_watts), inertia_ms, response_ticks }
+  var station = Station.new(Settings.typical(nominal * hertz), [engine], [steady_load(0)])
+  station.set_demand(0, rated_watts / 5)
   bring_online(edit station, 0)
   run_seconds(edit station, 60)
   station.connect(0)
