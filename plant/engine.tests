@@ -26,6 +26,26 @@ test "the power covers about 63% of a change in its response time" {
   expect 31_500 <= engine.shaft_watts <= 32_500
 }
 
+type Percent = Int where -10 <= it <= 50
+
+test "any engine's power follows its time constant to within two watts" (
+  rated_watts: RatedWatts,
+  response_ticks: ResponseTicks,
+  loads: List<Percent>,
+) {
+  var engine = Engine.new(EngineSpec { ..EngineSpec.typical(rated_watts), response_ticks }, nominal)
+  var exact = 0.0
+  for percent in loads {
+    // With a droop of 4%, each fiftieth of a hertz asks for 1% of the rating.
+    speed = nominal - percent * hertz / 50
+    for _ in 0..100 {
+      engine.govern(speed, nominal)
+      exact += (F64(rated_watts * percent / 100) - exact) / F64(response_ticks)
+      expect (F64(engine.shaft_watts) - exact).abs() < 2.0
+    }
+  }
+}
+
 test "a cold engine gives half its rating, and gains the rest as it warms" {
   var engine = typical_engine()
   expect engine.available_watts() == 50_000 and engine.warmth_percent() == 0
