@@ -1,23 +1,23 @@
 Can't close small: it's too fast for the grid.
  145.00 s  49.62 Hz, 138.0 kW
   big      online    138.0 kW  1489 rpm  100% warm   39.5 L/h    1.00 L used
-  small    running     0.0 kW  1491 rpm  100% warm    3.0 L/h    0.05 L used  slip +0.08 Hz at +180 deg
+  small    running     0.0 kW  1491 rpm  100% warm    3.0 L/h    0.05 L used  slip +0.08 Hz at +179 deg
   clinic   on         18.0 kW
   village  on         60.0 kW
   harbor   off         0.0 kW  (would draw 120.0)
   resort   on         60.0 kW
 Can't close small: it's out of phase with the grid.
- 170.92 s  49.96 Hz, 183.0 kW
+ 170.94 s  49.96 Hz, 183.0 kW
   big      online    114.4 kW  1499 rpm  100% warm   33.6 L/h    1.25 L used
   small    online     68.6 kW  1499 rpm  100% warm   20.2 L/h    0.17 L used
   clinic   on         18.0 kW
   village  on         60.0 kW
   harbor   on         45.0 kW
   resort   on         60.0 kW
- 175.92 s  TRIP big: emergency stop, at 50.14 Hz and 95.6 kW
- 176.48 s  SHED resort, at 46.77 Hz and 30.0 kW
- 176.68 s  SHED harbor, at 46.81 Hz and 45.0 kW
- 190.92 s  49.80 Hz, 78.0 kW
+ 175.94 s  TRIP big: emergency stop, at 50.14 Hz and 95.6 kW
+ 176.50 s  SHED resort, at 46.77 Hz and 30.0 kW
+ 176.70 s  SHED harbor, at 46.81 Hz and 45.0 kW
+ 190.94 s  49.80 Hz, 78.0 kW
   big      TRIPPED     0.0 kW   942 rpm   97% warm    0.0 L/h    1.29 L used
   small    online     78.0 kW  1494 rpm  100% warm   22.5 L/h    0.29 L used
   clinic   on         18.0 kW

@@ -70,18 +70,22 @@ pub type Engine {
   pub set_speed: Microhertz,
   pub readonly shaft_watts: ShaftWatts = 0,
 
+  // The part of a watt that `shaft_watts` rounds down, out of `response_ticks`.
+  carried: Int = 0,
+
   // How many more ticks of rest would leave it cold.
   heat: Int = 0,
 
   // The sum of every tick's rate in milliliters an hour, which loses nothing to rounding.
   pub readonly fuel_rate_sum: Int = 0,
-} where 0 <= heat <= spec.warmup_ticks * cooling_factor
+} where 0 <= heat <= spec.warmup_ticks * cooling_factor and 0 <= carried < spec.response_ticks
 
 pub fn Engine.new(spec: EngineSpec, set_speed: Microhertz) -> Engine { Engine { spec, set_speed } }
 
 // Whether the two have the same power, warmth and fuel used.
 pub spec fn Engine.runs_like(self, other: Engine) -> Bool {
   @shaft_watts == other.shaft_watts
+    and @carried == other.carried
     and @heat == other.heat
     and @fuel_rate_sum == other.fuel_rate_sum
 }
@@ -117,8 +121,10 @@ pub fn Engine.govern(edit self, speed: Microhertz, nominal: Nominal) {
   asked = @spec.rated_watts * (@set_speed - speed) / full_load_sag
   gap = asked.clamp(-@friction_watts(), @available_watts()) - @shaft_watts
 
-  // Rounding away from zero closes the last few watts of the gap.
-  @shaft_watts += gap.sign() * gap.abs().ceil_div(@spec.response_ticks)
+  // What's too small to move a whole watt is carried over, so no rounding builds up.
+  due = gap + @carried
+  @shaft_watts += due.floor_div(@spec.response_ticks)
+  @carried = due.floor_mod(@spec.response_ticks)
   @burn()
 }
 
