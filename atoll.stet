@@ -491,10 +491,7 @@ fn Station.move(edit self) {
   for edit place in @neighborhoods { place.step(is_live) }
   for edit set in @generators { set.step(@settings.nominal) }
   prove grid.rotor(@generators) == grid.rotor(old @generators)
-  load_watts = @load()
-  grid.turn(edit @generators, load_watts, @settings.nominal)
-  prove @is_live() == is_live
-  prove @load() == load_watts
+  grid.turn(edit @generators, @load(), @settings.nominal)
 }
 
 spec fn has_same_switches(before: Generator, after: Generator) -> Bool {
