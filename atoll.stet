@@ -562,6 +562,11 @@ export fn Station.meters(self) -> Meters {
   }
 
   claim result.is_live or result.frequency == 0
+  claim if result.is_live {
+    every i, set in @generators {
+      grid.is_share(result.generators[i].watts, set, @generators, result.load_watts)
+    }
+  }
 
   // A synchroscope shows the very slip and angle that its breaker goes by.
   claim every i, set in @generators {

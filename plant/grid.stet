@@ -63,7 +63,7 @@ pub fn outputs(generators: [Generator], load_watts: Load) -> List<Int> {
 }
 
 // Whether a generator's output, to within a watt, leaves it slowing at the same rate as the grid.
-spec fn is_share(watts: Int, set: Generator, generators: [Generator], load_watts: Int) -> Bool {
+pub spec fn is_share(watts: Int, set: Generator, generators: [Generator], load_watts: Int) -> Bool {
   total_inertia = generators.sum(inertia)
   shortfall = load_watts - generators.sum(shaft_watts)
   ((watts - shaft_watts(set)) * total_inertia - shortfall * inertia(set)).abs() < total_inertia
