@@ -3,9 +3,10 @@
 ## Open questions
 - **What if the configured order puts an essential neighborhood early?** Being essential wins. All the ordinary ones go first, and the configured order holds within each group.
 - **Are essential neighborhoods ever disconnected?** Yes, since the spec says "last" and not "never".
-- **Should shedding pause while the frequency is recovering?** It doesn't. Every tick below the limit is a bad one, so a deep dip can cost more neighborhoods than it had to, even essential ones. A longer delay sheds fewer, and risks a blackout.
+- **Should shedding pause while the frequency is recovering?** It doesn't. Every tick below the limit is a bad one, so a deep dip can cost more neighborhoods than it had to, even essential ones. With the typical settings, say a 200 kW and a 120 kW generator feed a 220 kW village and an 18 kW clinic, and the larger one trips. The village is shed at 45.0 Hz, and then the clinic at 47.2 Hz and rising, though the other generator could carry it. A longer delay sheds fewer, and risks a blackout. The alternative is to count a tick as good while the frequency is rising.
 - **May a cold engine take load?** The spec's only conditions for joining are speed and phase, so it may, but it gives less power until it's warm.
 - **Does a blackout open the neighborhoods' switches?** No. The operator has to open them before restarting, or meet every refrigerator at once.
+- **Should a setup value that's out of range be refused, in place of aborting the console?** It aborts, unless the call is inside `atoll_TRY`. The alternative is to take any number and return a reason, and then the header wouldn't give each field's range.
 
 ## Rules that must always hold
 1. A generator joins a live grid only when its speed and phase are close enough, and then it always can.

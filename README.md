@@ -61,7 +61,7 @@ dist/c/atoll.h describes every call and field, with its range.
 | Read the panel, or the account of trips | `meters`, `trips` |
 
 - Every number is a whole one, in watts, microhertz, microdegrees, milliliters or ticks, so a drill repeats exactly.
-- A command takes any number, and returns the reason if it's refused. But a *setup* value outside the header's range aborts the process. If your setup comes from a file, make the calls inside `atoll_TRY`, as hosts/c/api_test.c shows, and then use that heap for every call on the station.
+- A command takes any number, and returns the reason if it's refused. But a *setup* value outside the header's range aborts the process. That includes the argument of a `typical` call. If your setup comes from a file, make the calls inside `atoll_TRY`, as hosts/c/api_test.c shows, and then use that heap for every call on the station.
 - Free each `meters` result. The result of `trips` is borrowed, and lasts until the next command or step. Use a station from one thread at a time.
 
 ## The model
@@ -70,11 +70,12 @@ The generators on the grid turn as one mass, which speeds up or slows down by th
 ## What's proved
 These hold for the calls that C makes, on any station, at 50 or 60 Hz. The claims are in atoll.stet, and rules.stet defines most of their words.
 
-**Joining.** A running generator's breaker closes exactly when the grid is dead, or its speed and phase are both within the window. Nothing else puts a generator on the grid.
+**Joining.** A running generator's breaker closes exactly when the grid is dead, or its speed and phase are both within the window. Nothing else puts a generator on the grid. The synchroscope shows the very slip and angle that the breaker goes by.
 
 **Timers.**
 - Each relay has the limit and the delay that the settings give it, and starts with no ticks counted.
 - A step shows every relay one tick, and no command moves a timer or the clock.
+- The load that the relays judge in a tick is the one that changed the grid's speed in that tick. Tripping and shedding only work switches.
 - A tick is bad exactly when the meters are beyond that relay's limit while it applies. Overspeed applies while the fuel is on, and a generator's other relays while it's on the grid. Shedding applies while the grid is live and some neighborhood is on.
 - A timer trips exactly when its set number of consecutive ticks have been bad, counting from when it last tripped.
 - A step trips a generator exactly when one of its timers trips, or it's on the grid below half speed. It takes none off the grid otherwise.
@@ -89,17 +90,19 @@ These hold for the calls that C makes, on any station, at 50 or 60 Hz. The claim
 
 **Commands.**
 - Just which setups and commands are accepted, and which reason each refusal gives.
-- A refused command changes nothing. One that's accepted sets its switch or its number, and leaves the other generators and neighborhoods alone. Only `close_breaker` can change a speed or a phase at once.
+- A refused command changes nothing. One that's accepted sets its switch or its number, and leaves the other generators and neighborhoods alone. Only joining a live grid changes a speed or a phase at once. No command changes an engine's power, warmth or fuel, or a surge.
+- Only `set_speed` changes a governor's setting, and only `set_demand` what a neighborhood asks for apart from its refrigerators.
 - A tripped generator stays tripped until that generator is reset.
 
 **Meters and fuel.**
 - The generators' outputs and the neighborhoods' draws add up to the same load. A generator that's off the grid delivers nothing, and a neighborhood without power draws nothing.
-- Fuel used never goes down, and doesn't rise for an engine that's stopped or tripped.
+- To within a watt, each generator delivers what its engine gives, and a share of the shortfall in proportion to its inertia.
+- Fuel used never goes down, and doesn't rise for an engine that's stopped or tripped. Each tick burns the rate that the meter shows in it. Turning that total into milliliters is only tested.
 
 **Safety.** No index is out of range and no arithmetic overflows, apart from the totals below.
 
 ### Where the proofs stop
-A step moves the machines, and then the relays judge the meters. The proofs say what the relays do with those readings, and not that the speeds, shares, draws and fuel rates are the right ones.
+A step moves the machines, and then the relays judge the meters. The proofs say what the relays do with those readings, and how the grid's speed and the shares follow from the load and from each engine's power and inertia. They don't say that those powers, inertias, draws and fuel rates are the right ones, or how a phase or an engine that's off the grid moves. The speeds of a run-up from rest are proved in plant/engine.stet, but the station's use of them is only tested.
 
 `stet prove` lists one assumption, which is that `Station.moved` returns. That's the first half of `step`, run on a copy, so it returns whenever the step does.
 
@@ -108,7 +111,7 @@ A step moves the machines, and then the relays judge the meters. The proofs say 
 - The running totals of ticks and fuel are checked for overflow. They last for over a century of simulated time.
 
 ## What's only tested
-- The physics: running up, governing, warmup, sharing, the surge and fuel rates. The frequency after a load step is compared with a floating-point solution of the same equations, at 50 and 60 Hz, but not with a real station.
+- The physics: running up, governing, warmup, sharing by droop, the surge and fuel rates. The frequency after a load step is compared with a floating-point solution of the same equations, at 50 and 60 Hz and for a 1 kW and a 100 kW engine, but not with a real station.
 - The `typical` settings, by drills that join, shed and set off each relay at both frequencies.
 - The C callers. test/hosts.sh runs them, with the drills and the largest station.
 
