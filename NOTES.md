@@ -1,12 +1,7 @@
 # Notes
 
 ## Open questions
-- **What if the configured order puts an essential neighborhood early?** Being essential wins. All the ordinary ones go first, and the configured order holds within each group.
-- **Are essential neighborhoods ever disconnected?** Yes, since the spec says "last" and not "never".
 - **Should shedding pause while the frequency is recovering?** It doesn't. Every tick below the limit is a bad one, so a deep dip can cost more neighborhoods than it had to, even essential ones. With the typical settings, say a 200 kW and a 120 kW generator feed a 220 kW village and an 18 kW clinic, and the larger one trips. The village is shed at 45.0 Hz, and then the clinic at 47.2 Hz and rising, though the other generator could carry it. A longer delay sheds fewer, and risks a blackout. The alternative is to count a tick as good while the frequency is rising.
-- **May a cold engine take load?** The spec's only conditions for joining are speed and phase, so it may, but it gives less power until it's warm.
-- **Does a blackout open the neighborhoods' switches?** No. The operator has to open them before restarting, or meet every refrigerator at once.
-- **Should a setup value that's out of range be refused, in place of aborting the console?** It aborts, unless the call is inside `atoll_TRY`. The alternative is to take any number and return a reason, and then the header wouldn't give each field's range.
 
 ## Rules that must always hold
 1. A generator joins a live grid only when its speed and phase are close enough, and then it always can.
@@ -21,9 +16,11 @@
 - A station starts with cold, stopped engines, governors at the nominal, every neighborhood off and every refrigerator waiting to restart.
 - It has at most 1,000 generators and 1,000 neighborhoods. These limits and the setup's ranges keep the arithmetic exact and the governors stable.
 - A setup is refused if the nominal frequency would itself set off a relay.
+- A setup value that's outside its range aborts the process, unless the call is inside `atoll_TRY`.
 - A value that's exactly at a limit is within it, for the relays and for joining the grid.
 - A breaker that's refused for both speed and phase reports the speed.
 - Any running generator may close onto a dead grid. One that joins a live grid takes its speed and phase at once.
+- A cold engine may take load.
 - An engine gives up to 50% of its rating when cold, rising steadily to 110% when warm. It cools ten times as slowly as it warms.
 - Friction is 10% of an engine's rating. That slows a stopped engine, and is the most that the grid can steadily drive into one.
 - An engine that's started while it's coasting runs up from the speed that it has. Running up burns fuel at the idle rate.
@@ -31,10 +28,13 @@
 - An engine can't be stopped until its breaker is open. A command that asks for what's already so succeeds, and does nothing.
 - A generator trips on timed overload, reverse power, low frequency or overspeed, and at once if the grid drags it below half speed. A trip opens its breaker and shuts off its fuel. After a reset, it has to be started again.
 - `trip` works in any state, so it can lock out a stopped generator.
+- Being essential beats rank. All the ordinary neighborhoods are shed first, and the configured order holds within each group.
+- Essential neighborhoods go last, but they can go.
 - Shedding takes one neighborhood each time its timer trips. The timer only counts while the grid is live and some neighborhood is on. Nothing is reconnected automatically.
 - All relays judge the same readings in a tick. The account then lists the shed neighborhood, the generators by position, and a blackout last. If several of a generator's relays trip together, each is listed, in the order overload, reverse power, low frequency, overspeed, stall.
 - A blackout's entry has the whole load from before that tick's trips, including a neighborhood that was shed in the same tick.
 - Opening the last generator's breaker is recorded as a blackout. The operator's other switching isn't recorded.
+- A blackout leaves the neighborhoods' switches closed. The operator has to open them before restarting, or meet every refrigerator at once.
 - The refrigerators' surge grows with the length of the outage, whatever caused it, and fades at a steady rate. Its first tick has the whole peak.
 - After a step, the meters show the load that the engines carried in that tick, less any that has just tripped or been shed.
 - The fuel never runs out.
