@@ -1,4 +1,6 @@
-import ./drills { bring_online, panel, run_seconds, station_of }
+import ./drills { bring_online, panel, run_seconds, run_ticks, station_of, steady_load, typical }
+import /atoll { Station }
+import /plant/engine { EngineSpec }
 
 test "an hour at idle burns the idle rate, and a stopped engine burns nothing" {
   var station = station_of([100, 100])
@@ -22,6 +24,24 @@ test "each kilowatt-hour adds its fuel" {
 
   // A tenth of an hour burns 250 ml for idling, and 1,000 ml for the 4 kWh.
   expect (panel(station, 0).fuel_used_ml - before - 1250).abs() <= 1
+}
+
+// Returns what the fuel meter of a 100 kW engine shows under 60 kW.
+fn ml_per_hour_at_60_kw(ml_per_kwh: Int, idle_ml_per_hour: Int) -> Int {
+  engine = EngineSpec { ..EngineSpec.typical(100_000), ml_per_kwh, idle_ml_per_hour }
+  var station = Station.new(typical, [engine], [steady_load(60)])
+  station.start(0)
+  run_ticks(edit station, 6000)
+  station.close_breaker(0)
+  station.connect(0)
+  run_ticks(edit station, 2000)
+  panel(station, 0).fuel_ml_per_hour
+}
+
+test ml_per_hour_at_60_kw {
+  300, 2500  => 20_500
+  0, 2500    => 2500
+  1000, 4000 => 64_000
 }
 
 test "an engine that has just been started shows its idle rate, whatever it did before" {
