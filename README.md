@@ -97,7 +97,7 @@ These hold for the calls that C makes, on any station, at 50 or 60 Hz. The claim
 **Meters and fuel.**
 - The generators' outputs and the neighborhoods' draws add up to the same load. A generator that's off the grid delivers nothing, and a neighborhood without power draws nothing.
 - To within a watt, each generator delivers what its engine gives, and a share of the shortfall in proportion to its inertia.
-- Fuel used never goes down, and doesn't rise for an engine that's stopped or tripped. Each tick burns the rate that the meter shows in it. Turning that total into milliliters is only tested.
+- Fuel used never goes down, and doesn't rise for an engine that's stopped or tripped. Each tick burns the rate that the meter shows in it. The meter shows that total in milliliters, rounded down.
 
 **Safety.** No index is out of range and no arithmetic overflows, apart from the totals below.
 

@@ -79,6 +79,7 @@ pub type Engine {
   // The sum of every tick's rate in milliliters an hour, which loses nothing to rounding.
   pub readonly fuel_rate_sum: Int = 0,
 } where 0 <= heat <= spec.warmup_ticks * cooling_factor and 0 <= carried < spec.response_ticks
+  claim @fuel_rate_sum >= 0
 
 pub fn Engine.new(spec: EngineSpec, set_speed: Microhertz) -> Engine { Engine { spec, set_speed } }
 
@@ -112,7 +113,12 @@ pub fn Engine.fuel_ml_per_hour(self) -> Int {
   max(0, @spec.idle_ml_per_hour + @shaft_watts * @spec.ml_per_kwh / 1000)
 }
 
-pub fn Engine.fuel_used_ml(self) -> Int { @fuel_rate_sum / (3600 * ticks_per_second) }
+pub fn Engine.fuel_used_ml(self) -> Int {
+  // It's the whole milliliters that have been burned. An hour has 360,000 ticks.
+  claim 360_000 * result <= @fuel_rate_sum < 360_000 * (result + 1)
+
+  @fuel_rate_sum / (3600 * ticks_per_second)
+}
 
 // Runs for one tick under the governor, which asks for more power the further the speed is below
 // its setting. That droop is also what makes engines on one grid share its load.

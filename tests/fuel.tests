@@ -55,3 +55,13 @@ test "an engine that has just been started shows its idle rate, whatever it did 
   station.start(0)
   expect panel(station, 0).fuel_ml_per_hour == 2500
 }
+
+test "fuel used is rounded down" {
+  var station = station_of([100])
+  station.start(0)
+  run_ticks(edit station, 143)
+  expect panel(station, 0).fuel_used_ml == 0
+
+  station.step()
+  expect panel(station, 0).fuel_used_ml == 1
+}
