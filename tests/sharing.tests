@@ -1,7 +1,8 @@
-import ./drills { bring_online, panel, run_seconds, station_of, steady_load, typical }
+import ./drills { bring_online, panel, run_seconds, run_ticks, station_of, steady_load, typical }
 import /atoll { Station }
 import /plant/engine { EngineSpec }
 import /plant/neighborhood { NeighborhoodSpec }
+import /plant/trips { Event }
 import /plant/units { hertz }
 
 fn is_near(value: Int, expected: Int, tolerance: Int) -> Bool {
@@ -99,4 +100,22 @@ test "refrigerators surge when the power returns, however it was lost" {
   station.connect(0)
   station.close_breaker(0)
   expect station.meters().load_watts == 20_000
+}
+
+test "the surge grows while a neighborhood is shed, from the tick after it went" {
+  village = NeighborhoodSpec { ..steady_load(0), fridge_watts: 10_000 }
+  var station = Station.new(typical, [EngineSpec.typical(100_000)], [village])
+  station.start(0)
+  run_ticks(edit station, 6000)
+  station.close_breaker(0)
+  station.connect(0)
+  run_ticks(edit station, 1000)
+  station.set_demand(0, 200_000)
+  run_ticks(edit station, 29)
+  expect station.trips().map(trip => (trip.event, trip.tick))
+    == [(Event.neighborhood_shed(0), 7029)]
+
+  station.set_demand(0, 0)
+  run_ticks(edit station, 15_000)
+  expect station.meters().is_live and station.meters().neighborhoods[0].demand_watts == 25_000
 }
