@@ -1,0 +1,51 @@
+// Trips the larger of two generators, and checks who is shed while the other one takes the load.
+
+import ./drills { events, panel, run_ticks, steady_load, tripped, typical }
+import /atoll { Station }
+import /plant/engine { EngineSpec }
+import /plant/neighborhood { NeighborhoodSpec }
+import /plant/settings { Settings }
+import /plant/trips { Trip }
+import /plant/units { hertz }
+
+// Trips the first generator at tick 7,000, and returns the station 3,000 ticks later. The loads are
+// ranked as they're listed, and the last is essential.
+fn after_loss(kilowatts: [Int], loads: [Int], settings: Settings = typical) -> Station {
+  places = List.filled_by(loads.size, i => NeighborhoodSpec {
+    ..steady_load(loads[i]),
+    shed_rank: i,
+    is_essential: i == loads.size - 1,
+  })
+
+  var station =
+    Station.new(settings, kilowatts.map(size => EngineSpec.typical(size * 1000)), places)
+  for generator in 0..2 { station.start(generator) }
+  run_ticks(edit station, 6000)
+  for generator in 0..2 { station.close_breaker(generator) }
+  for generator in 0..2 { station.set_speed(generator, settings.nominal + hertz) }
+  for place in 0..loads.size { station.connect(place) }
+  run_ticks(edit station, 1000)
+  station.trip(0)
+  run_ticks(edit station, 3000)
+  station
+}
+
+// Expects that the loss cost just the first few neighborhoods, one at each of these ticks.
+fn expect_shed_at(station: Station, ticks: [Int]) {
+  expect events(station)[0] == tripped(0, :emergency_stop)
+  expect station.trips()[1..].map(trip => trip.tick) == ticks
+  for place in 0..ticks.size {
+    expect events(station)[1 + place] == :neighborhood_shed(place)
+  }
+
+  expect panel(station, 1).state == :online
+}
+
+fn hertz_of(trip: Trip) -> Text { (F64(trip.frequency) / F64(hertz)).to_fixed(2) }
+
+test "the clinic stays on once shedding the village has turned the grid around" {
+  (nominal, tick, frequency) = each((50, 7033, "44.99"), (60, 7032, "53.93"))
+  station = after_loss([200, 120], [220, 18], Settings.typical(nominal * hertz))
+  expect_shed_at(station, [tick])
+  expect hertz_of(station.trips()[1]) == frequency and station.meters().load_watts == 18_000
+}
