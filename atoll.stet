@@ -394,6 +394,7 @@ export fn Station.set_demand(edit self, neighborhood: Int, base_watts: Int) fail
 export fn Station.step(edit self) {
   spec moved = (old self).moved()
   spec panel = moved.meters()
+  spec rise = panel.frequency - (old self).meters().frequency
 
   claim is_read_between(old self, panel, self)
   claim has_shed(old self, panel, self)
@@ -430,6 +431,11 @@ export fn Station.step(edit self) {
         if (old @generators)[g].state == :online { @generators[g].rotor.speed < @settings.nominal }
       }
     }
+  }
+
+  // Nobody is shed in a tick in which the grid is recovering.
+  claim if is_recovering(@settings, panel, rise) {
+    every i in 0..@neighborhoods.size { @neighborhoods[i].feeder == (old @neighborhoods)[i].feeder }
   }
 
   // A grid that has been low for the whole delay is never left with all its neighborhoods on.

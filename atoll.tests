@@ -7,7 +7,7 @@ import ./plant/meters { GeneratorMeters }
 import ./plant/protection { FrequencyLimit, PowerLimit, ProtectionSpec }
 import ./plant/synchronizing { SyncWindow }
 import ./plant/trips { Cause, Event, GeneratorTrip }
-import ./plant/units { degree, hertz }
+import ./plant/units { degree, hertz, ticks_per_second }
 
 type Setup { settings: Settings, engines: List<EngineSpec>, places: List<NeighborhoodSpec> }
 
@@ -53,6 +53,7 @@ fn random_setup(edit rng: random.Rng) -> Setup {
       overspeed: random_limit(edit rng, nominal, 1),
     },
     shedding: random_limit(edit rng, nominal, -1),
+    recovery_rate: [0, 1, hertz, 5 * hertz, 100 * hertz][rng.below(5)],
   }
 
   engines = List.filled_by(1 + rng.below(3), _ => EngineSpec {
@@ -132,13 +133,27 @@ fn Model.next_to_go(self, panel: Meters) -> Int? {
   still_on.sorted().first().map(((_, _, index)) => index)
 }
 
-// Returns what has to be recorded for a tick in which the relays saw `panel`.
-fn Model.expected_trips(edit self, panel: Meters) -> List<Trip> {
+// Whether the grid is recovering, in a tick that took the meters from `earlier` to `panel`.
+fn Model.is_recovering(self, earlier: Meters, panel: Meters) -> Bool {
+  rate = @setup.settings.recovery_rate
+  low = @setup.settings.protection.underfrequency
+  rise = panel.frequency - earlier.frequency
+  if rate == 0 or rise * ticks_per_second < rate { return false }
+
+  var ahead: Int = panel.frequency
+  for _ in 0..low.ticks / 2 { ahead += rise }
+  ahead >= low.frequency
+}
+
+// Returns what has to be recorded for a tick in which the relays saw `panel`. The meters showed
+// `earlier` just before it.
+fn Model.expected_trips(edit self, earlier: Meters, panel: Meters) -> List<Trip> {
   var expected = List<Trip>()
   limit = @setup.settings.shedding
   next = @next_to_go(panel)
   is_low = panel.is_live and panel.frequency < limit.frequency and next is not none
-  if @is_due("shedding", is_low, limit.ticks) and next is some(index) {
+  is_bad = is_low and not @is_recovering(earlier, panel)
+  if @is_due("shedding", is_bad, limit.ticks) and next is some(index) {
     watts = panel.neighborhoods[index].watts
     expected.push(entry(panel, :neighborhood_shed(index), panel.frequency, watts))
   }
@@ -183,7 +198,7 @@ fn expected_for_command(action: Action, panel: Meters) -> List<Trip> {
 }
 
 fn step_and_check(edit station: Station, edit model: Model) {
-  expected = station.trips() + model.expected_trips(station.moved().meters())
+  expected = station.trips() + model.expected_trips(station.meters(), station.moved().meters())
   station.step()
   expect station.trips() == expected
 }

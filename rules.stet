@@ -17,6 +17,14 @@ spec fn is_read_between(before: Station, panel: Meters, after: Station) -> Bool 
     }
 }
 
+// `rise` is the panel's frequency, less the one that the meters showed just before the step.
+spec fn is_recovering(settings: Settings, panel: Meters, rise: Int) -> Bool {
+  limit = settings.protection.underfrequency
+  settings.recovery_rate != 0
+    and 100 * rise >= settings.recovery_rate
+    and panel.frequency + rise * limit.ticks.floor_div(2) >= limit.frequency
+}
+
 // Whether the tick is a bad one for the shedding relay.
 spec fn is_low(before: Station, panel: Meters) -> Bool {
   panel.is_live

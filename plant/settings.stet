@@ -3,6 +3,8 @@ import ./protection { FrequencyLimit, PowerLimit, ProtectionSpec }
 import ./synchronizing { SyncWindow }
 import ./units { Nominal, degree, hertz, ticks_per_second }
 
+pub type RecoveryRate = Int where 0 <= it <= 100 * hertz
+
 // What the whole station is set to.
 pub data Settings {
   nominal: Nominal,
@@ -10,8 +12,14 @@ pub data Settings {
   surge: SurgeSpec,
   protection: ProtectionSpec,
 
-  // One neighborhood is disconnected each time the grid has been below this for this long.
+  // One neighborhood is disconnected each time the grid has been below this for this long, and
+  // not recovering.
   shedding: FrequencyLimit,
+
+  // The grid is recovering while it rises by at least this many microhertz per second, and at that
+  // pace would be within the generators' low-frequency limit in half of their delay. With 0, it
+  // never counts as recovering.
+  recovery_rate: RecoveryRate,
 }
 
 // Returns typical settings for a 50 or 60 Hz grid, for the caller to adjust.
@@ -28,6 +36,7 @@ export fn Settings.typical(nominal: Nominal) -> Settings {
       overspeed: FrequencyLimit { frequency: nominal * 112 / 100, ticks: second / 2 },
     },
     shedding: FrequencyLimit { frequency: nominal * 95 / 100, ticks: second / 5 },
+    recovery_rate: nominal * 15 / 1000,
   }
 }
 
