@@ -1,11 +1,11 @@
 # Notes
 
 ## Open questions
-- **Should shedding pause while the frequency is recovering?** It doesn't. Every tick below the limit is a bad one, so a deep dip can cost more neighborhoods than it had to, even essential ones. With the typical settings, say a 200 kW and a 120 kW generator feed a 220 kW village and an 18 kW clinic, and the larger one trips. The village is shed at 45.0 Hz, and then the clinic at 47.2 Hz and rising, though the other generator could carry it. A longer delay sheds fewer, and risks a blackout. The alternative is to count a tick as good while the frequency is rising.
+- **Should recovery allow for the time that the generators' low-frequency timers have already counted?** It doesn't. It always looks ahead by half of their whole delay, so after a very deep dip a generator can trip while the grid counts as recovering. With the typical settings, say a 180 kW and a 60 kW generator feed 60, 20, 40, 30 and 60 kW and an 18 kW clinic, and the larger one trips. All but the clinic are shed, and 2.18 s after the loss the other generator trips at 42.01 Hz, which is a blackout. With a rate of 0, the clinic is shed and the generator stays on. The alternative is to look ahead by half of the time that's left.
 
 ## Rules that must always hold
 1. A generator joins a live grid only when its speed and phase are close enough, and then it always can.
-2. Low frequency disconnects neighborhoods in the configured order, and a healthy frequency disconnects none. The clinic never goes while an ordinary neighborhood is still on.
+2. Low frequency disconnects neighborhoods in the configured order, and a healthy frequency disconnects none. Nor does a tick in which the grid is recovering. The clinic never goes while an ordinary neighborhood is still on.
 3. A protective timer trips after exactly its set number of consecutive bad ticks, never sooner and never later.
 4. Every trip is in the account once, with its cause and readings, in the order that it happened, and nothing there is ever changed.
 5. The meters add up: the generators deliver exactly what the neighborhoods draw.
@@ -31,6 +31,10 @@
 - Being essential beats rank. All the ordinary neighborhoods are shed first, and the configured order holds within each group.
 - Essential neighborhoods go last, but they can go.
 - Shedding takes one neighborhood each time its timer trips. The timer only counts while the grid is live and some neighborhood is on. Nothing is reconnected automatically.
+- A tick's rise is the grid's frequency as the relays see it, less the frequency that the meters showed just before that step.
+- The grid is recovering in a tick if the rise, times the ticks in a second, is at least the recovery rate, and the frequency, plus the rise times half the generators' low-frequency delay (in ticks, rounded down), is at least their low-frequency limit. With a rate of 0, it never is.
+- The recovery rate is from 0 to 100 Hz per second.
+- For shedding, a recovering tick is a good one, and the count starts afresh. The generators' own relays take no notice of recovery.
 - All relays judge the same readings in a tick. The account then lists the shed neighborhood, the generators by position, and a blackout last. If several of a generator's relays trip together, each is listed, in the order overload, reverse power, low frequency, overspeed, stall.
 - A blackout's entry has the whole load from before that tick's trips, including a neighborhood that was shed in the same tick.
 - Opening the last generator's breaker is recorded as a blackout. The operator's other switching isn't recorded.

@@ -67,6 +67,8 @@ dist/c/atoll.h describes every call and field, with its range.
 ## The model
 The generators on the grid turn as one mass, which speeds up or slows down by the difference between their engines' power and the load. Each governor gives more power the further the speed is below its setting, so they share the load, and the operator trims the frequency with `set_speed`. There's no voltage or reactive power, and load doesn't vary with frequency. NOTES.md has the remaining rules.
 
+Low frequency sheds one neighborhood at a time, and stops once the grid is *recovering*. That's while the frequency rises at `settings.recovery_rate` or faster, and at that pace would be within the generators' low-frequency limit in half of their delay. The typical rate is 1.5% of the nominal per second. Set it to 0 to shed however fast the frequency is rising.
+
 ## What's proved
 These hold for the calls that C makes, on any station, at 50 or 60 Hz. The claims are in atoll.stet, and rules.stet defines most of their words.
 
@@ -76,11 +78,11 @@ These hold for the calls that C makes, on any station, at 50 or 60 Hz. The claim
 - Each relay has the limit and the delay that the settings give it, and starts with no ticks counted.
 - A step shows every relay one tick, and no command moves a timer or the clock.
 - The load that the relays judge in a tick is the one that changed the grid's speed in that tick. Tripping and shedding only work switches.
-- A tick is bad exactly when the meters are beyond that relay's limit while it applies. Overspeed applies while the fuel is on, and a generator's other relays while it's on the grid. Shedding applies while the grid is live and some neighborhood is on.
+- A tick is bad exactly when the meters are beyond that relay's limit while it applies. Overspeed applies while the fuel is on, and a generator's other relays while it's on the grid. Shedding applies while the grid is live and not recovering, and some neighborhood is on.
 - A timer trips exactly when its set number of consecutive ticks have been bad, counting from when it last tripped.
 - A step trips a generator exactly when one of its timers trips, or it's on the grid below half speed. It takes none off the grid otherwise.
 
-**Shedding.** A step disconnects a neighborhood exactly when the shedding timer trips, and then just the one that's next in the configured order. It never sheds at the nominal frequency or above, and never an essential neighborhood while an ordinary one is still on. No command sheds one.
+**Shedding.** A step disconnects a neighborhood exactly when the shedding timer trips, and then just the one that's next in the configured order. It never sheds at the nominal frequency or above, or in a tick in which the grid is recovering, and never an essential neighborhood while an ordinary one is still on. No command sheds one.
 
 **The account.**
 - It's in order of time, and old entries never change.
@@ -113,6 +115,7 @@ A step moves the machines, and then the relays judge the meters. The proofs say 
 ## What's only tested
 - The physics: running up, governing, warmup, sharing by droop, the surge and fuel rates. The frequency after a load step is compared with a floating-point solution of the same equations, at 50 and 60 Hz and for a 1 kW and a 100 kW engine, but not with a real station.
 - The `typical` settings, by drills that join, shed and set off each relay at both frequencies.
+- That stopping for a recovery saves the clinic and the other generator, by a few losses of one generator. It doesn't always, as the open question in NOTES.md shows.
 - The C callers. test/hosts.sh runs them, with the drills and the largest station.
 
 As a check on the claims themselves, generated drills on generated stations compare every entry in the account with a plain model of the relays.

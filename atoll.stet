@@ -17,7 +17,7 @@ import ./plant/settings { Settings }
 import ./plant/shedding { ShedRelay, is_next }
 import ./plant/synchronizing { is_close_enough }
 import ./plant/trips { Trip, is_in_order, names_generator }
-import ./plant/units { Watts, max_count }
+import ./plant/units { Microhertz, Watts, max_count }
 
 pub type BadSetup =
   | too_many_generators
@@ -397,9 +397,9 @@ export fn Station.step(edit self) {
   spec rise = panel.frequency - (old self).meters().frequency
 
   claim is_read_between(old self, panel, self)
-  claim has_shed(old self, panel, self)
+  claim has_shed(old self, panel, rise, self)
   claim has_judged_generators(old self, panel, self)
-  claim has_recorded(old self, panel, self)
+  claim has_recorded(old self, panel, rise, self)
   claim is_shed_in_order(old @neighborhoods, @neighborhoods)
 
   // The load that the relays judge is the one that the engines have just carried.
@@ -438,8 +438,8 @@ export fn Station.step(edit self) {
     every i in 0..@neighborhoods.size { @neighborhoods[i].feeder == (old @neighborhoods)[i].feeder }
   }
 
-  // A grid that has been low for the whole delay is never left with all its neighborhoods on.
-  claim if (old @shed_relay).timer.is_due(is_low(old self, panel)) {
+  // A grid that has been low and not recovering for the whole delay always loses a neighborhood.
+  claim if (old @shed_relay).timer.is_due(is_bad_tick(old self, panel, rise)) {
     any i in 0..@neighborhoods.size {
       (old @neighborhoods)[i].feeder == :closed and @neighborhoods[i].feeder == :shed
     }
@@ -460,9 +460,10 @@ export fn Station.step(edit self) {
     shedding.next_to_shed(@neighborhoods) is some(next) and is_next(@neighborhoods, next)
   }
 
+  earlier = grid.rotor(@generators)?.speed else 0
   @move()
-  @protect()
-  prove every trip in @account[(old @account).size..] { is_owed(old self, panel, self, trip) }
+  @protect(earlier)
+  prove every trip in @account[(old @account).size..] { is_owed(old self, panel, rise, self, trip) }
 }
 
 // The only switch that can have moved is that of the neighborhood that was next in the order.
@@ -505,12 +506,14 @@ spec fn has_same_switches(before: Generator, after: Generator) -> Bool {
     and (after.state == before.state or (before.state == :starting and after.state == :running))
 }
 
-fn Station.protect(edit self) {
+// `earlier` is the grid's frequency from before the machines moved.
+fn Station.protect(edit self, earlier: Microhertz) {
   spec panel = (old self).meters()
+  spec rise = panel.frequency - earlier
 
-  claim has_shed(old self, panel, self)
+  claim has_shed(old self, panel, rise, self)
   claim has_judged_generators(old self, panel, self)
-  claim has_recorded(old self, panel, self)
+  claim has_recorded(old self, panel, rise, self)
   claim changes_only_switches(old self, self)
   claim is_accounted_for(old self, self)
   claim is_shed_in_order(old @neighborhoods, @neighborhoods)
@@ -523,15 +526,15 @@ fn Station.protect(edit self) {
   prove every i in 0..outputs.size { panel.generators[i].watts == outputs[i] }
   prove if blackout is some(entry) { has_readings(entry, panel.frequency, panel.load_watts) }
 
-  @shed()
+  @shed(earlier)
   spec shed = @account[known..]
   prove shed.size <= 1
   prove every trip in shed {
-    trip.event is :neighborhood_shed(_) and is_owed(before, panel, before, trip)
+    trip.event is :neighborhood_shed(_) and is_owed(before, panel, rise, before, trip)
   }
 
   prove every trip: Trip {
-    if trip.event is :neighborhood_shed(_) and is_owed(before, panel, before, trip) {
+    if trip.event is :neighborhood_shed(_) and is_owed(before, panel, rise, before, trip) {
       shed.has(trip)
     }
   }
@@ -541,13 +544,14 @@ fn Station.protect(edit self) {
   @record_if_dark(blackout)
   spec dark = @account[listed..]
   prove every trip: Trip {
-    dark.has(trip) == (trip.event == :blackout and is_owed(before, panel, self, trip))
+    dark.has(trip) == (trip.event == :blackout and is_owed(before, panel, rise, self, trip))
   }
 }
 
-fn Station.shed(edit self) {
+fn Station.shed(edit self, earlier: Microhertz) {
   live = grid.rotor(@generators)
-  index = @shed_relay.observe(live, @neighborhoods) else return
+  is_recovering = live is some(rotor) and @settings.is_recovering(earlier, rotor.speed)
+  index = @shed_relay.observe(live, is_recovering, @neighborhoods) else return
   @account.push(Trip {
     tick: @tick,
     event: :neighborhood_shed(index),

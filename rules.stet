@@ -1,6 +1,7 @@
 // What a step or a command has to do, in the words that the station's claims use. In each rule,
 // `before` is the station as the call found it, and `panel` is what the meters showed just before
-// anything tripped. For a step, that's once the machines have moved.
+// anything tripped. For a step, that's once the machines have moved, and `rise` is the panel's
+// frequency less the one that the meters showed just before the step.
 
 part of atoll
 
@@ -17,7 +18,7 @@ spec fn is_read_between(before: Station, panel: Meters, after: Station) -> Bool 
     }
 }
 
-// `rise` is the panel's frequency, less the one that the meters showed just before the step.
+// Whether the frequency is rising fast enough, and soon enough for the generators' relays.
 spec fn is_recovering(settings: Settings, panel: Meters, rise: Int) -> Bool {
   limit = settings.protection.underfrequency
   settings.recovery_rate != 0
@@ -25,25 +26,30 @@ spec fn is_recovering(settings: Settings, panel: Meters, rise: Int) -> Bool {
     and panel.frequency + rise * limit.ticks.floor_div(2) >= limit.frequency
 }
 
-// Whether the tick is a bad one for the shedding relay.
+// Whether the grid is below the shedding limit, with some neighborhood left to shed.
 spec fn is_low(before: Station, panel: Meters) -> Bool {
   panel.is_live
     and panel.frequency < before.settings.shedding.frequency
     and before.neighborhoods.any(place => place.feeder == :closed)
 }
 
-spec fn must_shed(before: Station, panel: Meters, neighborhood: Int) -> Bool {
-  before.shed_relay.timer.is_due(is_low(before, panel))
+// Whether the tick is a bad one for the shedding relay.
+spec fn is_bad_tick(before: Station, panel: Meters, rise: Int) -> Bool {
+  is_low(before, panel) and not is_recovering(before.settings, panel, rise)
+}
+
+spec fn must_shed(before: Station, panel: Meters, rise: Int, neighborhood: Int) -> Bool {
+  before.shed_relay.timer.is_due(is_bad_tick(before, panel, rise))
     and is_next(before.neighborhoods, neighborhood)
 }
 
 // The shedding relay has counted this tick once, and a switch has moved just if it had to.
-spec fn has_shed(before: Station, panel: Meters, after: Station) -> Bool {
-  after.shed_relay.timer.has_counted(before.shed_relay.timer, is_low(before, panel))
+spec fn has_shed(before: Station, panel: Meters, rise: Int, after: Station) -> Bool {
+  after.shed_relay.timer.has_counted(before.shed_relay.timer, is_bad_tick(before, panel, rise))
     and after.neighborhoods.size == before.neighborhoods.size
     and every i in 0..after.neighborhoods.size {
       after.neighborhoods[i].feeder
-        == if must_shed(before, panel, i) { :shed } else { before.neighborhoods[i].feeder }
+        == if must_shed(before, panel, rise, i) { :shed } else { before.neighborhoods[i].feeder }
     }
 }
 
@@ -78,13 +84,13 @@ spec fn changes_only_switches(before: Station, after: Station) -> Bool {
 }
 
 // Whether the step has to add this entry to the account.
-spec fn is_owed(before: Station, panel: Meters, after: Station, trip: Trip) -> Bool {
+spec fn is_owed(before: Station, panel: Meters, rise: Int, after: Station, trip: Trip) -> Bool {
   if trip.tick != panel.tick { return false }
 
   match trip.event {
     :neighborhood_shed(index) => {
       meter = panel.neighborhoods.get(index) else return false
-      must_shed(before, panel, index) and has_readings(trip, panel.frequency, meter.watts)
+      must_shed(before, panel, rise, index) and has_readings(trip, panel.frequency, meter.watts)
     }
     :generator_tripped(details) => {
       set = before.generators.get(details.generator) else return false
@@ -103,11 +109,11 @@ spec fn has_readings(trip: Trip, frequency: Int, watts: Int) -> Bool {
 }
 
 // The account has gained the entries that were owed, and no others.
-spec fn has_recorded(before: Station, panel: Meters, after: Station) -> Bool {
+spec fn has_recorded(before: Station, panel: Meters, rise: Int, after: Station) -> Bool {
   if after.account.size < before.account.size { return false }
 
   added = after.account[before.account.size..]
-  every trip: Trip { added.has(trip) == is_owed(before, panel, after, trip) }
+  every trip: Trip { added.has(trip) == is_owed(before, panel, rise, after, trip) }
 }
 
 spec fn is_beyond_limit(trip: Trip, station: Station) -> Bool {

@@ -1,7 +1,7 @@
 import ./fridges { SurgeSpec }
 import ./protection { FrequencyLimit, PowerLimit, ProtectionSpec }
 import ./synchronizing { SyncWindow }
-import ./units { Nominal, degree, hertz, ticks_per_second }
+import ./units { Microhertz, Nominal, degree, hertz, ticks_per_second }
 
 pub type RecoveryRate = Int where 0 <= it <= 100 * hertz
 
@@ -45,4 +45,13 @@ export fn Settings.typical(nominal: Nominal) -> Settings {
 pub fn Settings.allow_nominal(self) -> Bool {
   @protection.underfrequency.frequency <= @nominal <= @protection.overspeed.frequency
     and @shedding.frequency <= @nominal
+}
+
+// Whether the grid is recovering, in a tick that has taken it from `earlier` to `frequency`.
+pub fn Settings.is_recovering(self, earlier: Microhertz, frequency: Microhertz) -> Bool {
+  rise = frequency - earlier
+  low = @protection.underfrequency
+  @recovery_rate > 0
+    and rise * ticks_per_second >= @recovery_rate
+    and frequency + rise * (low.ticks / 2) >= low.frequency
 }

@@ -44,9 +44,15 @@ pub fn ShedRelay.new(limit: FrequencyLimit) -> ShedRelay {
 
 // Call this once a tick, with the grid or none if it's dead. Returns the neighborhood that has to
 // go now. The timer then counts afresh, which gives the engines time to recover before the next.
-pub fn ShedRelay.observe(edit self, grid: Rotor?, neighborhoods: [Neighborhood]) -> Int? {
+pub fn ShedRelay.observe(
+  edit self,
+  grid: Rotor?,
+  is_recovering: Bool,
+  neighborhoods: [Neighborhood],
+) -> Int? {
   spec is_bad = grid is some(live)
     and live.speed < (old @below)
+    and not is_recovering
     and neighborhoods.any(place => place.feeder == :closed)
 
   claim (result is not none) == (old @timer).is_due(is_bad)
@@ -55,6 +61,6 @@ pub fn ShedRelay.observe(edit self, grid: Rotor?, neighborhoods: [Neighborhood])
   claim @below == old @below
 
   is_low = grid is some(live) and live.speed < @below
-  candidate = if is_low { next_to_shed(neighborhoods) } else { none }
+  candidate = if is_low and not is_recovering { next_to_shed(neighborhoods) } else { none }
   if @timer.observe(candidate is not none) { candidate } else { none }
 }

@@ -49,3 +49,26 @@ test "the clinic stays on once shedding the village has turned the grid around" 
   expect_shed_at(station, [tick])
   expect hertz_of(station.trips()[1]) == frequency and station.meters().load_watts == 18_000
 }
+
+test "with a recovery rate of 0, the grid never counts as recovering" {
+  station = after_loss([200, 120], [220, 18], Settings { ..typical, recovery_rate: 0 })
+  expect_shed_at(station, [7033, 7053])
+}
+
+test "a slow rise goes on shedding" {
+  station = after_loss([200, 120], [10, 20, 90, 18])
+  expect_shed_at(station, [7069, 7089])
+  expect station.meters().load_watts == 108_000
+}
+
+test "a deep dip goes on shedding, if its rise would come too late for the generators" {
+  station = after_loss([250, 80], [60, 60, 60, 20, 30, 18])
+  expect_shed_at(station, [7026, 7046, 7066, 7086])
+  expect hertz_of(station.trips()[4]) == "38.16" and station.meters().load_watts == 48_000
+}
+
+test "a deep dip stops shedding, if its rise is fast enough for the generators" {
+  station = after_loss([250, 80], [80, 80, 25, 30, 18])
+  expect_shed_at(station, [7027, 7047])
+  expect station.meters().load_watts == 73_000
+}
