@@ -82,7 +82,7 @@ These hold for the calls that C makes, on any station, at 50 or 60 Hz. The claim
 - A timer trips exactly when its set number of consecutive ticks have been bad, counting from when it last tripped.
 - A step trips a generator exactly when one of its timers trips, or it's on the grid below half speed. It takes none off the grid otherwise.
 
-**Shedding.** A step disconnects a neighborhood exactly when the shedding timer trips, and then just the one that's next in the configured order. It never sheds at the nominal frequency or above, or in a tick in which the grid is recovering, and never an essential neighborhood while an ordinary one is still on. No command sheds one.
+**Shedding.** A step disconnects a neighborhood exactly when the shedding timer trips, and then just the one that's next in the configured order. It never sheds at the nominal frequency or above, or in a tick in which the grid is recovering, and never an essential neighborhood while an ordinary one is still on. A low tick always counts toward shedding if the frequency isn't rising, or the recovery rate is 0. No command sheds one.
 
 **The account.**
 - It's in order of time, and old entries never change.

@@ -445,6 +445,11 @@ export fn Station.step(edit self) {
     }
   }
 
+  // A low grid that's sinking or stuck is never let off, and nor is any if the recovery rate is 0.
+  claim if is_low(old self, panel) and (rise <= 0 or @settings.recovery_rate == 0) {
+    @shed_relay.timer.has_counted((old @shed_relay).timer, true)
+  }
+
   // No generator is left on the grid below half speed, and none leaves it without a trip.
   claim every i, set in @generators {
     if (old @generators)[i].state == :online {

@@ -72,3 +72,10 @@ test "a deep dip stops shedding, if its rise is fast enough for the generators" 
   expect_shed_at(station, [7027, 7047])
   expect station.meters().load_watts == 73_000
 }
+
+test "a generator's own relay takes no notice of recovery" {
+  station = after_loss([180, 60], [60, 20, 40, 30, 60, 18])
+  expect events(station)[6..] == [tripped(1, :underfrequency), :blackout]
+  expect station.trips()[6].tick == 7218 and hertz_of(station.trips()[6]) == "42.01"
+  expect station.meters().neighborhoods[5].feeder == :closed
+}
