@@ -86,6 +86,22 @@ static void test_a_setup_out_of_range_can_be_survived(void) {
   atoll_free_heap(&heap);
 }
 
+static void test_the_recovery_rate_has_its_range(void) {
+  const int64_t top = 100 * atoll_hertz, rates[] = {-1, 0, top, top + 1};
+  atoll_Settings settings = atoll_Settings_typical(50 * atoll_hertz);
+  atoll_EngineSpecSlice generators = {NULL, 0};
+  atoll_NeighborhoodSpecSlice neighborhoods = {NULL, 0};
+  EXPECT(settings.recovery_rate == 750000);
+
+  for (size_t i = 0; i < sizeof rates / sizeof *rates; i++) {
+    settings.recovery_rate = rates[i];
+    atoll_Heap heap = {0};
+    bool has_panicked = atoll_TRY(&heap, atoll_Station_new(&settings, generators, neighborhoods)) == atoll_PANICKED;
+    EXPECT(has_panicked == (rates[i] < 0 || rates[i] > top));
+    atoll_free_heap(&heap);
+  }
+}
+
 // A thousand of the largest generators meet a thousand of the largest surges.
 static void test_the_largest_station(void) {
   enum { COUNT = atoll_max_count, WATTS = atoll_max_watts, DAY = 24 * 3600 * atoll_ticks_per_second };
@@ -130,5 +146,6 @@ int main(void) {
   test_wild_numbers_are_refused();
   test_the_account_reaches_c();
   test_a_setup_out_of_range_can_be_survived();
+  test_the_recovery_rate_has_its_range();
   test_the_largest_station();
 }
