@@ -69,6 +69,8 @@ The generators on the grid turn as one mass, which speeds up or slows down by th
 
 Low frequency sheds one neighborhood at a time, and stops once the grid is *recovering*. That's while the frequency rises at `settings.recovery_rate` or faster, and at that pace would be within the generators' low-frequency limit in half of their delay. The typical rate is 1.5% of the nominal per second. Set it to 0 to shed however fast the frequency is rising.
 
+Recovery has a limit. It looks ahead by half of the generators' *whole* delay, even when most of that has run out, so after a very deep dip a generator can trip while the grid counts as recovering. With the typical settings, say a 180 kW and a 60 kW generator feed 60, 20, 40, 30 and 60 kW and an 18 kW clinic, and the larger one trips. All but the clinic are shed, and 2.18 s after the loss the other generator trips at 42.01 Hz, which is a blackout. With a rate of 0, the clinic is shed and the generator stays on.
+
 ## What's proved
 These hold for the calls that C makes, on any station, at 50 or 60 Hz. The claims are in atoll.stet, and rules.stet defines most of their words.
 
@@ -115,7 +117,7 @@ A step moves the machines, and then the relays judge the meters. The proofs say 
 ## What's only tested
 - The physics: running up, governing, warmup, sharing by droop, the surge and fuel rates. The frequency after a load step is compared with a floating-point solution of the same equations, at 50 and 60 Hz and for a 1 kW and a 100 kW engine, but not with a real station.
 - The `typical` settings, by drills that join, shed and set off each relay at both frequencies.
-- That stopping for a recovery saves the clinic and the other generator, by a few losses of one generator. It doesn't always, as the open question in NOTES.md shows.
+- That stopping for a recovery saves the clinic and the other generator, by a few losses of one generator. It doesn't always, as the limit under "The model" shows.
 - The C callers. test/hosts.sh runs them, with the drills and the largest station.
 
 As a check on the claims themselves, generated drills on generated stations compare every entry in the account with a plain model of the relays.
