@@ -576,7 +576,8 @@ export fn Station.meters(self) -> Meters {
     if meter.state != :online { meter.watts == 0 }
   }
 
-  claim result.is_live or result.frequency == 0
+  claim result.reserve_watts == capacity(self) - result.load_watts
+  claim result.is_live or (result.frequency == 0 and result.reserve_watts == 0)
   claim if result.is_live {
     every i, set in @generators {
       grid.is_share(result.generators[i].watts, set, @generators, result.load_watts)
@@ -601,6 +602,7 @@ export fn Station.meters(self) -> Meters {
     is_live: live is not none,
     frequency: live?.speed else 0,
     load_watts,
+    reserve_watts: grid.capacity(@generators) - load_watts,
     generators: List.filled_by(
       @generators.size,
       i => meters.of_generator(@generators[i], outputs[i], live, @settings.nominal),
@@ -618,6 +620,7 @@ spec fn shows(panel: Meters, station: Station) -> Bool {
       panel.generators[i].state == set.state
         and panel.generators[i].speed == set.rotor.speed
         and panel.generators[i].set_speed == set.engine.set_speed
+        and panel.generators[i].available_watts == set.engine.available_watts()
         and panel.generators[i].fuel_ml_per_hour == set.fuel_ml_per_hour()
         and panel.generators[i].fuel_used_ml == set.engine.fuel_used_ml()
         and (set.state != :online or panel.frequency == set.rotor.speed)

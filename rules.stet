@@ -18,6 +18,14 @@ spec fn is_read_between(before: Station, panel: Meters, after: Station) -> Bool 
     }
 }
 
+// Each generator on the grid counts for the lesser of its rating and what it can give now.
+spec fn capacity(station: Station) -> Int {
+  station.generators.sum(set => {
+    rating = set.engine.spec.rated_watts
+    if set.state == :online { min(rating, set.engine.available_watts()) } else { 0 }
+  })
+}
+
 // Whether the frequency is rising fast enough, and soon enough for the generators' relays.
 spec fn is_recovering(settings: Settings, panel: Meters, rise: Int) -> Bool {
   limit = settings.protection.underfrequency

@@ -24,6 +24,13 @@ pub fn load(neighborhoods: [Neighborhood], is_live: Bool) -> Load {
   neighborhoods.sum(place => Int(place.draw(is_live)))
 }
 
+// Returns the watts that the generators on the grid can give now, without passing their ratings.
+pub fn capacity(generators: [Generator]) -> Int {
+  require generators.size <= max_count
+
+  generators.sum(usable_watts)
+}
+
 // Returns the watts that each generator delivers. That's what its engine gives, and a share of any
 // shortfall, which comes out of the spinning masses in proportion to their inertia.
 pub fn outputs(generators: [Generator], load_watts: Load) -> List<Int> {
@@ -110,6 +117,12 @@ pub fn turn(edit generators: [Generator], load_watts: Load, nominal: Nominal) {
 
 fn shaft_watts(set: Generator) -> Int {
   if set.state == :online { set.engine.shaft_watts } else { 0 }
+}
+
+fn usable_watts(set: Generator) -> Int {
+  if set.state != :online { return 0 }
+
+  min(set.engine.spec.rated_watts, set.engine.available_watts())
 }
 
 fn inertia(set: Generator) -> Int {

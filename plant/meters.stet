@@ -52,6 +52,10 @@ pub data Meters {
   // What all the neighborhoods draw.
   load_watts: Int,
 
+  // The capacity less the load. The capacity is what the generators on the grid can give now, each
+  // up to its rating. This may be negative, and is 0 on a dead grid.
+  reserve_watts: Int,
+
   // These are in the order that the station was given them.
   generators: List<GeneratorMeters>,
   neighborhoods: List<NeighborhoodMeters>,

@@ -28,6 +28,26 @@ pub fn steady_load(kilowatts: Int) -> NeighborhoodSpec {
   }
 }
 
+// Returns a station at tick 7,000, with warm generators feeding everyone. The loads are ranked as
+// they're listed, and the last is essential.
+pub fn lit_island(kilowatts: [Int], loads: [Int], settings: Settings = typical) -> Station {
+  places = List.filled_by(loads.size, i => NeighborhoodSpec {
+    ..steady_load(loads[i]),
+    shed_rank: i,
+    is_essential: i == loads.size - 1,
+  })
+
+  var station =
+    Station.new(settings, kilowatts.map(size => EngineSpec.typical(size * 1000)), places)
+  for generator in 0..kilowatts.size { station.start(generator) }
+  run_ticks(edit station, 6000)
+  for generator in 0..kilowatts.size { station.close_breaker(generator) }
+  for generator in 0..kilowatts.size { station.set_speed(generator, settings.nominal + hertz) }
+  for place in 0..loads.size { station.connect(place) }
+  run_ticks(edit station, 1000)
+  station
+}
+
 pub fn run_ticks(edit station: Station, ticks: Int) {
   for _ in 0..ticks { station.step() }
 }

@@ -1,30 +1,14 @@
 // Trips the larger of two generators, and checks who is shed while the other one takes the load.
 
-import ./drills { events, panel, run_ticks, steady_load, tripped, typical }
+import ./drills { events, lit_island, panel, run_ticks, tripped, typical }
 import /atoll { Station }
-import /plant/engine { EngineSpec }
-import /plant/neighborhood { NeighborhoodSpec }
 import /plant/settings { Settings }
 import /plant/trips { Trip }
 import /plant/units { hertz }
 
-// Trips the first generator at tick 7,000, and returns the station 3,000 ticks later. The loads are
-// ranked as they're listed, and the last is essential.
+// Trips the first generator at tick 7,000, and returns the station 3,000 ticks later.
 fn after_loss(kilowatts: [Int], loads: [Int], settings: Settings = typical) -> Station {
-  places = List.filled_by(loads.size, i => NeighborhoodSpec {
-    ..steady_load(loads[i]),
-    shed_rank: i,
-    is_essential: i == loads.size - 1,
-  })
-
-  var station =
-    Station.new(settings, kilowatts.map(size => EngineSpec.typical(size * 1000)), places)
-  for generator in 0..2 { station.start(generator) }
-  run_ticks(edit station, 6000)
-  for generator in 0..2 { station.close_breaker(generator) }
-  for generator in 0..2 { station.set_speed(generator, settings.nominal + hertz) }
-  for place in 0..loads.size { station.connect(place) }
-  run_ticks(edit station, 1000)
+  var station = lit_island(kilowatts, loads, settings)
   station.trip(0)
   run_ticks(edit station, 3000)
   station
