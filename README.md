@@ -11,8 +11,8 @@ Build the library and the sample console, and run a drill:
 In that drill, the big generator fails, and shedding saves the clinic and the village:
 
      175.94 s  TRIP big: emergency stop, at 50.14 Hz and 95.6 kW
-     176.50 s  SHED resort, at 46.77 Hz and 30.0 kW
-     176.70 s  SHED harbor, at 46.81 Hz and 45.0 kW
+     176.50 s  SHED resort: low frequency, at 46.77 Hz and 30.0 kW
+     176.70 s  SHED harbor: low frequency, at 46.81 Hz and 45.0 kW
 
 You can also type to `dist/console`. Any word that isn't a command lists them. To ship the library, write `release` in place of `build`.
 

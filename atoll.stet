@@ -16,7 +16,7 @@ import ./plant/refusal { Refusal }
 import ./plant/settings { Settings }
 import ./plant/shedding { ShedRelay, is_next }
 import ./plant/synchronizing { is_close_enough }
-import ./plant/trips { Trip, is_in_order, names_generator }
+import ./plant/trips { Trip, is_in_order, names_generator, names_neighborhood }
 import ./plant/units { Microhertz, Watts, max_count }
 
 pub type BadSetup =
@@ -148,7 +148,7 @@ spec fn is_accounted_for(before: Station, after: Station) -> Bool {
         == (before.generators[i].state != :tripped and after.generators[i].state == :tripped)
     }
     and every i in 0..after.neighborhoods.size {
-      added.any(trip => trip.event == :neighborhood_shed(i))
+      added.any(trip => names_neighborhood(trip, i))
         == (before.neighborhoods[i].feeder != :shed and after.neighborhoods[i].feeder == :shed)
     }
 }
@@ -556,15 +556,15 @@ fn Station.protect(edit self, earlier: Microhertz) {
 fn Station.shed(edit self, earlier: Microhertz) {
   live = grid.rotor(@generators)
   is_recovering = live is some(rotor) and @settings.is_recovering(earlier, rotor.speed)
-  index = @shed_relay.observe(live, is_recovering, @neighborhoods) else return
+  shed = @shed_relay.observe(live, is_recovering, @neighborhoods) else return
   @account.push(Trip {
     tick: @tick,
-    event: :neighborhood_shed(index),
+    event: :neighborhood_shed(shed),
     frequency: live?.speed else never,
-    watts: @neighborhoods[index].demand(),
+    watts: @neighborhoods[shed.neighborhood].demand(),
   })
 
-  @neighborhoods[index].feeder = :shed
+  @neighborhoods[shed.neighborhood].feeder = :shed
 }
 
 // Reads every meter on the panel.

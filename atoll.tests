@@ -6,7 +6,7 @@ import random
 import ./plant/meters { GeneratorMeters }
 import ./plant/protection { FrequencyLimit, PowerLimit, ProtectionSpec }
 import ./plant/synchronizing { SyncWindow }
-import ./plant/trips { Cause, Event, GeneratorTrip }
+import ./plant/trips { Cause, Event, GeneratorTrip, Shed }
 import ./plant/units { degree, hertz, ticks_per_second }
 
 type Setup { settings: Settings, engines: List<EngineSpec>, places: List<NeighborhoodSpec> }
@@ -155,7 +155,8 @@ fn Model.expected_trips(edit self, earlier: Meters, panel: Meters) -> List<Trip>
   is_bad = is_low and not @is_recovering(earlier, panel)
   if @is_due("shedding", is_bad, limit.ticks) and next is some(index) {
     watts = panel.neighborhoods[index].watts
-    expected.push(entry(panel, :neighborhood_shed(index), panel.frequency, watts))
+    event = Event.neighborhood_shed(Shed { neighborhood: index, cause: :underfrequency })
+    expected.push(entry(panel, event, panel.frequency, watts))
   }
 
   var survivors = 0

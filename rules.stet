@@ -96,9 +96,11 @@ spec fn is_owed(before: Station, panel: Meters, rise: Int, after: Station, trip:
   if trip.tick != panel.tick { return false }
 
   match trip.event {
-    :neighborhood_shed(index) => {
-      meter = panel.neighborhoods.get(index) else return false
-      must_shed(before, panel, rise, index) and has_readings(trip, panel.frequency, meter.watts)
+    :neighborhood_shed(details) => {
+      meter = panel.neighborhoods.get(details.neighborhood) else return false
+      must_shed(before, panel, rise, details.neighborhood)
+        and details.cause == :underfrequency
+        and has_readings(trip, panel.frequency, meter.watts)
     }
     :generator_tripped(details) => {
       set = before.generators.get(details.generator) else return false

@@ -1,7 +1,7 @@
-  10.27 s  SHED resort, at 41.17 Hz and 89.0 kW
-  10.47 s  SHED harbor, at 37.18 Hz and 115.7 kW
-  10.67 s  SHED village, at 35.86 Hz and 101.3 kW
-  10.87 s  SHED clinic, at 36.75 Hz and 26.0 kW
+  10.27 s  SHED resort: low frequency, at 41.17 Hz and 89.0 kW
+  10.47 s  SHED harbor: low frequency, at 37.18 Hz and 115.7 kW
+  10.67 s  SHED village: low frequency, at 35.86 Hz and 101.3 kW
+  10.87 s  SHED clinic: low frequency, at 36.75 Hz and 26.0 kW
   20.00 s  50.00 Hz, 0.0 kW
   big      stopped     0.0 kW     0 rpm    0% warm    0.0 L/h    0.00 L used
   small    online      0.0 kW  1500 rpm   33% warm    3.0 L/h    0.03 L used

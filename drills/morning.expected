@@ -15,8 +15,8 @@ Can't close small: it's out of phase with the grid.
   harbor   on         45.0 kW
   resort   on         60.0 kW
  175.94 s  TRIP big: emergency stop, at 50.14 Hz and 95.6 kW
- 176.50 s  SHED resort, at 46.77 Hz and 30.0 kW
- 176.70 s  SHED harbor, at 46.81 Hz and 45.0 kW
+ 176.50 s  SHED resort: low frequency, at 46.77 Hz and 30.0 kW
+ 176.70 s  SHED harbor: low frequency, at 46.81 Hz and 45.0 kW
  190.94 s  49.80 Hz, 78.0 kW
   big      TRIPPED     0.0 kW   942 rpm   97% warm    0.0 L/h    1.29 L used
   small    online     78.0 kW  1494 rpm  100% warm   22.5 L/h    0.29 L used

@@ -4,6 +4,7 @@ import ./neighborhood { Neighborhood }
 import ./protection { FrequencyLimit }
 import ./rotor { Rotor }
 import ./timer { Timer }
+import ./trips { Shed }
 import ./units { Microhertz }
 
 // Whether the neighborhood at `a` has to go before the one at `b`.
@@ -49,7 +50,7 @@ pub fn ShedRelay.observe(
   grid: Rotor?,
   is_recovering: Bool,
   neighborhoods: [Neighborhood],
-) -> Int? {
+) -> Shed? {
   spec is_bad = grid is some(live)
     and live.speed < (old @below)
     and not is_recovering
@@ -57,10 +58,15 @@ pub fn ShedRelay.observe(
 
   claim (result is not none) == (old @timer).is_due(is_bad)
   claim @timer.has_counted(old @timer, is_bad)
-  claim if result is some(index) { is_bad and is_next(neighborhoods, index) }
+  claim if result is some(shed) {
+    is_bad and is_next(neighborhoods, shed.neighborhood) and shed.cause == :underfrequency
+  }
+
   claim @below == old @below
 
   is_low = grid is some(live) and live.speed < @below
   candidate = if is_low and not is_recovering { next_to_shed(neighborhoods) } else { none }
-  if @timer.observe(candidate is not none) { candidate } else { none }
+  if not @timer.observe(candidate is not none) { return none }
+
+  Shed { neighborhood: try candidate, cause: :underfrequency }
 }

@@ -19,10 +19,17 @@ pub type Cause =
 
 pub data GeneratorTrip { generator: Int, cause: Cause }
 
+pub type ShedCause =
+  // The grid was too slow and not recovering, for too long.
+  | underfrequency
+  // Some generator was beyond its overload limit, for too long.
+  | overload
+
+pub data Shed { neighborhood: Int, cause: ShedCause }
+
 pub type Event =
   | generator_tripped(GeneratorTrip)
-  // Low frequency disconnected the neighborhood at this position.
-  | neighborhood_shed(Int)
+  | neighborhood_shed(Shed)
   // The last generator left the grid, whether it tripped or its breaker was opened.
   | blackout
 
@@ -39,6 +46,10 @@ pub data Trip {
 
 pub spec fn names_generator(trip: Trip, generator: Int) -> Bool {
   trip.event is :generator_tripped(details) and details.generator == generator
+}
+
+pub spec fn names_neighborhood(trip: Trip, neighborhood: Int) -> Bool {
+  trip.event is :neighborhood_shed(details) and details.neighborhood == neighborhood
 }
 
 // The order of one call's entries. No event comes before itself, and one call sheds only once.

@@ -5,7 +5,7 @@ import /plant/engine { EngineSpec }
 import /plant/meters { GeneratorMeters }
 import /plant/neighborhood { NeighborhoodSpec }
 import /plant/settings { Settings }
-import /plant/trips { Cause, Event, GeneratorTrip }
+import /plant/trips { Cause, Event, GeneratorTrip, Shed, ShedCause }
 import /plant/units { hertz, ticks_per_second }
 
 pub const typical = Settings.typical(50 * hertz)
@@ -87,4 +87,8 @@ pub fn events(station: Station) -> List<Event> { station.trips().map(trip => tri
 
 pub fn tripped(generator: Int, cause: Cause) -> Event {
   :generator_tripped(GeneratorTrip { generator, cause })
+}
+
+pub fn shed(neighborhood: Int, cause: ShedCause) -> Event {
+  :neighborhood_shed(Shed { neighborhood, cause })
 }

@@ -1,6 +1,6 @@
 // Trips the larger of two generators, and checks who is shed while the other one takes the load.
 
-import ./drills { events, lit_island, panel, run_ticks, tripped, typical }
+import ./drills { events, lit_island, panel, run_ticks, shed, tripped, typical }
 import /atoll { Station }
 import /plant/settings { Settings }
 import /plant/trips { Trip }
@@ -19,7 +19,7 @@ fn expect_shed_at(station: Station, ticks: [Int]) {
   expect events(station)[0] == tripped(0, :emergency_stop)
   expect station.trips()[1..].map(trip => trip.tick) == ticks
   for place in 0..ticks.size {
-    expect events(station)[1 + place] == :neighborhood_shed(place)
+    expect events(station)[1 + place] == shed(place, :underfrequency)
   }
 
   expect panel(station, 1).state == :online

@@ -1,8 +1,9 @@
-import ./drills { bring_online, panel, run_seconds, run_ticks, station_of, steady_load, typical }
+import ./drills {
+  bring_online, panel, run_seconds, run_ticks, shed, station_of, steady_load, typical,
+}
 import /atoll { Station }
 import /plant/engine { EngineSpec }
 import /plant/neighborhood { NeighborhoodSpec }
-import /plant/trips { Event }
 import /plant/units { hertz }
 
 fn is_near(value: Int, expected: Int, tolerance: Int) -> Bool {
@@ -112,8 +113,7 @@ test "the surge grows while a neighborhood is shed, from the tick after it went"
   run_ticks(edit station, 1000)
   station.set_demand(0, 200_000)
   run_ticks(edit station, 29)
-  expect station.trips().map(trip => (trip.event, trip.tick))
-    == [(Event.neighborhood_shed(0), 7029)]
+  expect station.trips().map(trip => (trip.event, trip.tick)) == [(shed(0, :underfrequency), 7029)]
 
   station.set_demand(0, 0)
   run_ticks(edit station, 15_000)

@@ -1,5 +1,5 @@
 import ./drills {
-  bring_online, events, run_seconds, run_ticks, station_of, steady_load, tripped, typical,
+  bring_online, events, run_seconds, run_ticks, shed, station_of, steady_load, tripped, typical,
 }
 import /atoll { Station }
 import /plant/engine { EngineSpec }
@@ -22,14 +22,14 @@ fn slow_grid(places: [NeighborhoodSpec], settings: Settings = typical) -> Statio
   station
 }
 
-fn shed(places: [Int]) -> List<Event> { places.map(place => Event.neighborhood_shed(place)) }
+fn in_turn(places: [Int]) -> List<Event> { places.map(place => shed(place, :underfrequency)) }
 
 test "neighborhoods go by rank, then by position, and essential ones last" {
   var station =
     slow_grid([ranked(-5, true), ranked(7), ranked(2), ranked(-9, true), ranked(7), ranked(3)])
   start = station.meters().tick
   run_seconds(edit station, 10)
-  expect events(station) == shed([2, 5, 1, 4, 3, 0])
+  expect events(station) == in_turn([2, 5, 1, 4, 3, 0])
   expect station.trips().map(trip => trip.tick - start) == [20, 40, 60, 80, 100, 120]
   expect station.trips().all(trip => trip.watts == 1000 and trip.frequency < 47_500_000)
   expect station.meters().neighborhoods.all(meter => meter.feeder == :shed)
@@ -41,7 +41,7 @@ test "one that's off is skipped, and one that's switched back on goes again befo
   run_ticks(edit station, 30)
   station.connect(2)
   run_seconds(edit station, 10)
-  expect events(station) == shed([2, 2, 0])
+  expect events(station) == in_turn([2, 2, 0])
 }
 
 test "a dead grid sheds nothing" {
@@ -76,7 +76,7 @@ test "when a generator trips, shedding saves the rest of the island" {
 
   station.trip(1)
   run_seconds(edit station, 60)
-  expect events(station) == [tripped(1, :emergency_stop), :neighborhood_shed(1)]
+  expect events(station) == [tripped(1, :emergency_stop), shed(1, :underfrequency)]
   expect station.meters().load_watts == 70_000 and station.meters().frequency > 49 * hertz
 }
 
@@ -85,5 +85,5 @@ test "within a tick, a neighborhood is listed before a generator, and a blackout
   settings.protection.overload.ticks = 20
   var station = slow_grid([steady_load(106)], settings)
   run_seconds(edit station, 1)
-  expect events(station) == [:neighborhood_shed(0), tripped(0, :overload), :blackout]
+  expect events(station) == [shed(0, :underfrequency), tripped(0, :overload), :blackout]
 }

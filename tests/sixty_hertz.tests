@@ -1,7 +1,7 @@
 // Runs a 60 Hz station through everything that depends on the nominal. Each figure is worked out by
 // hand, and differs from the one at 50 Hz.
 
-import ./drills { bring_online, events, panel, run_seconds, run_ticks, station_of, tripped }
+import ./drills { bring_online, events, panel, run_seconds, run_ticks, shed, station_of, tripped }
 import /atoll { Station }
 import /plant/meters { Meters }
 import /plant/protection { FrequencyLimit }
@@ -108,7 +108,7 @@ test "at 60 Hz, a grid that's held below 57 Hz sheds a neighborhood every 20 tic
 
   all_shed = [0, 1, 2].map(place => Trip {
     tick: 1020 + 20 * place,
-    event: :neighborhood_shed(place),
+    event: shed(place, :underfrequency),
     frequency,
     watts: 0,
   })
@@ -125,7 +125,7 @@ test "at 60 Hz, when a generator trips, shedding saves the rest of the island" {
   station.trip(1)
   last_good = run_until(edit station, meters => meters.frequency < 57 * hertz)
   run_seconds(edit station, 60)
-  expect events(station) == [tripped(1, :emergency_stop), :neighborhood_shed(0)]
+  expect events(station) == [tripped(1, :emergency_stop), shed(0, :underfrequency)]
   expect station.trips()[1].tick == last_good + 20 and station.trips()[1].watts == 60_000
   expect (station.meters().frequency - 59_880_000).abs() <= 100
 }

@@ -135,7 +135,9 @@ static void test_the_largest_station(void) {
   run_seconds(station, 10);
   atoll_TripSlice trips = atoll_Station_trips(station);
   EXPECT(trips.size == 4 + COUNT + 1);
-  EXPECT(trips.data[0].event.kind == atoll_Event_neighborhood_shed && trips.data[0].event.neighborhood_shed == COUNT - 1);
+  EXPECT(trips.data[0].event.kind == atoll_Event_neighborhood_shed);
+  EXPECT(trips.data[0].event.neighborhood_shed.neighborhood == COUNT - 1);
+  EXPECT(trips.data[0].event.neighborhood_shed.cause == atoll_ShedCause_underfrequency);
   EXPECT(trips.data[4].event.generator_tripped.cause == atoll_Cause_stall);
   EXPECT(trips.data[trips.size - 1].event.kind == atoll_Event_blackout);
   atoll_drop_Station(station);

@@ -30,6 +30,9 @@ static const char *const causes[] = {
   [atoll_Cause_underfrequency] = "low frequency", [atoll_Cause_overspeed] = "overspeed",
   [atoll_Cause_stall] = "stall", [atoll_Cause_emergency_stop] = "emergency stop",
 };
+static const char *const shed_causes[] = {
+  [atoll_ShedCause_underfrequency] = "low frequency", [atoll_ShedCause_overload] = "overload",
+};
 static const char *const refusals[] = {
   [atoll_Refusal_no_such_generator] = "there's no such generator",
   [atoll_Refusal_no_such_neighborhood] = "there's no such place",
@@ -92,7 +95,7 @@ static void print_trip(const atoll_Trip *trip) {
   if (event->kind == atoll_Event_generator_tripped) {
     printf("TRIP %s: %s", generator_names[event->generator_tripped.generator], causes[event->generator_tripped.cause]);
   } else if (event->kind == atoll_Event_neighborhood_shed) {
-    printf("SHED %s", place_names[event->neighborhood_shed]);
+    printf("SHED %s: %s", place_names[event->neighborhood_shed.neighborhood], shed_causes[event->neighborhood_shed.cause]);
   } else {
     printf("BLACKOUT");
   }
