@@ -16,7 +16,7 @@ import ./plant/refusal { Refusal }
 import ./plant/settings { Settings }
 import ./plant/shedding { ShedRelay, is_next }
 import ./plant/synchronizing { is_close_enough }
-import ./plant/trips { Trip, is_in_order, names_generator, names_neighborhood }
+import ./plant/trips { ShedCause, Trip, is_in_order, names_generator, names_neighborhood }
 import ./plant/units { Microhertz, Watts, max_count }
 
 pub type BadSetup =
@@ -37,8 +37,7 @@ pub type Station {
 }
   claim @generators.size <= max_count and @neighborhoods.size <= max_count
   // Every relay has the limit and the delay that the settings give it.
-  claim @shed_relay.below == @settings.shedding.frequency
-    and @shed_relay.timer.limit == @settings.shedding.ticks
+  claim @shed_relay.is_set_to(@settings.shedding, @settings.overload_shedding_ticks)
   claim every set in @generators {
     set.relays.are_set_to(@settings.protection, @settings.nominal)
   }
@@ -189,7 +188,7 @@ export fn Station.new(
 
   claim if succeeds {
     result.tick == 0
-      and result.shed_relay.timer.history.is_empty()
+      and result.shed_relay.has_seen_nothing()
       and result.generators.size == generators.size
       and every i in 0..generators.size {
         result.generators[i].state == :stopped
@@ -207,7 +206,7 @@ export fn Station.new(
     settings,
     generators: generators.map(spec => Generator.new(spec, settings)),
     neighborhoods: neighborhoods.map(spec => Neighborhood.new(spec, settings.surge)),
-    shed_relay: ShedRelay.new(settings.shedding),
+    shed_relay: ShedRelay.new(settings.shedding, settings.overload_shedding_ticks),
   }
 }
 
@@ -347,7 +346,7 @@ export fn Station.reset(edit self, generator: Int) fails Refusal {
   set.reset()
 }
 
-// Switches a neighborhood on, including one that low frequency has disconnected.
+// Switches a neighborhood on, including one that has been shed.
 export fn Station.connect(edit self, neighborhood: Int) fails Refusal {
   claim succeeds == (0 <= neighborhood < @neighborhoods.size)
   claim succeeds or fails :no_such_neighborhood
@@ -395,6 +394,7 @@ export fn Station.step(edit self) {
   spec moved = (old self).moved()
   spec panel = moved.meters()
   spec rise = panel.frequency - (old self).meters().frequency
+  spec cause = shed_cause(old self, panel, rise)
 
   claim is_read_between(old self, panel, self)
   claim has_shed(old self, panel, rise, self)
@@ -424,22 +424,28 @@ export fn Station.step(edit self) {
     }
   }
 
-  // Nobody is shed while a generator that feeds them is turning at the nominal or faster.
+  // Nobody is shed for overload if that's switched off, or while every generator is within its
+  // limit.
+  claim if cause == :overload {
+    @settings.overload_shedding_ticks > 0 and is_overloaded_tick(old self, panel)
+  }
+
+  // Otherwise, nobody is shed while a generator that feeds them is at the nominal or faster.
   claim every i in 0..@neighborhoods.size {
-    if @neighborhoods[i].feeder != (old @neighborhoods)[i].feeder {
+    if @neighborhoods[i].feeder != (old @neighborhoods)[i].feeder and cause != :overload {
       old @is_live() and every g in 0..@generators.size {
         if (old @generators)[g].state == :online { @generators[g].rotor.speed < @settings.nominal }
       }
     }
   }
 
-  // Nobody is shed in a tick in which the grid is recovering.
-  claim if is_recovering(@settings, panel, rise) {
+  // Nor is anybody in a tick in which the grid is recovering.
+  claim if is_recovering(@settings, panel, rise) and cause != :overload {
     every i in 0..@neighborhoods.size { @neighborhoods[i].feeder == (old @neighborhoods)[i].feeder }
   }
 
-  // A grid that has been low and not recovering for the whole delay always loses a neighborhood.
-  claim if (old @shed_relay).timer.is_due(is_bad_tick(old self, panel, rise)) {
+  // A grid that has been bad for either timer's whole delay always loses a neighborhood.
+  claim if cause is not none {
     any i in 0..@neighborhoods.size {
       (old @neighborhoods)[i].feeder == :closed and @neighborhoods[i].feeder == :shed
     }
@@ -447,7 +453,7 @@ export fn Station.step(edit self) {
 
   // A low grid that's sinking or stuck is never let off, and nor is any if the recovery rate is 0.
   claim if is_low(old self, panel) and (rise <= 0 or @settings.recovery_rate == 0) {
-    @shed_relay.timer.has_counted((old @shed_relay).timer, true)
+    @shed_relay.underfrequency.has_counted((old @shed_relay).underfrequency, true)
   }
 
   // No generator is left on the grid below half speed, and none leaves it without a trip.
@@ -531,7 +537,7 @@ fn Station.protect(edit self, earlier: Microhertz) {
   prove every i in 0..outputs.size { panel.generators[i].watts == outputs[i] }
   prove if blackout is some(entry) { has_readings(entry, panel.frequency, panel.load_watts) }
 
-  @shed(earlier)
+  @shed(earlier, outputs)
   spec shed = @account[known..]
   prove shed.size <= 1
   prove every trip in shed {
@@ -553,10 +559,13 @@ fn Station.protect(edit self, earlier: Microhertz) {
   }
 }
 
-fn Station.shed(edit self, earlier: Microhertz) {
+fn Station.shed(edit self, earlier: Microhertz, outputs: [Int]) {
+  require outputs.size == @generators.size
+
   live = grid.rotor(@generators)
   is_recovering = live is some(rotor) and @settings.is_recovering(earlier, rotor.speed)
-  shed = @shed_relay.observe(live, is_recovering, @neighborhoods) else return
+  is_overloaded = generator.is_any_overloaded(@generators, outputs)
+  shed = @shed_relay.observe(live, is_recovering, is_overloaded, @neighborhoods) else return
   @account.push(Trip {
     tick: @tick,
     event: :neighborhood_shed(shed),

@@ -6,7 +6,7 @@ import random
 import ./plant/meters { GeneratorMeters }
 import ./plant/protection { FrequencyLimit, PowerLimit, ProtectionSpec }
 import ./plant/synchronizing { SyncWindow }
-import ./plant/trips { Cause, Event, GeneratorTrip, Shed }
+import ./plant/trips { Cause, Event, GeneratorTrip, Shed, ShedCause }
 import ./plant/units { degree, hertz, ticks_per_second }
 
 type Setup { settings: Settings, engines: List<EngineSpec>, places: List<NeighborhoodSpec> }
@@ -22,6 +22,7 @@ const touchy = Settings {
     overspeed: FrequencyLimit { frequency: 53 * hertz, ticks: 5 },
   },
   shedding: FrequencyLimit { frequency: 48 * hertz, ticks: 7 },
+  overload_shedding_ticks: 13,
 }
 
 fn quick_engine(watts: Int) -> EngineSpec {
@@ -54,6 +55,7 @@ fn random_setup(edit rng: random.Rng) -> Setup {
     },
     shedding: random_limit(edit rng, nominal, -1),
     recovery_rate: [0, 1, hertz, 5 * hertz, 100 * hertz][rng.below(5)],
+    overload_shedding_ticks: if rng.below(4) == 0 { 0 } else { 1 + rng.below(25) },
   }
 
   engines = List.filled_by(1 + rng.below(3), _ => EngineSpec {
@@ -106,7 +108,7 @@ fn Model.causes(edit self, index: Int, meter: GeneratorMeters) -> List<Cause> {
   has_fuel = meter.state is not :stopped | :tripped
   is_motored = -100 * meter.watts > rating * reverse_power.percent
   rules: List<(Cause, Bool, Int)> = [
-    (:overload, is_on and 100 * meter.watts > rating * overload.percent, overload.ticks),
+    (:overload, @is_overloaded(index, meter), overload.ticks),
     (:reverse_power, is_on and is_motored, reverse_power.ticks),
     (:underfrequency, is_on and meter.speed < low.frequency, low.ticks),
     (:overspeed, has_fuel and meter.speed > high.frequency, high.ticks),
@@ -145,17 +147,35 @@ fn Model.is_recovering(self, earlier: Meters, panel: Meters) -> Bool {
   ahead >= low.frequency
 }
 
+fn Model.is_overloaded(self, index: Int, meter: GeneratorMeters) -> Bool {
+  percent = @setup.settings.protection.overload.percent
+  meter.state == :online and 100 * meter.watts > @setup.engines[index].rated_watts * percent
+}
+
+// Returns why a neighborhood has to go in this tick, or none if nobody does.
+fn Model.why_shed(edit self, earlier: Meters, panel: Meters) -> ShedCause? {
+  Settings { shedding: limit, overload_shedding_ticks: delay, .. } = @setup.settings
+  is_anyone_on = @next_to_go(panel) is not none
+  is_low = panel.is_live and panel.frequency < limit.frequency and is_anyone_on
+  is_bad = is_low and not @is_recovering(earlier, panel)
+  for_frequency = @is_due("low-frequency shedding", is_bad, limit.ticks)
+
+  var is_overloaded = false
+  for index, meter in panel.generators {
+    if is_anyone_on and @is_overloaded(index, meter) { is_overloaded = true }
+  }
+
+  for_overload = delay > 0 and @is_due("overload shedding", is_overloaded, delay)
+  if for_frequency { :underfrequency } else if for_overload { :overload } else { none }
+}
+
 // Returns what has to be recorded for a tick in which the relays saw `panel`. The meters showed
 // `earlier` just before it.
 fn Model.expected_trips(edit self, earlier: Meters, panel: Meters) -> List<Trip> {
   var expected = List<Trip>()
-  limit = @setup.settings.shedding
-  next = @next_to_go(panel)
-  is_low = panel.is_live and panel.frequency < limit.frequency and next is not none
-  is_bad = is_low and not @is_recovering(earlier, panel)
-  if @is_due("shedding", is_bad, limit.ticks) and next is some(index) {
+  if @why_shed(earlier, panel) is some(cause) and @next_to_go(panel) is some(index) {
     watts = panel.neighborhoods[index].watts
-    event = Event.neighborhood_shed(Shed { neighborhood: index, cause: :underfrequency })
+    event = Event.neighborhood_shed(Shed { neighborhood: index, cause })
     expected.push(entry(panel, event, panel.frequency, watts))
   }
 
@@ -280,13 +300,13 @@ test "any station agrees with the model" (seed: u64, drill: [(Action, Pause)]) {
 
 test "random stations reach every kind of entry, at both frequencies" {
   var rng = random.new(1), reached = Set<(Int, Text)>()
-  for _ in 0..200 {
+  for _ in 0..500 {
     setup = random_setup(edit rng)
     drill = List.filled_by(12, _ => (random_action(edit rng), Pause(rng.below(12))))
     for trip in checked_drill(setup, drill).trips() {
       kind = match trip.event {
         :generator_tripped(details) => details.cause.name
-        :neighborhood_shed(_) => "shed"
+        :neighborhood_shed(details) => "shed for {details.cause.name}"
         :blackout => "blackout"
       }
 
@@ -294,7 +314,7 @@ test "random stations reach every kind of entry, at both frequencies" {
     }
   }
 
-  expect reached.size == 2 * (Cause.all.size + 2)
+  expect reached.size == 2 * (Cause.all.size + ShedCause.all.size + 1)
 }
 
 fn drill_causes(cause: Cause, actions: [Action]) -> Bool {

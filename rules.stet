@@ -41,19 +41,35 @@ spec fn is_low(before: Station, panel: Meters) -> Bool {
     and before.neighborhoods.any(place => place.feeder == :closed)
 }
 
-// Whether the tick is a bad one for the shedding relay.
-spec fn is_bad_tick(before: Station, panel: Meters, rise: Int) -> Bool {
+// Whether the tick is a bad one for low-frequency shedding.
+spec fn is_slow_tick(before: Station, panel: Meters, rise: Int) -> Bool {
   is_low(before, panel) and not is_recovering(before.settings, panel, rise)
 }
 
-spec fn must_shed(before: Station, panel: Meters, rise: Int, neighborhood: Int) -> Bool {
-  before.shed_relay.timer.is_due(is_bad_tick(before, panel, rise))
-    and is_next(before.neighborhoods, neighborhood)
+// Whether the tick is a bad one for overload shedding.
+spec fn is_overloaded_tick(before: Station, panel: Meters) -> Bool {
+  percent = before.settings.protection.overload.percent
+  panel.generators.size == before.generators.size
+    and before.neighborhoods.any(place => place.feeder == :closed)
+    and any i in 0..panel.generators.size {
+      panel.generators[i].state == :online
+        and 100 * panel.generators[i].watts > before.generators[i].engine.spec.rated_watts * percent
+    }
 }
 
-// The shedding relay has counted this tick once, and a switch has moved just if it had to.
+// Why the step has to shed a neighborhood, or none if it mustn't.
+spec fn shed_cause(before: Station, panel: Meters, rise: Int) -> ShedCause? {
+  before.shed_relay.due_cause(is_slow_tick(before, panel, rise), is_overloaded_tick(before, panel))
+}
+
+spec fn must_shed(before: Station, panel: Meters, rise: Int, neighborhood: Int) -> Bool {
+  shed_cause(before, panel, rise) is not none and is_next(before.neighborhoods, neighborhood)
+}
+
+// Each shedding timer has counted this tick once, and a switch has moved just if it had to.
 spec fn has_shed(before: Station, panel: Meters, rise: Int, after: Station) -> Bool {
-  after.shed_relay.timer.has_counted(before.shed_relay.timer, is_bad_tick(before, panel, rise))
+  is_slow = is_slow_tick(before, panel, rise)
+  after.shed_relay.has_counted(before.shed_relay, is_slow, is_overloaded_tick(before, panel))
     and after.neighborhoods.size == before.neighborhoods.size
     and every i in 0..after.neighborhoods.size {
       after.neighborhoods[i].feeder
@@ -99,7 +115,7 @@ spec fn is_owed(before: Station, panel: Meters, rise: Int, after: Station, trip:
     :neighborhood_shed(details) => {
       meter = panel.neighborhoods.get(details.neighborhood) else return false
       must_shed(before, panel, rise, details.neighborhood)
-        and details.cause == :underfrequency
+        and shed_cause(before, panel, rise) == details.cause
         and has_readings(trip, panel.frequency, meter.watts)
     }
     :generator_tripped(details) => {
@@ -129,7 +145,9 @@ spec fn has_recorded(before: Station, panel: Meters, rise: Int, after: Station) 
 spec fn is_beyond_limit(trip: Trip, station: Station) -> Bool {
   limits = station.settings.protection
   match trip.event {
-    :neighborhood_shed(_) => trip.frequency < station.settings.shedding.frequency
+    // An entry for overload has the neighborhood's readings, and not the overloaded generator's.
+    :neighborhood_shed(details) =>
+      details.cause == :overload or trip.frequency < station.settings.shedding.frequency
     :generator_tripped(details) => {
       set = station.generators.get(details.generator) else return false
       rating = set.engine.spec.rated_watts

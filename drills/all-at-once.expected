@@ -9,6 +9,9 @@
   village  SHED        0.0 kW  (would draw 102.6)
   harbor   SHED        0.0 kW  (would draw 118.0)
   resort   SHED        0.0 kW  (would draw 90.0)
- 110.00 s  TRIP small: overload, at 49.87 Hz and 128.0 kW
- 110.00 s  BLACKOUT, at 49.87 Hz and 128.0 kW
+ 104.00 s  SHED village: overload, at 49.87 Hz and 110.0 kW
+ 119.00 s  SHED village: overload, at 49.40 Hz and 110.0 kW
+ 123.00 s  SHED village: overload, at 49.87 Hz and 110.0 kW
+ 125.00 s  TRIP small: overload, at 49.87 Hz and 128.0 kW
+ 125.00 s  BLACKOUT, at 49.87 Hz and 128.0 kW
 Can't start small: it has tripped, so reset it first.

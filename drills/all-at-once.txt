@@ -18,4 +18,12 @@ connect clinic
 wait 10
 demand village 95
 wait 15
+
+# Shedding saved the generator, so undo that each time, until the generator's own relay trips.
+connect village
+wait 4
+connect village
+wait 4
+connect village
+wait 4
 start small

@@ -159,6 +159,22 @@ pub spec fn is_judged(before: Generator, reading: Reading, after: Generator) -> 
     and (after.state == :tripped) == (before.state == :tripped or before.relays.is_any_due(reading))
 }
 
+// Whether any generator on the grid is beyond its overload limit.
+pub fn is_any_overloaded(generators: [Generator], outputs: [Int]) -> Bool {
+  require outputs.size == generators.size
+
+  claim result == any i in 0..generators.size {
+    generators[i].relays.is_bad(:overload, generators[i].reading(outputs[i]))
+  }
+
+  for index, set in generators {
+    rating = set.engine.spec.rated_watts
+    if set.state == :online and set.relays.is_overload(outputs[index], rating) { return true }
+  }
+
+  false
+}
+
 // Shows each generator's relays its output, and returns the trips.
 pub fn protect_all(edit generators: [Generator], outputs: [Int], tick: Int) -> List<trips.Trip> {
   require outputs.size == generators.size

@@ -10,8 +10,7 @@ pub data NeighborhoodSpec {
   // What its refrigerators draw while they're taking turns as usual.
   fridge_watts: Watts,
 
-  // Low frequency disconnects the lowest rank first, and of equal ranks, the one that's listed
-  // first.
+  // Shedding disconnects the lowest rank first, and of equal ranks, the one that's listed first.
   shed_rank: Int,
 
   // An essential neighborhood goes after every ordinary one, whatever their ranks.
@@ -23,7 +22,7 @@ pub type Feeder =
   | open
   // It's switched on, so it has power whenever the grid is live.
   | closed
-  // Low frequency has disconnected it. It stays off until the operator connects it.
+  // Shedding has disconnected it. It stays off until the operator connects it.
   | shed
 
 pub type Neighborhood {

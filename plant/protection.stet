@@ -109,6 +109,10 @@ pub fn Relays.new(limits: ProtectionSpec, nominal: Nominal) -> Relays {
   }
 }
 
+pub fn Relays.is_overload(self, watts: Int, rated_watts: RatedWatts) -> Bool {
+  watts > rated_watts * @limits.overload.percent / 100
+}
+
 // Call this once a tick. Returns every reason to trip that has come due in it.
 pub fn Relays.observe(edit self, reading: Reading) -> List<Cause> {
   claim @have_counted(old self, reading)
@@ -121,7 +125,7 @@ pub fn Relays.observe(edit self, reading: Reading) -> List<Cause> {
   claim reading.is_firing or reading.is_online or result.is_empty()
 
   Reading { is_firing, is_online, speed, watts, rated_watts } = reading
-  is_overloaded = is_online and watts > rated_watts * @limits.overload.percent / 100
+  is_overloaded = is_online and @is_overload(watts, rated_watts)
   is_motoring = is_online and watts < -(rated_watts * @limits.reverse_power.percent / 100)
   is_slow = is_online and speed < @limits.underfrequency.frequency
   is_fast = is_firing and speed > @limits.overspeed.frequency

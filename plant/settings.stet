@@ -1,7 +1,7 @@
 import ./fridges { SurgeSpec }
 import ./protection { FrequencyLimit, PowerLimit, ProtectionSpec }
 import ./synchronizing { SyncWindow }
-import ./units { Microhertz, Nominal, degree, hertz, ticks_per_second }
+import ./units { Microhertz, Nominal, TicksOrOff, degree, hertz, ticks_per_second }
 
 pub type RecoveryRate = Int where 0 <= it <= 100 * hertz
 
@@ -20,6 +20,10 @@ pub data Settings {
   // pace would be within the generators' low-frequency limit in half of their delay. With 0, it
   // never counts as recovering.
   recovery_rate: RecoveryRate,
+
+  // One neighborhood is also disconnected each time some generator has been beyond its overload
+  // limit for this long, whatever the frequency. With 0, overload never sheds.
+  overload_shedding_ticks: TicksOrOff,
 }
 
 // Returns typical settings for a 50 or 60 Hz grid, for the caller to adjust.
@@ -37,6 +41,7 @@ export fn Settings.typical(nominal: Nominal) -> Settings {
     },
     shedding: FrequencyLimit { frequency: nominal * 95 / 100, ticks: second / 5 },
     recovery_rate: nominal * 15 / 1000,
+    overload_shedding_ticks: 4 * second,
   }
 }
 

@@ -1,11 +1,12 @@
-// Disconnects neighborhoods one at a time while the frequency is low, to save the rest of the grid.
+// Disconnects neighborhoods one at a time while the frequency is low or a generator is overloaded,
+// to save the rest of the grid.
 
 import ./neighborhood { Neighborhood }
 import ./protection { FrequencyLimit }
 import ./rotor { Rotor }
 import ./timer { Timer }
-import ./trips { Shed }
-import ./units { Microhertz }
+import ./trips { Shed, ShedCause }
+import ./units { Microhertz, TicksOrOff }
 
 // Whether the neighborhood at `a` has to go before the one at `b`.
 pub spec fn goes_before(neighborhoods: [Neighborhood], a: Int, b: Int) -> Bool {
@@ -37,36 +38,87 @@ pub fn next_to_shed(neighborhoods: [Neighborhood]) -> Int? {
   if neighborhoods[index].feeder == :closed { index } else { none }
 }
 
-pub type ShedRelay { pub readonly below: Microhertz, pub readonly timer: Timer }
+pub type ShedRelay {
+  pub readonly below: Microhertz,
+  pub readonly underfrequency: Timer,
 
-pub fn ShedRelay.new(limit: FrequencyLimit) -> ShedRelay {
-  ShedRelay { below: limit.frequency, timer: Timer.new(limit.ticks) }
+  // This is none if it's switched off.
+  pub readonly overload: Timer?,
+}
+
+pub spec fn ShedRelay.is_set_to(self, limit: FrequencyLimit, overload_ticks: Int) -> Bool {
+  @below == limit.frequency
+    and @underfrequency.limit == limit.ticks
+    and (@overload?.limit else 0) == overload_ticks
+}
+
+pub spec fn ShedRelay.has_seen_nothing(self) -> Bool {
+  @underfrequency.history.is_empty()
+    and if @overload is some(timer) { timer.history.is_empty() } else { true }
+}
+
+// Why a neighborhood has to go, given whether the next tick is a bad one for each timer.
+pub spec fn ShedRelay.due_cause(self, is_slow: Bool, is_overloaded: Bool) -> ShedCause? {
+  if @underfrequency.is_due(is_slow) { return :underfrequency }
+
+  if @overload is some(timer) and timer.is_due(is_overloaded) { :overload } else { none }
+}
+
+// Whether this is `before`, after each timer has been shown one tick, whatever the other did.
+pub spec fn ShedRelay.has_counted(
+  self,
+  before: ShedRelay,
+  is_slow: Bool,
+  is_overloaded: Bool,
+) -> Bool {
+  @below == before.below
+    and @underfrequency.has_counted(before.underfrequency, is_slow)
+    and if before.overload is some(was) {
+      @overload is some(timer) and timer.has_counted(was, is_overloaded)
+    } else {
+      @overload is none
+    }
+}
+
+pub fn ShedRelay.new(limit: FrequencyLimit, overload_ticks: TicksOrOff) -> ShedRelay {
+  ShedRelay {
+    below: limit.frequency,
+    underfrequency: Timer.new(limit.ticks),
+    overload: if overload_ticks == 0 { none } else { Timer.new(overload_ticks) },
+  }
 }
 
 // Call this once a tick, with the grid or none if it's dead. Returns the neighborhood that has to
-// go now. The timer then counts afresh, which gives the engines time to recover before the next.
+// go now. A timer that trips counts afresh, which gives the engines time to recover before the
+// next.
 pub fn ShedRelay.observe(
   edit self,
   grid: Rotor?,
   is_recovering: Bool,
+  is_overloaded: Bool,
   neighborhoods: [Neighborhood],
 ) -> Shed? {
-  spec is_bad = grid is some(live)
-    and live.speed < (old @below)
-    and not is_recovering
-    and neighborhoods.any(place => place.feeder == :closed)
+  spec is_anyone_on = neighborhoods.any(place => place.feeder == :closed)
+  spec is_low = grid is some(live) and live.speed < (old @below) and not is_recovering
 
-  claim (result is not none) == (old @timer).is_due(is_bad)
-  claim @timer.has_counted(old @timer, is_bad)
-  claim if result is some(shed) {
-    is_bad and is_next(neighborhoods, shed.neighborhood) and shed.cause == :underfrequency
+  claim result?.cause
+    == (old self).due_cause(is_low and is_anyone_on, is_overloaded and is_anyone_on)
+  claim @has_counted(old self, is_low and is_anyone_on, is_overloaded and is_anyone_on)
+  claim if result is some(shed) { is_next(neighborhoods, shed.neighborhood) }
+
+  is_slow = grid is some(live) and live.speed < @below and not is_recovering
+  candidate = if is_slow or is_overloaded { next_to_shed(neighborhoods) } else { none }
+
+  // Both timers see every tick, even one in which the other trips.
+  for_frequency = @underfrequency.observe(is_slow and candidate is not none)
+  for_overload = if edit @overload is some(timer) {
+    timer.observe(is_overloaded and candidate is not none)
+  } else {
+    false
   }
 
-  claim @below == old @below
+  neighborhood = try candidate
+  if for_frequency { return Shed { neighborhood, cause: :underfrequency } }
 
-  is_low = grid is some(live) and live.speed < @below
-  candidate = if is_low and not is_recovering { next_to_shed(neighborhoods) } else { none }
-  if not @timer.observe(candidate is not none) { return none }
-
-  Shed { neighborhood: try candidate, cause: :underfrequency }
+  if for_overload { Shed { neighborhood, cause: :overload } } else { none }
 }

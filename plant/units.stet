@@ -29,3 +29,6 @@ export const max_count = 1000
 
 // A length of time, from one tick to one day.
 pub type Ticks = Int where 1 <= it <= 24 * 3600 * ticks_per_second
+
+// The delay of a timer that can be switched off, which 0 does.
+pub type TicksOrOff = Int where 0 <= it <= 24 * 3600 * ticks_per_second

@@ -5,7 +5,7 @@ import /plant/engine { EngineSpec }
 import /plant/meters { GeneratorMeters }
 import /plant/neighborhood { NeighborhoodSpec }
 import /plant/settings { Settings }
-import /plant/trips { Cause, Event, GeneratorTrip, Shed, ShedCause }
+import /plant/trips { Cause, Event, GeneratorTrip, Shed, ShedCause, Trip }
 import /plant/units { hertz, ticks_per_second }
 
 pub const typical = Settings.typical(50 * hertz)
@@ -84,6 +84,8 @@ pub fn bring_online(edit station: Station, generator: Int) {
 }
 
 pub fn events(station: Station) -> List<Event> { station.trips().map(trip => trip.event) }
+
+pub fn hertz_of(trip: Trip) -> Text { (F64(trip.frequency) / F64(hertz)).to_fixed(2) }
 
 pub fn tripped(generator: Int, cause: Cause) -> Event {
   :generator_tripped(GeneratorTrip { generator, cause })

@@ -1,9 +1,8 @@
 // Trips the larger of two generators, and checks who is shed while the other one takes the load.
 
-import ./drills { events, lit_island, panel, run_ticks, shed, tripped, typical }
+import ./drills { events, hertz_of, lit_island, panel, run_ticks, shed, tripped, typical }
 import /atoll { Station }
 import /plant/settings { Settings }
-import /plant/trips { Trip }
 import /plant/units { hertz }
 
 // Trips the first generator at tick 7,000, and returns the station 3,000 ticks later.
@@ -24,8 +23,6 @@ fn expect_shed_at(station: Station, ticks: [Int]) {
 
   expect panel(station, 1).state == :online
 }
-
-fn hertz_of(trip: Trip) -> Text { (F64(trip.frequency) / F64(hertz)).to_fixed(2) }
 
 test "the clinic stays on once shedding the village has turned the grid around" {
   (nominal, tick, frequency) = each((50, 7033, "44.99"), (60, 7032, "53.93"))

@@ -10,7 +10,12 @@ import /plant/trips { Trip }
 import /plant/units { degree, hertz }
 
 const at_60 = Settings.typical(60 * hertz)
-const no_shedding = Settings { ..at_60, shedding: FrequencyLimit { frequency: 0, ticks: 1 } }
+
+const no_shedding = Settings {
+  ..at_60,
+  shedding: FrequencyLimit { frequency: 0, ticks: 1 },
+  overload_shedding_ticks: 0,
+}
 
 // Returns a station whose generators are warm and on the grid, with the loads switched off.
 fn warm_station(kilowatts: [Int], loads: [Int], settings: Settings = at_60) -> Station {

@@ -9,7 +9,11 @@ import /plant/settings { Settings }
 import /plant/units { hertz }
 
 // With shedding turned off, it's the generators that give way.
-const no_shedding = Settings { ..typical, shedding: FrequencyLimit { frequency: 0, ticks: 1 } }
+const no_shedding = Settings {
+  ..typical,
+  shedding: FrequencyLimit { frequency: 0, ticks: 1 },
+  overload_shedding_ticks: 0,
+}
 
 // Returns a station whose 100 kW generators are warm and on the grid, with the load switched off.
 fn warm_station(count: Int, load: Int, settings: Settings = no_shedding) -> Station {

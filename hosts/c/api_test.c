@@ -86,20 +86,27 @@ static void test_a_setup_out_of_range_can_be_survived(void) {
   atoll_free_heap(&heap);
 }
 
-static void test_the_recovery_rate_has_its_range(void) {
-  const int64_t top = 100 * atoll_hertz, rates[] = {-1, 0, top, top + 1};
-  atoll_Settings settings = atoll_Settings_typical(50 * atoll_hertz);
+// Expects that one field of these settings can be from 0 to `top`, and nothing else.
+static void expect_range(atoll_Settings *settings, int64_t *field, int64_t top) {
+  const int64_t typical = *field, values[] = {-1, 0, top, top + 1};
   atoll_EngineSpecSlice generators = {NULL, 0};
   atoll_NeighborhoodSpecSlice neighborhoods = {NULL, 0};
-  EXPECT(settings.recovery_rate == 750000);
 
-  for (size_t i = 0; i < sizeof rates / sizeof *rates; i++) {
-    settings.recovery_rate = rates[i];
+  for (size_t i = 0; i < sizeof values / sizeof *values; i++) {
+    *field = values[i];
     atoll_Heap heap = {0};
-    bool has_panicked = atoll_TRY(&heap, atoll_Station_new(&settings, generators, neighborhoods)) == atoll_PANICKED;
-    EXPECT(has_panicked == (rates[i] < 0 || rates[i] > top));
+    bool has_panicked = atoll_TRY(&heap, atoll_Station_new(settings, generators, neighborhoods)) == atoll_PANICKED;
+    EXPECT(has_panicked == (values[i] < 0 || values[i] > top));
     atoll_free_heap(&heap);
   }
+  *field = typical;
+}
+
+static void test_the_settings_have_their_ranges(void) {
+  atoll_Settings settings = atoll_Settings_typical(50 * atoll_hertz);
+  EXPECT(settings.recovery_rate == 750000 && settings.overload_shedding_ticks == 400);
+  expect_range(&settings, &settings.recovery_rate, 100 * atoll_hertz);
+  expect_range(&settings, &settings.overload_shedding_ticks, 24 * 3600 * atoll_ticks_per_second);
 }
 
 // A thousand of the largest generators meet a thousand of the largest surges.
@@ -148,6 +155,6 @@ int main(void) {
   test_wild_numbers_are_refused();
   test_the_account_reaches_c();
   test_a_setup_out_of_range_can_be_survived();
-  test_the_recovery_rate_has_its_range();
+  test_the_settings_have_their_ranges();
   test_the_largest_station();
 }
