@@ -6,6 +6,7 @@ must only panic explicitly
 
 part rules
 
+import ./plant/alarm { Alarm }
 import ./plant/engine { EngineSpec }
 import ./plant/generator { Generator, State, has_burned_as_shown, is_judged }
 import ./plant/grid
@@ -32,6 +33,7 @@ pub type Station {
   generators: List<Generator>,
   neighborhoods: List<Neighborhood>,
   shed_relay: ShedRelay,
+  low_reserve: Alarm = :quiet,
   tick: Int = 0,
   account: List<Trip> = [],
 }
@@ -72,6 +74,8 @@ pub type Station {
       and @generators.size == (old @generators).size
       and every i in 0..@generators.size { @generators[i].relays == (old @generators)[i].relays }
   }
+  // No command but `acknowledge` changes an alarm, not even a reset.
+  claim every pub method except [step, acknowledge] { @low_reserve == old @low_reserve }
   // No command changes an engine's speed or phase at once, apart from joining the grid.
   claim every pub method except [step, close_breaker] {
     @generators.size == (old @generators).size
@@ -189,6 +193,7 @@ export fn Station.new(
   claim if succeeds {
     result.tick == 0
       and result.shed_relay.has_seen_nothing()
+      and result.low_reserve == :quiet
       and result.generators.size == generators.size
       and every i in 0..generators.size {
         result.generators[i].state == :stopped
@@ -388,6 +393,14 @@ export fn Station.set_demand(edit self, neighborhood: Int, base_watts: Int) fail
   place.base_watts = Watts.of(base_watts) else fail :out_of_range
 }
 
+// Acknowledges every alarm that's ringing.
+export fn Station.acknowledge(edit self) {
+  claim @low_reserve.is_silenced(old @low_reserve)
+  claim identical(self, Station { ..old self, low_reserve: @low_reserve })
+
+  @low_reserve.acknowledge()
+}
+
 // Advances the station by one tick. The machines move first, and then every relay judges the same
 // readings, so a trip only affects the other relays from the next tick.
 export fn Station.step(edit self) {
@@ -400,6 +413,7 @@ export fn Station.step(edit self) {
   claim has_shed(old self, panel, rise, self)
   claim has_judged_generators(old self, panel, self)
   claim has_recorded(old self, panel, rise, self)
+  claim has_warned(old self, panel, self)
   claim is_shed_in_order(old @neighborhoods, @neighborhoods)
 
   // The load that the relays judge is the one that the engines have just carried.
@@ -496,6 +510,7 @@ fn Station.moved(self) -> Station {
 fn Station.move(edit self) {
   claim @account == old @account and @is_live() == old @is_live()
   claim @tick == old @tick + 1 and @shed_relay == old @shed_relay
+  claim @low_reserve == old @low_reserve
   claim every i in 0..@generators.size { has_same_switches((old @generators)[i], @generators[i]) }
   claim every i in 0..@generators.size { has_burned_as_shown((old @generators)[i], @generators[i]) }
   claim every i in 0..@neighborhoods.size {
@@ -525,18 +540,21 @@ fn Station.protect(edit self, earlier: Microhertz) {
   claim has_shed(old self, panel, rise, self)
   claim has_judged_generators(old self, panel, self)
   claim has_recorded(old self, panel, rise, self)
+  claim has_warned(old self, panel, self)
   claim changes_only_switches(old self, self)
   claim is_accounted_for(old self, self)
   claim is_shed_in_order(old @neighborhoods, @neighborhoods)
 
   blackout = @blackout_entry()
-  outputs = grid.outputs(@generators, @load())
+  load_watts = @load()
+  outputs = grid.outputs(@generators, load_watts)
   spec before = self
   spec known = @account.size
   prove shows(panel, before)
   prove every i in 0..outputs.size { panel.generators[i].watts == outputs[i] }
   prove if blackout is some(entry) { has_readings(entry, panel.frequency, panel.load_watts) }
 
+  @watch_reserve(load_watts)
   @shed(earlier, outputs)
   spec shed = @account[known..]
   prove shed.size <= 1
@@ -557,6 +575,12 @@ fn Station.protect(edit self, earlier: Microhertz) {
   prove every trip: Trip {
     dark.has(trip) == (trip.event == :blackout and is_owed(before, panel, rise, self, trip))
   }
+}
+
+fn Station.watch_reserve(edit self, load_watts: grid.Load) {
+  capacity_watts = grid.capacity(@generators)
+  is_short = 100 * (capacity_watts - load_watts) < @settings.low_reserve_percent * capacity_watts
+  @low_reserve.observe(is_short, @tick)
 }
 
 fn Station.shed(edit self, earlier: Microhertz, outputs: [Int]) {
@@ -612,6 +636,7 @@ export fn Station.meters(self) -> Meters {
     frequency: live?.speed else 0,
     load_watts,
     reserve_watts: grid.capacity(@generators) - load_watts,
+    low_reserve: @low_reserve,
     generators: List.filled_by(
       @generators.size,
       i => meters.of_generator(@generators[i], outputs[i], live, @settings.nominal),
@@ -622,6 +647,7 @@ export fn Station.meters(self) -> Meters {
 
 spec fn shows(panel: Meters, station: Station) -> Bool {
   panel.tick == station.tick
+    and panel.low_reserve == station.low_reserve
     and panel.is_live == station.generators.any(set => set.state == :online)
     and panel.generators.size == station.generators.size
     and panel.neighborhoods.size == station.neighborhoods.size

@@ -1,6 +1,6 @@
 // Runs generated drills on generated stations, and checks every tick and command against a plain
-// model of the relays. The model works from the setup and the meters alone, and keeps each tick's
-// verdict in place of a count.
+// model of the relays and alarms. The model works from the setup and the meters alone, and keeps
+// each tick's verdict in place of a count.
 
 import random
 import ./plant/meters { GeneratorMeters }
@@ -56,6 +56,7 @@ fn random_setup(edit rng: random.Rng) -> Setup {
     shedding: random_limit(edit rng, nominal, -1),
     recovery_rate: [0, 1, hertz, 5 * hertz, 100 * hertz][rng.below(5)],
     overload_shedding_ticks: if rng.below(4) == 0 { 0 } else { 1 + rng.below(25) },
+    low_reserve_percent: [0, 10, 50, 100][rng.below(4)],
   }
 
   engines = List.filled_by(1 + rng.below(3), _ => EngineSpec {
@@ -90,7 +91,47 @@ fn busy_station(setup: Setup) -> Station {
   station
 }
 
-type Model { setup: Setup, verdicts: Map<Text, List<Bool>> = Map() }
+// Each alarm that isn't quiet is in `rang_at`.
+type Model {
+  setup: Setup,
+  verdicts: Map<Text, List<Bool>> = Map(),
+  rang_at: Map<Text, Int> = Map(),
+  acknowledged: Set<Text> = Set(),
+}
+
+fn Model.warn(edit self, name: Str, has_cause: Bool, tick: Int) {
+  if has_cause {
+    _ = @rang_at.get_or_insert(name, tick)
+  } else if @acknowledged.has(name) {
+    _ = @acknowledged.swap_remove(name)
+    _ = @rang_at.swap_remove(name)
+  }
+}
+
+fn Model.alarm(self, name: Str) -> Alarm {
+  tick = @rang_at.get(name) else return :quiet
+  if @acknowledged.has(name) { :acknowledged(tick) } else { :ringing(tick) }
+}
+
+fn Model.capacity(self, panel: Meters) -> Int {
+  var watts = 0
+  for index, meter in panel.generators {
+    rating = @setup.engines[index].rated_watts
+    if meter.state == :online { watts += min(rating, meter.available_watts) }
+  }
+
+  watts
+}
+
+fn Model.watch_reserve(edit self, panel: Meters) {
+  needed = @setup.settings.low_reserve_percent * @capacity(panel)
+  @warn("reserve", 100 * (@capacity(panel) - panel.load_watts) < needed, panel.tick)
+}
+
+fn Model.check_warnings(self, panel: Meters) {
+  expect panel.reserve_watts == @capacity(panel) - panel.load_watts
+  expect panel.low_reserve == @alarm("reserve")
+}
 
 fn Model.is_due(edit self, relay: Str, is_bad: Bool, ticks: Int) -> Bool {
   edit seen = @verdicts.get_or_insert(relay, [])
@@ -219,9 +260,12 @@ fn expected_for_command(action: Action, panel: Meters) -> List<Trip> {
 }
 
 fn step_and_check(edit station: Station, edit model: Model) {
-  expected = station.trips() + model.expected_trips(station.meters(), station.moved().meters())
+  panel = station.moved().meters()
+  expected = station.trips() + model.expected_trips(station.meters(), panel)
+  model.watch_reserve(panel)
   station.step()
   expect station.trips() == expected
+  model.check_warnings(station.meters())
 }
 
 type Index = Int where 0 <= it <= 2
@@ -239,6 +283,7 @@ type Action =
   | connect(Index)
   | disconnect(Index)
   | set_demand((Index, Kilowatts))
+  | acknowledge
 
 fn perform(edit station: Station, action: Action) {
   match action {
@@ -255,6 +300,7 @@ fn perform(edit station: Station, action: Action) {
     :connect(index) => station.connect(index)
     :disconnect(index) => station.disconnect(index)
     :set_demand((index, kilowatts)) => station.set_demand(index, kilowatts * 1000)
+    :acknowledge => station.acknowledge()
   }
 }
 
@@ -270,6 +316,7 @@ fn random_action(edit rng: random.Rng) -> Action {
     :connect(index),
     :disconnect(index),
     :set_demand((index, Kilowatts(rng.below(1501)))),
+    :acknowledge,
   ]
 
   actions[rng.below(actions.size)]
@@ -281,7 +328,9 @@ fn checked_drill(setup: Setup, drill: [(Action, Pause)]) -> Station {
   for (action, pause) in drill {
     expected = station.trips() + expected_for_command(action, station.meters())
     perform(edit station, action) catch _ {}  // A trainee's commands are often refused.
+    if action == :acknowledge { model.acknowledged = Set.of(model.rang_at.keys()) }
     expect station.trips() == expected
+    model.check_warnings(station.meters())
     for _ in 0..pause { step_and_check(edit station, edit model) }
   }
 

@@ -26,6 +26,17 @@ spec fn capacity(station: Station) -> Int {
   })
 }
 
+spec fn is_reserve_low(settings: Settings, panel: Meters) -> Bool {
+  capacity_watts = panel.reserve_watts + panel.load_watts
+  100 * panel.reserve_watts < settings.low_reserve_percent * capacity_watts
+}
+
+// Each alarm has followed its own cause for this tick.
+spec fn has_warned(before: Station, panel: Meters, after: Station) -> Bool {
+  is_short = is_reserve_low(before.settings, panel)
+  after.low_reserve.has_followed(before.low_reserve, is_short, panel.tick)
+}
+
 // Whether the frequency is rising fast enough, and soon enough for the generators' relays.
 spec fn is_recovering(settings: Settings, panel: Meters, rise: Int) -> Bool {
   limit = settings.protection.underfrequency

@@ -1,5 +1,6 @@
 // What the console's panel shows.
 
+import ./alarm { Alarm }
 import ./generator { Generator, State }
 import ./neighborhood { Feeder, Neighborhood }
 import ./rotor { Rotor }
@@ -55,6 +56,7 @@ pub data Meters {
   // The capacity less the load. The capacity is what the generators on the grid can give now, each
   // up to its rating. This may be negative, and is 0 on a dead grid.
   reserve_watts: Int,
+  low_reserve: Alarm,
 
   // These are in the order that the station was given them.
   generators: List<GeneratorMeters>,

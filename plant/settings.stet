@@ -4,6 +4,7 @@ import ./synchronizing { SyncWindow }
 import ./units { Microhertz, Nominal, TicksOrOff, degree, hertz, ticks_per_second }
 
 pub type RecoveryRate = Int where 0 <= it <= 100 * hertz
+pub type ReservePercent = Int where 0 <= it <= 100
 
 // What the whole station is set to.
 pub data Settings {
@@ -24,6 +25,9 @@ pub data Settings {
   // One neighborhood is also disconnected each time some generator has been beyond its overload
   // limit for this long, whatever the frequency. With 0, overload never sheds.
   overload_shedding_ticks: TicksOrOff,
+
+  // The low-reserve alarm rings if the reserve is below this percentage of the capacity.
+  low_reserve_percent: ReservePercent,
 }
 
 // Returns typical settings for a 50 or 60 Hz grid, for the caller to adjust.
@@ -42,6 +46,7 @@ export fn Settings.typical(nominal: Nominal) -> Settings {
     shedding: FrequencyLimit { frequency: nominal * 95 / 100, ticks: second / 5 },
     recovery_rate: nominal * 15 / 1000,
     overload_shedding_ticks: 4 * second,
+    low_reserve_percent: 10,
   }
 }
 

@@ -105,8 +105,10 @@ static void expect_range(atoll_Settings *settings, int64_t *field, int64_t top) 
 static void test_the_settings_have_their_ranges(void) {
   atoll_Settings settings = atoll_Settings_typical(50 * atoll_hertz);
   EXPECT(settings.recovery_rate == 750000 && settings.overload_shedding_ticks == 400);
+  EXPECT(settings.low_reserve_percent == 10);
   expect_range(&settings, &settings.recovery_rate, 100 * atoll_hertz);
   expect_range(&settings, &settings.overload_shedding_ticks, 24 * 3600 * atoll_ticks_per_second);
+  expect_range(&settings, &settings.low_reserve_percent, 100);
 }
 
 // A thousand of the largest generators meet a thousand of the largest surges.
