@@ -8,16 +8,17 @@ part rules
 
 import ./plant/alarm { Alarm }
 import ./plant/engine { EngineSpec }
-import ./plant/generator { Generator, State, has_burned_as_shown, is_judged }
+import ./plant/generator { Generator, State, has_burned_as_shown, is_acknowledged, is_judged }
 import ./plant/grid
-import ./plant/meters { GeneratorMeters, Meters }
+import ./plant/meters { GeneratorMeters, Meters, RelayMeters }
 import ./plant/neighborhood { Neighborhood, NeighborhoodSpec }
 import ./plant/protection { Reading }
 import ./plant/refusal { Refusal }
+import ./plant/relay { Relay }
 import ./plant/settings { Settings }
 import ./plant/shedding { ShedRelay, is_next }
 import ./plant/synchronizing { is_close_enough }
-import ./plant/trips { ShedCause, Trip, is_in_order, names_generator, names_neighborhood }
+import ./plant/trips { Cause, ShedCause, Trip, is_in_order, names_generator, names_neighborhood }
 import ./plant/units { Microhertz, Watts, max_count }
 
 pub type BadSetup =
@@ -72,10 +73,16 @@ pub type Station {
     @tick == old @tick
       and @shed_relay == old @shed_relay
       and @generators.size == (old @generators).size
-      and every i in 0..@generators.size { @generators[i].relays == (old @generators)[i].relays }
+      and every i in 0..@generators.size {
+        @generators[i].relays.count_like((old @generators)[i].relays)
+      }
   }
   // No command but `acknowledge` changes an alarm, not even a reset.
-  claim every pub method except [step, acknowledge] { @low_reserve == old @low_reserve }
+  claim every pub method except [step, acknowledge] {
+    @low_reserve == old @low_reserve
+      and @generators.size == (old @generators).size
+      and every i in 0..@generators.size { @generators[i].relays == (old @generators)[i].relays }
+  }
   // No command changes an engine's speed or phase at once, apart from joining the grid.
   claim every pub method except [step, close_breaker] {
     @generators.size == (old @generators).size
@@ -200,6 +207,9 @@ export fn Station.new(
           and result.generators[i].engine.spec == generators[i]
           and result.generators[i].engine.set_speed == settings.nominal
           and result.generators[i].relays.have_seen_nothing()
+          and every relay: Cause {
+            result.generators[i].relays.alarm(relay) is none | some(:quiet)
+          }
       }
   }
 
@@ -396,8 +406,10 @@ export fn Station.set_demand(edit self, neighborhood: Int, base_watts: Int) fail
 // Acknowledges every alarm that's ringing.
 export fn Station.acknowledge(edit self) {
   claim @low_reserve.is_silenced(old @low_reserve)
-  claim identical(self, Station { ..old self, low_reserve: @low_reserve })
+  claim every i in 0..@generators.size { is_acknowledged((old @generators)[i], @generators[i]) }
+  claim identical(self, Station { ..old self, generators: @generators, low_reserve: @low_reserve })
 
+  for edit set in @generators { set.acknowledge() }
   @low_reserve.acknowledge()
 }
 
@@ -413,7 +425,7 @@ export fn Station.step(edit self) {
   claim has_shed(old self, panel, rise, self)
   claim has_judged_generators(old self, panel, self)
   claim has_recorded(old self, panel, rise, self)
-  claim has_warned(old self, panel, self)
+  claim has_watched_reserve(old self, panel, self)
   claim is_shed_in_order(old @neighborhoods, @neighborhoods)
 
   // The load that the relays judge is the one that the engines have just carried.
@@ -480,6 +492,22 @@ export fn Station.step(edit self) {
   // A trainee is never shown a trip whose own readings are within the station's limits.
   claim every trip in @account[(old @account).size..] { is_beyond_limit(trip, old self) }
 
+  // A timed relay never trips with its alarm left quiet.
+  claim every trip in @account[(old @account).size..] {
+    if trip.event is :generator_tripped(details) {
+      @generators.get(details.generator) is some(set) and set.relays.alarm(details.cause) != :quiet
+    }
+  }
+
+  // No step stops an alarm ringing, or changes when it began.
+  claim if old @low_reserve is :ringing(_) { @low_reserve == old @low_reserve }
+  claim every i in 0..@generators.size {
+    every relay: Cause {
+      was = (old @generators)[i].relays.alarm(relay)
+      if was is some(:ringing(_)) { @generators[i].relays.alarm(relay) == was }
+    }
+  }
+
   // If any neighborhood is on, one of them is next.
   prove if @neighborhoods.any(place => place.feeder == :closed) {
     shedding.next_to_shed(@neighborhoods) is some(next) and is_next(@neighborhoods, next)
@@ -540,7 +568,7 @@ fn Station.protect(edit self, earlier: Microhertz) {
   claim has_shed(old self, panel, rise, self)
   claim has_judged_generators(old self, panel, self)
   claim has_recorded(old self, panel, rise, self)
-  claim has_warned(old self, panel, self)
+  claim has_watched_reserve(old self, panel, self)
   claim changes_only_switches(old self, self)
   claim is_accounted_for(old self, self)
   claim is_shed_in_order(old @neighborhoods, @neighborhoods)
@@ -658,6 +686,10 @@ spec fn shows(panel: Meters, station: Station) -> Bool {
         and panel.generators[i].available_watts == set.engine.available_watts()
         and panel.generators[i].fuel_ml_per_hour == set.fuel_ml_per_hour()
         and panel.generators[i].fuel_used_ml == set.engine.fuel_used_ml()
+        and shows_relay(panel.generators[i].overload, set.relays.overload)
+        and shows_relay(panel.generators[i].reverse_power, set.relays.reverse_power)
+        and shows_relay(panel.generators[i].underfrequency, set.relays.underfrequency)
+        and shows_relay(panel.generators[i].overspeed, set.relays.overspeed)
         and (set.state != :online or panel.frequency == set.rotor.speed)
     }
     and every i, place in station.neighborhoods {
@@ -667,6 +699,8 @@ spec fn shows(panel: Meters, station: Station) -> Bool {
           == if panel.is_live and place.feeder == :closed { place.demand() } else { 0 }
     }
 }
+
+spec fn shows_relay(meter: RelayMeters, relay: Relay) -> Bool { meter.alarm == relay.alarm }
 
 // Returns every trip so far, oldest first. It's borrowed until the next command or step.
 export fn Station.trips(self) -> [Trip] {

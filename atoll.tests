@@ -131,6 +131,12 @@ fn Model.watch_reserve(edit self, panel: Meters) {
 fn Model.check_warnings(self, panel: Meters) {
   expect panel.reserve_watts == @capacity(panel) - panel.load_watts
   expect panel.low_reserve == @alarm("reserve")
+  for index, meter in panel.generators {
+    expect meter.overload.alarm == @alarm("overload {index}")
+    expect meter.reverse_power.alarm == @alarm("reverse_power {index}")
+    expect meter.underfrequency.alarm == @alarm("underfrequency {index}")
+    expect meter.overspeed.alarm == @alarm("overspeed {index}")
+  }
 }
 
 fn Model.is_due(edit self, relay: Str, is_bad: Bool, ticks: Int) -> Bool {
@@ -141,7 +147,13 @@ fn Model.is_due(edit self, relay: Str, is_bad: Bool, ticks: Int) -> Bool {
   is_due
 }
 
-fn Model.causes(edit self, index: Int, meter: GeneratorMeters) -> List<Cause> {
+// Returns how many of a relay's latest ticks were bad, with no good one among them.
+fn Model.count(self, relay: Str) -> Int {
+  seen = @verdicts.get(relay) else return 0
+  seen.size - 1 - (seen.find_last_where(was_bad => not was_bad) else -1)
+}
+
+fn Model.causes(edit self, index: Int, meter: GeneratorMeters, tick: Int) -> List<Cause> {
   ProtectionSpec { overload, reverse_power, underfrequency: low, overspeed: high } =
     @setup.settings.protection
   rating = @setup.engines[index].rated_watts
@@ -158,7 +170,9 @@ fn Model.causes(edit self, index: Int, meter: GeneratorMeters) -> List<Cause> {
 
   var causes = List<Cause>()
   for (cause, is_bad, ticks) in rules {
-    if @is_due("{cause} {index}", is_bad, ticks) { causes.push(cause) }
+    relay = "{cause} {index}"
+    @warn(relay, is_bad and @count(relay) + 1 >= ticks.ceil_div(10), tick)
+    if @is_due(relay, is_bad, ticks) { causes.push(cause) }
   }
 
   causes
@@ -222,7 +236,7 @@ fn Model.expected_trips(edit self, earlier: Meters, panel: Meters) -> List<Trip>
 
   var survivors = 0
   for generator, meter in panel.generators {
-    causes = @causes(generator, meter)
+    causes = @causes(generator, meter, panel.tick)
     if causes.is_empty() and meter.state == :online { survivors += 1 }
     for cause in causes {
       event = Event.generator_tripped(GeneratorTrip { generator, cause })

@@ -31,8 +31,7 @@ spec fn is_reserve_low(settings: Settings, panel: Meters) -> Bool {
   100 * panel.reserve_watts < settings.low_reserve_percent * capacity_watts
 }
 
-// Each alarm has followed its own cause for this tick.
-spec fn has_warned(before: Station, panel: Meters, after: Station) -> Bool {
+spec fn has_watched_reserve(before: Station, panel: Meters, after: Station) -> Bool {
   is_short = is_reserve_low(before.settings, panel)
   after.low_reserve.has_followed(before.low_reserve, is_short, panel.tick)
 }
@@ -103,7 +102,7 @@ spec fn reading_of(meter: GeneratorMeters, set: Generator) -> Reading {
 spec fn has_judged_generators(before: Station, panel: Meters, after: Station) -> Bool {
   panel.generators.size == before.generators.size == after.generators.size
     and every i, set in before.generators {
-      is_judged(set, reading_of(panel.generators[i], set), after.generators[i])
+      is_judged(set, reading_of(panel.generators[i], set), panel.tick, after.generators[i])
         and (after.generators[i].state == :tripped
           or after.generators[i].state == panel.generators[i].state)
     }

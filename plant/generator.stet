@@ -71,6 +71,21 @@ pub fn Generator.reset(edit self) {
   if @state == :tripped { @state = :stopped }
 }
 
+pub fn Generator.acknowledge(edit self) {
+  claim is_acknowledged(old self, self)
+
+  @relays.acknowledge()
+}
+
+// Its ringing alarms have been acknowledged, and nothing else has changed.
+pub spec fn is_acknowledged(before: Generator, after: Generator) -> Bool {
+  after.relays.are_silenced(before.relays)
+    and after.relays.count_like(before.relays)
+    and after.state == before.state
+    and after.rotor == before.rotor
+    and after.engine == before.engine
+}
+
 // Joins the grid, which pulls the rotor into step. `grid` is none if it's dead.
 pub fn Generator.close_breaker(edit self, grid: Rotor?, window: SyncWindow) fails Refusal {
   if @state == :online { return }
@@ -128,10 +143,10 @@ pub spec fn Generator.reading(self, watts: Int) -> Reading {
 
 // Shows the relays one tick, in which the generator delivered `watts`. Returns why it has tripped,
 // which is empty if it hasn't.
-pub fn Generator.protect(edit self, watts: Int) -> List<Cause> {
+pub fn Generator.protect(edit self, watts: Int, tick: Int) -> List<Cause> {
   spec reading = (old self).reading(watts)
 
-  claim is_judged(old self, reading, self)
+  claim is_judged(old self, reading, tick, self)
   claim every relay: Cause { result.has(relay) == (old @relays).is_due(relay, reading) }
   claim every j in 0..result.size {
     every i in 0..j { Int(result[i]) < Int(result[j]) }
@@ -141,21 +156,24 @@ pub fn Generator.protect(edit self, watts: Int) -> List<Cause> {
   claim old @is_firing() or result.is_empty()
   claim @rotor == old @rotor and @engine == old @engine
 
-  causes = @relays.observe(Reading {
+  seen = Reading {
     is_firing: @is_firing(),
     is_online: @state == :online,
     speed: @rotor.speed,
     watts,
     rated_watts: @engine.spec.rated_watts,
-  })
+  }
 
+  causes = @relays.observe(seen, tick)
   if not causes.is_empty() { @trip() }
   causes
 }
 
-// Each relay has counted the reading once, and the generator has tripped just if one was due.
-pub spec fn is_judged(before: Generator, reading: Reading, after: Generator) -> Bool {
+// Each relay has counted the reading once, with its alarm following, and the generator has tripped
+// just if one was due.
+pub spec fn is_judged(before: Generator, reading: Reading, tick: Int, after: Generator) -> Bool {
   after.relays.have_counted(before.relays, reading)
+    and after.relays.have_warned(before.relays, reading, tick)
     and (after.state == :tripped) == (before.state == :tripped or before.relays.is_any_due(reading))
 }
 
@@ -185,7 +203,7 @@ pub fn protect_all(edit generators: [Generator], outputs: [Int], tick: Int) -> L
   }
 
   claim every i in 0..generators.size {
-    is_judged((old generators)[i], (old generators)[i].reading(outputs[i]), generators[i])
+    is_judged((old generators)[i], (old generators)[i].reading(outputs[i]), tick, generators[i])
   }
 
   claim every trip: trips.Trip {
@@ -202,7 +220,7 @@ pub fn protect_all(edit generators: [Generator], outputs: [Int], tick: Int) -> L
 
     invariant every i in 0..index { is_protected((old generators)[i], generators[i], i, found) }
     invariant every i in 0..index {
-      is_judged((old generators)[i], (old generators)[i].reading(outputs[i]), generators[i])
+      is_judged((old generators)[i], (old generators)[i].reading(outputs[i]), tick, generators[i])
     }
 
     invariant every trip in found { is_due_entry(old generators, outputs, tick, trip) }
@@ -217,7 +235,7 @@ pub fn protect_all(edit generators: [Generator], outputs: [Int], tick: Int) -> L
     invariant trips.is_in_order(found)
 
     watts = outputs[index]
-    causes = set.protect(watts)
+    causes = set.protect(watts, tick)
     added = causes.map(cause => trips.of_generator(tick, index, cause, set.rotor.speed, watts))
     prove if not causes.is_empty() { trips.names_generator(added[0], index) }
     prove every trip in added { is_due_entry(old generators, outputs, tick, trip) }

@@ -3,9 +3,12 @@
 import ./alarm { Alarm }
 import ./generator { Generator, State }
 import ./neighborhood { Feeder, Neighborhood }
+import ./relay { Relay }
 import ./rotor { Rotor }
 import ./synchronizing { Synchroscope }
 import ./units { Microhertz, Nominal }
+
+pub data RelayMeters { alarm: Alarm }
 
 pub data GeneratorMeters {
   state: State,
@@ -30,6 +33,12 @@ pub data GeneratorMeters {
 
   // This is none while the grid is dead.
   synchroscope: Synchroscope?,
+
+  // Its timed relays. An alarm rings once its relay has counted a tenth of its delay, rounded up.
+  overload: RelayMeters,
+  reverse_power: RelayMeters,
+  underfrequency: RelayMeters,
+  overspeed: RelayMeters,
 }
 
 pub data NeighborhoodMeters {
@@ -80,8 +89,14 @@ pub fn of_generator(
     speed: generator.rotor.speed,
     set_speed: generator.engine.set_speed,
     synchroscope: grid.map(live => synchronizing.compare(generator.rotor, live)),
+    overload: of_relay(generator.relays.overload),
+    reverse_power: of_relay(generator.relays.reverse_power),
+    underfrequency: of_relay(generator.relays.underfrequency),
+    overspeed: of_relay(generator.relays.overspeed),
   }
 }
+
+fn of_relay(relay: Relay) -> RelayMeters { RelayMeters { alarm: relay.alarm } }
 
 pub fn of_neighborhood(place: Neighborhood, is_live: Bool) -> NeighborhoodMeters {
   NeighborhoodMeters {

@@ -1,7 +1,8 @@
 // The relays that take a generator out of service before it's damaged.
 
+import ./alarm { Alarm }
 import ./engine { RatedWatts }
-import ./timer { Timer }
+import ./relay { Relay }
 import ./trips { Cause }
 import ./units { Microhertz, Nominal, Ticks }
 
@@ -35,26 +36,26 @@ pub data Reading {
 pub type Relays {
   limits: ProtectionSpec,
   stall_speed: Microhertz,
-  overload: Timer,
-  reverse_power: Timer,
-  underfrequency: Timer,
-  overspeed: Timer,
+  pub readonly overload: Relay,
+  pub readonly reverse_power: Relay,
+  pub readonly underfrequency: Relay,
+  pub readonly overspeed: Relay,
 }
   // Each timer has its own relay's delay.
-  claim @overload.limit == @limits.overload.ticks
-    and @reverse_power.limit == @limits.reverse_power.ticks
-    and @underfrequency.limit == @limits.underfrequency.ticks
-    and @overspeed.limit == @limits.overspeed.ticks
+  claim @overload.timer.limit == @limits.overload.ticks
+    and @reverse_power.timer.limit == @limits.reverse_power.ticks
+    and @underfrequency.timer.limit == @limits.underfrequency.ticks
+    and @overspeed.timer.limit == @limits.overspeed.ticks
 
 pub spec fn Relays.are_set_to(self, limits: ProtectionSpec, nominal: Nominal) -> Bool {
   @limits == limits and 2 * @stall_speed == nominal
 }
 
 pub spec fn Relays.have_seen_nothing(self) -> Bool {
-  @overload.history.is_empty()
-    and @reverse_power.history.is_empty()
-    and @underfrequency.history.is_empty()
-    and @overspeed.history.is_empty()
+  @overload.timer.history.is_empty()
+    and @reverse_power.timer.history.is_empty()
+    and @underfrequency.timer.history.is_empty()
+    and @overspeed.timer.history.is_empty()
 }
 
 // Whether a tick is a bad one for a relay. The percentages are exact here, with no rounding.
@@ -74,10 +75,10 @@ pub spec fn Relays.is_bad(self, relay: Cause, reading: Reading) -> Bool {
 pub spec fn Relays.is_due(self, relay: Cause, reading: Reading) -> Bool {
   is_bad = @is_bad(relay, reading)
   match relay {
-    :overload => @overload.is_due(is_bad)
-    :reverse_power => @reverse_power.is_due(is_bad)
-    :underfrequency => @underfrequency.is_due(is_bad)
-    :overspeed => @overspeed.is_due(is_bad)
+    :overload => @overload.timer.is_due(is_bad)
+    :reverse_power => @reverse_power.timer.is_due(is_bad)
+    :underfrequency => @underfrequency.timer.is_due(is_bad)
+    :overspeed => @overspeed.timer.is_due(is_bad)
     :stall | :emergency_stop => is_bad
   }
 }
@@ -90,10 +91,60 @@ pub spec fn Relays.is_any_due(self, reading: Reading) -> Bool {
 pub spec fn Relays.have_counted(self, before: Relays, reading: Reading) -> Bool {
   @limits == before.limits
     and @stall_speed == before.stall_speed
-    and @overload.has_counted(before.overload, before.is_bad(:overload, reading))
-    and @reverse_power.has_counted(before.reverse_power, before.is_bad(:reverse_power, reading))
-    and @underfrequency.has_counted(before.underfrequency, before.is_bad(:underfrequency, reading))
-    and @overspeed.has_counted(before.overspeed, before.is_bad(:overspeed, reading))
+    and @overload.timer.has_counted(before.overload.timer, before.is_bad(:overload, reading))
+    and @reverse_power.timer.has_counted(
+      before.reverse_power.timer,
+      before.is_bad(:reverse_power, reading),
+    )
+    and @underfrequency.timer.has_counted(
+      before.underfrequency.timer,
+      before.is_bad(:underfrequency, reading),
+    )
+    and @overspeed.timer.has_counted(before.overspeed.timer, before.is_bad(:overspeed, reading))
+}
+
+// Whether these are `before`, after each alarm has followed its own relay for one tick.
+pub spec fn Relays.have_warned(self, before: Relays, reading: Reading, tick: Int) -> Bool {
+  @overload.has_warned(before.overload, before.is_bad(:overload, reading), tick)
+    and @reverse_power.has_warned(
+      before.reverse_power,
+      before.is_bad(:reverse_power, reading),
+      tick,
+    )
+    and @underfrequency.has_warned(
+      before.underfrequency,
+      before.is_bad(:underfrequency, reading),
+      tick,
+    )
+    and @overspeed.has_warned(before.overspeed, before.is_bad(:overspeed, reading), tick)
+}
+
+// Whether the two have the same limits and counts, whatever their alarms show.
+pub spec fn Relays.count_like(self, other: Relays) -> Bool {
+  @limits == other.limits
+    and @stall_speed == other.stall_speed
+    and @overload.timer == other.overload.timer
+    and @reverse_power.timer == other.reverse_power.timer
+    and @underfrequency.timer == other.underfrequency.timer
+    and @overspeed.timer == other.overspeed.timer
+}
+
+// This is none for a cause that has no timer.
+pub spec fn Relays.alarm(self, relay: Cause) -> Alarm? {
+  match relay {
+    :overload => @overload.alarm
+    :reverse_power => @reverse_power.alarm
+    :underfrequency => @underfrequency.alarm
+    :overspeed => @overspeed.alarm
+    :stall | :emergency_stop => none
+  }
+}
+
+pub spec fn Relays.are_silenced(self, before: Relays) -> Bool {
+  @overload.alarm.is_silenced(before.overload.alarm)
+    and @reverse_power.alarm.is_silenced(before.reverse_power.alarm)
+    and @underfrequency.alarm.is_silenced(before.underfrequency.alarm)
+    and @overspeed.alarm.is_silenced(before.overspeed.alarm)
 }
 
 pub fn Relays.new(limits: ProtectionSpec, nominal: Nominal) -> Relays {
@@ -102,10 +153,10 @@ pub fn Relays.new(limits: ProtectionSpec, nominal: Nominal) -> Relays {
   Relays {
     limits,
     stall_speed: nominal / 2,
-    overload: Timer.new(limits.overload.ticks),
-    reverse_power: Timer.new(limits.reverse_power.ticks),
-    underfrequency: Timer.new(limits.underfrequency.ticks),
-    overspeed: Timer.new(limits.overspeed.ticks),
+    overload: Relay.new(limits.overload.ticks),
+    reverse_power: Relay.new(limits.reverse_power.ticks),
+    underfrequency: Relay.new(limits.underfrequency.ticks),
+    overspeed: Relay.new(limits.overspeed.ticks),
   }
 }
 
@@ -114,8 +165,8 @@ pub fn Relays.is_overload(self, watts: Int, rated_watts: RatedWatts) -> Bool {
 }
 
 // Call this once a tick. Returns every reason to trip that has come due in it.
-pub fn Relays.observe(edit self, reading: Reading) -> List<Cause> {
-  claim @have_counted(old self, reading)
+pub fn Relays.observe(edit self, reading: Reading, tick: Int) -> List<Cause> {
+  claim @have_counted(old self, reading) and @have_warned(old self, reading, tick)
   claim every relay: Cause { result.has(relay) == (old self).is_due(relay, reading) }
   claim every j in 0..result.size {
     every i in 0..j { Int(result[i]) < Int(result[j]) }
@@ -131,10 +182,19 @@ pub fn Relays.observe(edit self, reading: Reading) -> List<Cause> {
   is_fast = is_firing and speed > @limits.overspeed.frequency
 
   var causes = List<Cause>()
-  if @overload.observe(is_overloaded) { causes.push(:overload) }
-  if @reverse_power.observe(is_motoring) { causes.push(:reverse_power) }
-  if @underfrequency.observe(is_slow) { causes.push(:underfrequency) }
-  if @overspeed.observe(is_fast) { causes.push(:overspeed) }
+  if @overload.observe(is_overloaded, tick) { causes.push(:overload) }
+  if @reverse_power.observe(is_motoring, tick) { causes.push(:reverse_power) }
+  if @underfrequency.observe(is_slow, tick) { causes.push(:underfrequency) }
+  if @overspeed.observe(is_fast, tick) { causes.push(:overspeed) }
   if is_online and speed < @stall_speed { causes.push(:stall) }
   causes
+}
+
+pub fn Relays.acknowledge(edit self) {
+  claim @are_silenced(old self) and @count_like(old self)
+
+  @overload.acknowledge()
+  @reverse_power.acknowledge()
+  @underfrequency.acknowledge()
+  @overspeed.acknowledge()
 }

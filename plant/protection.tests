@@ -10,9 +10,9 @@ const limits = ProtectionSpec {
 // Holds a 100 kW generator at one reading, and says on which tick it trips and why.
 fn first_trip(is_online: Bool, speed: Int, watts: Int) -> Text {
   var relays = Relays.new(limits, 50 * hertz)
+  reading = Reading { is_firing: true, is_online, speed, watts, rated_watts: 100_000 }
   for tick in 1..=20 {
-    causes =
-      relays.observe(Reading { is_firing: true, is_online, speed, watts, rated_watts: 100_000 })
+    causes = relays.observe(reading, tick)
     if not causes.is_empty() { return "{tick} {causes.map(cause => cause.name).join(" ")}" }
   }
 

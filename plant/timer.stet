@@ -24,6 +24,11 @@ pub spec fn Timer.is_due(self, is_bad: Bool) -> Bool {
   ends_with_bad_run(@history + [is_bad], @limit)
 }
 
+// Whether one more tick would make the count at least a tenth of the delay, rounded up.
+pub spec fn Timer.is_warning_due(self, is_bad: Bool) -> Bool {
+  ends_with_bad_run(@history + [is_bad], @limit.ceil_div(10))
+}
+
 // Whether this is `before`, after it has been shown exactly one tick.
 pub spec fn Timer.has_counted(self, before: Timer, is_bad: Bool) -> Bool {
   @limit == before.limit
@@ -31,6 +36,13 @@ pub spec fn Timer.has_counted(self, before: Timer, is_bad: Bool) -> Bool {
 }
 
 pub fn Timer.new(limit: Ticks) -> Timer { Timer { limit } }
+
+// Whether the tick that's about to be observed calls for a warning.
+pub fn Timer.warns_of(self, is_bad: Bool) -> Bool {
+  claim result == @is_warning_due(is_bad)
+
+  is_bad and 10 * (@bad_ticks + 1) >= @limit
+}
 
 // Call this once a tick. Returns true if the timer trips, after which it counts afresh.
 pub fn Timer.observe(edit self, is_bad: Bool) -> Bool {
