@@ -638,6 +638,12 @@ export fn Station.meters(self) -> Meters {
   }
 
   claim result.reserve_watts == capacity(self) - result.load_watts
+  claim @shed_relay.underfrequency.has_left(result.shedding_ticks_left)
+  claim (result.overload_shedding_ticks_left is none) == (@settings.overload_shedding_ticks == 0)
+  claim if result.overload_shedding_ticks_left is some(ticks) {
+    @shed_relay.overload is some(timer) and timer.has_left(ticks)
+  }
+
   claim result.is_live or (result.frequency == 0 and result.reserve_watts == 0)
   claim if result.is_live {
     every i, set in @generators {
@@ -665,6 +671,8 @@ export fn Station.meters(self) -> Meters {
     load_watts,
     reserve_watts: grid.capacity(@generators) - load_watts,
     low_reserve: @low_reserve,
+    shedding_ticks_left: @shed_relay.underfrequency.ticks_left(),
+    overload_shedding_ticks_left: @shed_relay.overload?.ticks_left(),
     generators: List.filled_by(
       @generators.size,
       i => meters.of_generator(@generators[i], outputs[i], live, @settings.nominal),
@@ -700,7 +708,9 @@ spec fn shows(panel: Meters, station: Station) -> Bool {
     }
 }
 
-spec fn shows_relay(meter: RelayMeters, relay: Relay) -> Bool { meter.alarm == relay.alarm }
+spec fn shows_relay(meter: RelayMeters, relay: Relay) -> Bool {
+  meter.alarm == relay.alarm and relay.timer.has_left(meter.ticks_left)
+}
 
 // Returns every trip so far, oldest first. It's borrowed until the next command or step.
 export fn Station.trips(self) -> [Trip] {

@@ -131,12 +131,25 @@ fn Model.watch_reserve(edit self, panel: Meters) {
 fn Model.check_warnings(self, panel: Meters) {
   expect panel.reserve_watts == @capacity(panel) - panel.load_watts
   expect panel.low_reserve == @alarm("reserve")
-  for index, meter in panel.generators {
-    expect meter.overload.alarm == @alarm("overload {index}")
-    expect meter.reverse_power.alarm == @alarm("reverse_power {index}")
-    expect meter.underfrequency.alarm == @alarm("underfrequency {index}")
-    expect meter.overspeed.alarm == @alarm("overspeed {index}")
+
+  Settings { protection, shedding, overload_shedding_ticks: delay, .. } = @setup.settings
+  expect panel.shedding_ticks_left == shedding.ticks - @count("low-frequency shedding")
+  if delay == 0 {
+    expect panel.overload_shedding_ticks_left is none
+  } else {
+    expect panel.overload_shedding_ticks_left == delay - @count("overload shedding")
   }
+
+  for index, meter in panel.generators {
+    @check_relay("overload {index}", protection.overload.ticks, meter.overload)
+    @check_relay("reverse_power {index}", protection.reverse_power.ticks, meter.reverse_power)
+    @check_relay("underfrequency {index}", protection.underfrequency.ticks, meter.underfrequency)
+    @check_relay("overspeed {index}", protection.overspeed.ticks, meter.overspeed)
+  }
+}
+
+fn Model.check_relay(self, relay: Str, delay: Int, meter: RelayMeters) {
+  expect meter.alarm == @alarm(relay) and meter.ticks_left == delay - @count(relay)
 }
 
 fn Model.is_due(edit self, relay: Str, is_bad: Bool, ticks: Int) -> Bool {

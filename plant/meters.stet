@@ -6,9 +6,14 @@ import ./neighborhood { Feeder, Neighborhood }
 import ./relay { Relay }
 import ./rotor { Rotor }
 import ./synchronizing { Synchroscope }
-import ./units { Microhertz, Nominal }
+import ./units { Microhertz, Nominal, Ticks }
 
-pub data RelayMeters { alarm: Alarm }
+pub data RelayMeters {
+  alarm: Alarm,
+
+  // How many more consecutive bad ticks would trip it. That's its whole delay unless it's counting.
+  ticks_left: Ticks,
+}
 
 pub data GeneratorMeters {
   state: State,
@@ -67,6 +72,11 @@ pub data Meters {
   reserve_watts: Int,
   low_reserve: Alarm,
 
+  // How many more consecutive bad ticks would shed a neighborhood for low frequency, and for
+  // overload. The second is none if it's switched off.
+  shedding_ticks_left: Ticks,
+  overload_shedding_ticks_left: Ticks?,
+
   // These are in the order that the station was given them.
   generators: List<GeneratorMeters>,
   neighborhoods: List<NeighborhoodMeters>,
@@ -96,7 +106,9 @@ pub fn of_generator(
   }
 }
 
-fn of_relay(relay: Relay) -> RelayMeters { RelayMeters { alarm: relay.alarm } }
+fn of_relay(relay: Relay) -> RelayMeters {
+  RelayMeters { alarm: relay.alarm, ticks_left: relay.timer.ticks_left() }
+}
 
 pub fn of_neighborhood(place: Neighborhood, is_live: Bool) -> NeighborhoodMeters {
   NeighborhoodMeters {

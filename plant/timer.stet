@@ -29,6 +29,14 @@ pub spec fn Timer.is_warning_due(self, is_bad: Bool) -> Bool {
   ends_with_bad_run(@history + [is_bad], @limit.ceil_div(10))
 }
 
+// Whether it would trip on the last of this many more consecutive bad ticks.
+pub spec fn Timer.has_left(self, ticks: Int) -> Bool {
+  counted = @limit - ticks
+  0 <= counted < @limit
+    and ends_with_bad_run(@history, counted)
+    and not ends_with_bad_run(@history, counted + 1)
+}
+
 // Whether this is `before`, after it has been shown exactly one tick.
 pub spec fn Timer.has_counted(self, before: Timer, is_bad: Bool) -> Bool {
   @limit == before.limit
@@ -36,6 +44,14 @@ pub spec fn Timer.has_counted(self, before: Timer, is_bad: Bool) -> Bool {
 }
 
 pub fn Timer.new(limit: Ticks) -> Timer { Timer { limit } }
+
+// Returns how many more consecutive bad ticks would trip it.
+pub fn Timer.ticks_left(self) -> Ticks {
+  claim @has_left(result)
+  claim (result == 1) == @is_due(true)
+
+  @limit - @bad_ticks
+}
 
 // Whether the tick that's about to be observed calls for a warning.
 pub fn Timer.warns_of(self, is_bad: Bool) -> Bool {
