@@ -374,6 +374,40 @@ test "any station agrees with the model" (seed: u64, drill: [(Action, Pause)]) {
   _ = checked_drill(random_setup(edit rng), drill)
 }
 
+// Returns the meters, with every alarm shown as quiet.
+fn readings(station: Station) -> Meters {
+  var panel = station.meters()
+  panel.low_reserve = :quiet
+  for edit meter in panel.generators {
+    meter.overload.alarm = :quiet
+    meter.reverse_power.alarm = :quiet
+    meter.underfrequency.alarm = :quiet
+    meter.overspeed.alarm = :quiet
+  }
+
+  panel
+}
+
+test "alarms and acknowledging change nothing else" (seed: u64, drill: [(Action, Pause)]) {
+  var rng = random.new(seed)
+  var setup = random_setup(edit rng)
+  var station = busy_station(setup)
+
+  // The twin's low-reserve alarm rings at other times, and its operator acknowledges at every tick.
+  setup.settings.low_reserve_percent = 100 - setup.settings.low_reserve_percent
+  var twin = busy_station(setup)
+  for (action, pause) in drill {
+    perform(edit station, action) catch _ {}
+    perform(edit twin, action) catch _ {}
+    for _ in 0..pause {
+      station.step()
+      twin.step()
+      twin.acknowledge()
+      expect readings(twin) == readings(station) and twin.trips() == station.trips()
+    }
+  }
+}
+
 test "random stations reach every kind of entry, at both frequencies" {
   var rng = random.new(1), reached = Set<(Int, Text)>()
   for _ in 0..500 {
