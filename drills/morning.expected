@@ -6,6 +6,7 @@ Can't close small: it's too fast for the grid.
   village  on         60.0 kW
   harbor   off         0.0 kW  (would draw 120.0)
   resort   on         60.0 kW
+  reserve             62.0 kW
 Can't close small: it's out of phase with the grid.
  170.94 s  49.96 Hz, 183.0 kW
   big      online    114.4 kW  1499 rpm  100% warm   33.6 L/h    1.25 L used
@@ -14,7 +15,9 @@ Can't close small: it's out of phase with the grid.
   village  on         60.0 kW
   harbor   on         45.0 kW
   resort   on         60.0 kW
+  reserve            137.0 kW
  175.94 s  TRIP big: emergency stop, at 50.14 Hz and 95.6 kW
+ 175.95 s  ALARM station: low reserve
  176.50 s  SHED resort: low frequency, at 46.77 Hz and 30.0 kW
  176.70 s  SHED harbor: low frequency, at 46.81 Hz and 45.0 kW
  190.94 s  49.80 Hz, 78.0 kW
@@ -24,3 +27,5 @@ Can't close small: it's out of phase with the grid.
   village  on         60.0 kW
   harbor   SHED        0.0 kW  (would draw 48.6)
   resort   SHED        0.0 kW  (would draw 31.4)
+  reserve             42.0 kW
+  alarm    station: low reserve, from 175.95 s, RINGING

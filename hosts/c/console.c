@@ -1,4 +1,4 @@
-// A small training console. It reads one command a line, and prints the panel and each trip.
+// A small training console. It reads one command a line, and prints the panel, each alarm and each trip.
 #include <stdio.h>
 #include <stdlib.h>
 #include <string.h>
@@ -12,6 +12,7 @@ static const char help[] =
   "sync GENERATOR           close its breaker, waiting up to 30 seconds if only its phase is wrong\n"
   "connect|disconnect PLACE\n"
   "demand PLACE KW          set what it draws apart from its refrigerators\n"
+  "ack                      acknowledge every ringing alarm\n"
   "wait SECONDS\n"
   "panel\n";
 
@@ -45,8 +46,10 @@ static const char *const refusals[] = {
   [atoll_Refusal_out_of_phase] = "it's out of phase with the grid",
 };
 
+static atoll_Settings station_settings(void) { return atoll_Settings_typical(50 * atoll_hertz); }
+
 static atoll_StationOrBadSetup build_station(void) {
-  atoll_Settings settings = atoll_Settings_typical(50 * atoll_hertz);
+  atoll_Settings settings = station_settings();
   atoll_EngineSpec generators[] = {atoll_EngineSpec_typical(200000), atoll_EngineSpec_typical(120000)};
   atoll_NeighborhoodSpec places[] = {
     {.base_watts = 15000, .fridge_watts = 3000, .shed_rank = 0, .is_essential = true},
@@ -61,6 +64,79 @@ static atoll_StationOrBadSetup build_station(void) {
 static double seconds(int64_t ticks) { return (double)ticks / atoll_ticks_per_second; }
 static double hz(int64_t microhertz) { return (double)microhertz / atoll_hertz; }
 static double kw(int64_t watts) { return (double)watts / 1000; }
+
+// A generator's timed relay, with the delay that it counts down from.
+typedef struct { const char *name; atoll_RelayMeters meters; int64_t delay; } Relay;
+
+enum { RELAY_COUNT = 4 };
+
+static Relay relay_of(const atoll_GeneratorMeters *set, size_t index) {
+  atoll_ProtectionSpec limits = station_settings().protection;
+  const Relay relays[RELAY_COUNT] = {
+    {causes[atoll_Cause_overload], set->overload, limits.overload.ticks},
+    {causes[atoll_Cause_reverse_power], set->reverse_power, limits.reverse_power.ticks},
+    {causes[atoll_Cause_underfrequency], set->underfrequency, limits.underfrequency.ticks},
+    {causes[atoll_Cause_overspeed], set->overspeed, limits.overspeed.ticks},
+  };
+  return relays[index];
+}
+
+typedef struct { const char *source, *cause; int64_t since; bool is_ringing; } Alarm;
+typedef struct { Alarm data[1 + RELAY_COUNT * COUNT(generator_names)]; size_t size; } Alarms;
+
+// Adds an alarm unless it's quiet, after those that began to ring no later than it did.
+static void add_alarm(Alarms *alarms, const char *source, const char *cause, atoll_Alarm alarm) {
+  if (alarm.kind == atoll_Alarm_quiet) return;
+
+  bool is_ringing = alarm.kind == atoll_Alarm_ringing;
+  int64_t since = is_ringing ? alarm.ringing : alarm.acknowledged;
+  size_t at = alarms->size++;
+  for (; at > 0 && alarms->data[at - 1].since > since; at--) alarms->data[at] = alarms->data[at - 1];
+  alarms->data[at] = (Alarm){source, cause, since, is_ringing};
+}
+
+// Returns the alarms that aren't quiet, oldest first.
+static Alarms alarms_of(const atoll_Meters *meters) {
+  Alarms alarms = {.size = 0};
+  add_alarm(&alarms, "station", "low reserve", meters->low_reserve);
+  for (size_t i = 0; i < meters->generators.size; i++) {
+    for (size_t r = 0; r < RELAY_COUNT; r++) {
+      Relay relay = relay_of(&meters->generators.data[i], r);
+      add_alarm(&alarms, generator_names[i], relay.name, relay.meters.alarm);
+    }
+  }
+  return alarms;
+}
+
+static void print_alarms(const atoll_Meters *meters) {
+  Alarms alarms = alarms_of(meters);
+  for (size_t i = 0; i < alarms.size; i++) {
+    const Alarm *alarm = &alarms.data[i];
+    printf("  alarm    %s: %s, from %.2f s, %s\n", alarm->source, alarm->cause, seconds(alarm->since),
+           alarm->is_ringing ? "RINGING" : "acknowledged");
+  }
+}
+
+static void print_if_counting(const char *source, const char *cause, int64_t ticks_left, int64_t delay) {
+  if (ticks_left < delay) printf("  timer    %s: %s, %.2f s left\n", source, cause, seconds(ticks_left));
+}
+
+static void print_timers(const atoll_Meters *meters) {
+  atoll_Settings settings = station_settings();
+  print_if_counting("shedding", shed_causes[atoll_ShedCause_underfrequency], meters->shedding_ticks_left,
+                    settings.shedding.ticks);
+  if (meters->overload_shedding_ticks_left.is_some) {
+    print_if_counting("shedding", shed_causes[atoll_ShedCause_overload], meters->overload_shedding_ticks_left.value,
+                      settings.overload_shedding_ticks);
+  }
+
+  for (size_t i = 0; i < meters->generators.size; i++) {
+    for (size_t r = 0; r < RELAY_COUNT; r++) {
+      Relay relay = relay_of(&meters->generators.data[i], r);
+      print_if_counting(generator_names[i], relay.name, relay.meters.ticks_left, relay.delay);
+    }
+  }
+}
 
 static void print_panel(const atoll_Station *station) {
   atoll_Meters meters = atoll_Station_meters(station);
@@ -86,6 +162,10 @@ static void print_panel(const atoll_Station *station) {
     if (place->watts != place->demand_watts) printf("  (would draw %.1f)", kw(place->demand_watts));
     putchar('\n');
   }
+
+  printf("  %-17s %6.1f kW\n", "reserve", kw(meters.reserve_watts));
+  print_alarms(&meters);
+  print_timers(&meters);
   atoll_drop_Meters(&meters);
 }
 
@@ -100,6 +180,28 @@ static void print_trip(const atoll_Trip *trip) {
     printf("BLACKOUT");
   }
   printf(", at %.2f Hz and %.1f kW\n", hz(trip->frequency), kw(trip->watts));
+}
+
+// How much of the station's history has been printed.
+typedef struct { size_t trips; int64_t tick; } Shown;
+
+// Prints the alarms and trips since the last command, in order of time, and a tick's alarms first.
+// No alarm can be missed, since one that begins to ring stays so until the next `ack`.
+static void print_news(const atoll_Station *station, Shown *shown) {
+  atoll_Meters meters = atoll_Station_meters(station);
+  atoll_TripSlice trips = atoll_Station_trips(station);
+  Alarms alarms = alarms_of(&meters);
+  for (size_t i = 0; i < alarms.size; i++) {
+    const Alarm *alarm = &alarms.data[i];
+    if (alarm->since <= shown->tick) continue;
+
+    while (shown->trips < trips.size && trips.data[shown->trips].tick < alarm->since) print_trip(&trips.data[shown->trips++]);
+    printf("%7.2f s  ALARM %s: %s\n", seconds(alarm->since), alarm->source, alarm->cause);
+  }
+
+  while (shown->trips < trips.size) print_trip(&trips.data[shown->trips++]);
+  shown->tick = meters.tick;
+  atoll_drop_Meters(&meters);
 }
 
 // Returns -1 for an unknown name, which the library refuses.
@@ -142,6 +244,7 @@ static bool obey(atoll_Station *station, const char *line) {
 
 #define IS(command, word_count) (words == (word_count) && strcmp(verb, command) == 0)
   if (IS("panel", 1)) print_panel(station);
+  else if (IS("ack", 1)) atoll_Station_acknowledge(station);
   else if (IS("start", 2)) answer = atoll_Station_start(station, generator);
   else if (IS("stop", 2)) answer = atoll_Station_stop(station, generator);
   else if (IS("close", 2)) answer = atoll_Station_close_breaker(station, generator);
@@ -173,7 +276,8 @@ int main(void) {
   }
 
   atoll_Station *station = &made.ok;
-  size_t trips_shown = 0, capacity = 0;
+  Shown shown = {0, 0};
+  size_t capacity = 0;
   char *line = NULL;
   int status = 0;
   while (getline(&line, &capacity, stdin) != -1) {
@@ -182,8 +286,7 @@ int main(void) {
       status = 2;
     }
 
-    atoll_TripSlice trips = atoll_Station_trips(station);
-    while (trips_shown < trips.size) print_trip(&trips.data[trips_shown++]);
+    print_news(station, &shown);
     fflush(stdout);
   }
 
