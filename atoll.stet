@@ -582,18 +582,13 @@ fn Station.protect(edit self, earlier: Microhertz) {
   prove every i in 0..outputs.size { panel.generators[i].watts == outputs[i] }
   prove if blackout is some(entry) { has_readings(entry, panel.frequency, panel.load_watts) }
 
-  @watch_reserve(load_watts)
   @shed(earlier, outputs)
+  @watch_reserve(load_watts)
   spec shed = @account[known..]
   prove shed.size <= 1
-  prove every trip in shed {
-    trip.event is :neighborhood_shed(_) and is_owed(before, panel, rise, before, trip)
-  }
-
-  prove every trip: Trip {
-    if trip.event is :neighborhood_shed(_) and is_owed(before, panel, rise, before, trip) {
-      shed.has(trip)
-    }
+  prove every trip in shed { trip.event is :neighborhood_shed(_) }
+  prove every i in 0..@neighborhoods.size {
+    shed.any(trip => names_neighborhood(trip, i)) == must_shed(before, panel, rise, i)
   }
 
   @account.append(generator.protect_all(edit @generators, outputs, @tick))
@@ -605,6 +600,7 @@ fn Station.protect(edit self, earlier: Microhertz) {
   }
 }
 
+// `load_watts` is from before this tick's shedding.
 fn Station.watch_reserve(edit self, load_watts: grid.Load) {
   capacity_watts = grid.capacity(@generators)
   is_short = 100 * (capacity_watts - load_watts) < @settings.low_reserve_percent * capacity_watts
@@ -612,12 +608,39 @@ fn Station.watch_reserve(edit self, load_watts: grid.Load) {
 }
 
 fn Station.shed(edit self, earlier: Microhertz, outputs: [Int]) {
-  require outputs.size == @generators.size
+  spec panel = (old self).meters()
+  spec rise = panel.frequency - earlier
+  spec known = (old @account).size
 
+  proved require outputs == grid.outputs(@generators, @load())
+
+  claim has_shed(old self, panel, rise, self)
+  claim @account.size == known + if shed_cause(old self, panel, rise) is none { 0 } else { 1 }
+  claim @account[..known] == old @account
+  claim every trip in @account[known..] {
+    trip.event is :neighborhood_shed(_) and is_owed(old self, panel, rise, old self, trip)
+  }
+
+  claim every trip: Trip {
+    if trip.event is :neighborhood_shed(_) and is_owed(old self, panel, rise, old self, trip) {
+      @account[known..].has(trip)
+    }
+  }
+
+  claim every i in 0..@neighborhoods.size {
+    @account[known..].any(trip => names_neighborhood(trip, i))
+      == must_shed(old self, panel, rise, i)
+  }
+
+  prove shows(panel, self)
+  prove every i in 0..outputs.size { panel.generators[i].watts == outputs[i] }
   live = grid.rotor(@generators)
   is_recovering = live is some(rotor) and @settings.is_recovering(earlier, rotor.speed)
   is_overloaded = generator.is_any_overloaded(@generators, outputs)
+  prove is_overloaded_tick(self, panel)
+    == (is_overloaded and @neighborhoods.any(place => place.feeder == :closed))
   shed = @shed_relay.observe(live, is_recovering, is_overloaded, @neighborhoods) else return
+  prove every i in 0..@neighborhoods.size { is_next(@neighborhoods, i) == (i == shed.neighborhood) }
   @account.push(Trip {
     tick: @tick,
     event: :neighborhood_shed(shed),

@@ -170,10 +170,13 @@ pub fn Generator.protect(edit self, watts: Int, tick: Int) -> List<Cause> {
 }
 
 // Each relay has counted the reading once, with its alarm following, and the generator has tripped
-// just if one was due.
+// just if one was due. No relay that was due has a quiet alarm.
 pub spec fn is_judged(before: Generator, reading: Reading, tick: Int, after: Generator) -> Bool {
   after.relays.have_counted(before.relays, reading)
     and after.relays.have_warned(before.relays, reading, tick)
+    and every relay: Cause {
+      if before.relays.is_due(relay, reading) { after.relays.alarm(relay) != :quiet }
+    }
     and (after.state == :tripped) == (before.state == :tripped or before.relays.is_any_due(reading))
 }
 
