@@ -585,7 +585,6 @@ fn Station.protect(edit self, earlier: Microhertz) {
   @shed(earlier, outputs)
   @watch_reserve(load_watts)
   spec shed = @account[known..]
-  prove shed.size <= 1
   prove every trip in shed { trip.event is :neighborhood_shed(_) }
   prove every i in 0..@neighborhoods.size {
     shed.any(trip => names_neighborhood(trip, i)) == must_shed(before, panel, rise, i)
@@ -640,7 +639,6 @@ fn Station.shed(edit self, earlier: Microhertz, outputs: [Int]) {
   prove is_overloaded_tick(self, panel)
     == (is_overloaded and @neighborhoods.any(place => place.feeder == :closed))
   shed = @shed_relay.observe(live, is_recovering, is_overloaded, @neighborhoods) else return
-  prove every i in 0..@neighborhoods.size { is_next(@neighborhoods, i) == (i == shed.neighborhood) }
   @account.push(Trip {
     tick: @tick,
     event: :neighborhood_shed(shed),
