@@ -138,6 +138,7 @@ static void test_the_largest_station(void) {
 
   atoll_Meters meters = atoll_Station_meters(station);
   EXPECT(meters.load_watts == 11LL * WATTS * COUNT && meters.generators.data[0].watts == 11LL * WATTS);
+  EXPECT(meters.reserve_watts == meters.generators.data[0].available_watts * COUNT - meters.load_watts);
   atoll_drop_Meters(&meters);
 
   // The grid loses 31 Hz a second, so four neighborhoods go before every engine stalls.
@@ -149,6 +150,13 @@ static void test_the_largest_station(void) {
   EXPECT(trips.data[0].event.neighborhood_shed.cause == atoll_ShedCause_underfrequency);
   EXPECT(trips.data[4].event.generator_tripped.cause == atoll_Cause_stall);
   EXPECT(trips.data[trips.size - 1].event.kind == atoll_Event_blackout);
+
+  atoll_Station_acknowledge(station);
+  meters = atoll_Station_meters(station);
+  EXPECT(meters.reserve_watts == 0 && meters.overload_shedding_ticks_left.value == 400);
+  EXPECT(meters.low_reserve.kind == atoll_Alarm_acknowledged && meters.low_reserve.acknowledged == 1001);
+  for (int i = 0; i < COUNT; i++) EXPECT(meters.generators.data[i].underfrequency.alarm.kind == atoll_Alarm_acknowledged);
+  atoll_drop_Meters(&meters);
   atoll_drop_Station(station);
 }
 
