@@ -1,7 +1,7 @@
 # Notes
 
 ## Open questions
-None.
+- **Should overload shedding hurry when the generator's own relay is about to trip?** It doesn't. With the typical 4 s and 10 s, only two neighborhoods go first, so small ones can use up the time. Say a 200 kW generator feeds 1, 1, 1 and 195 kW and an 18 kW clinic. Two are shed, and then it trips, which is a blackout. A shorter overload-shedding delay lets more go.
 
 ## Rules that must always hold
 1. A generator joins a live grid only when its speed and phase are close enough, and then it always can.

@@ -1,5 +1,5 @@
 # atoll
-A model of an island's diesel power station, as a library for a training console written in C. The console gives it generators, neighborhoods and the operator's commands. It steps the engines' speed, warmup, load sharing and the refrigerators' surge, and returns meter readings, fuel use and an ordered account of every trip.
+A model of an island's diesel power station, as a library for a training console written in C. The console gives it generators, neighborhoods and the operator's commands. It steps the engines' speed, warmup, load sharing and the refrigerators' surge, and returns meter readings, alarms, fuel use and an ordered account of every trip.
 
 ## Try it
 Build the library and the sample console, and run a drill:
@@ -11,8 +11,15 @@ Build the library and the sample console, and run a drill:
 In that drill, the big generator fails, and shedding saves the clinic and the village:
 
      175.94 s  TRIP big: emergency stop, at 50.14 Hz and 95.6 kW
+     175.95 s  ALARM station: low reserve
      176.50 s  SHED resort: low frequency, at 46.77 Hz and 30.0 kW
      176.70 s  SHED harbor: low frequency, at 46.81 Hz and 45.0 kW
+
+In drills/evening.txt, the load creeps up on one generator. The trainee is warned twice, and then shedding saves it:
+
+     100.01 s  ALARM station: low reserve
+     111.00 s  ALARM big: overload
+     114.00 s  SHED resort: overload, at 48.88 Hz and 30.0 kW
 
 You can also type to `dist/console`. Any word that isn't a command lists them. To ship the library, write `release` in place of `build`.
 
@@ -57,6 +64,7 @@ dist/c/atoll.h describes every call and field, with its range.
 | Run an engine | `start`, `stop`, `set_speed`, `trip`, `reset` |
 | Put a generator on the grid, or take it off | `close_breaker`, `open_breaker` |
 | Switch or change a neighborhood | `connect`, `disconnect`, `set_demand` |
+| Acknowledge every ringing alarm | `acknowledge` |
 | Advance by one tick, which is 10 ms | `step` |
 | Read the panel, or the account of trips | `meters`, `trips` |
 
@@ -71,6 +79,10 @@ Low frequency sheds one neighborhood at a time, and stops once the grid is *reco
 
 Recovery has a limit. It looks ahead by half of the generators' *whole* delay, even when most of that has run out, so after a very deep dip a generator can trip while the grid counts as recovering. With the typical settings, say a 180 kW and a 60 kW generator feed 60, 20, 40, 30 and 60 kW and an 18 kW clinic, and the larger one trips. All but the clinic are shed, and 2.18 s after the loss the other generator trips at 42.01 Hz, which is a blackout. With a rate of 0, the clinic is shed and the generator stays on.
 
+Overload sheds too, whatever the frequency. One neighborhood goes each time some generator has been beyond its overload limit for `settings.overload_shedding_ticks`, which is typically 4 s. Set it to 0 to switch that off. The generator's own relay goes on counting, and typically trips at 10 s, so if two neighborhoods aren't enough to relieve it, it still trips.
+
+The meters warn of all this. They show the *reserve*, which is what the generators on the grid can give, each up to its rating, less the load. An alarm rings when that's below `settings.low_reserve_percent` of the capacity, typically 10. Each of a generator's four timed relays has an alarm too, which rings once it has counted a tenth of its delay. An alarm rings until it's acknowledged, and then goes quiet once its cause has gone. The meters also show how many more bad ticks would trip each timer.
+
 ## What's proved
 These hold for the calls that C makes, on any station, at 50 or 60 Hz. The claims are in atoll.stet, and rules.stet defines most of their words.
 
@@ -80,16 +92,25 @@ These hold for the calls that C makes, on any station, at 50 or 60 Hz. The claim
 - Each relay has the limit and the delay that the settings give it, and starts with no ticks counted.
 - A step shows every relay one tick, and no command moves a timer or the clock.
 - The load that the relays judge in a tick is the one that changed the grid's speed in that tick. Tripping and shedding only work switches.
-- A tick is bad exactly when the meters are beyond that relay's limit while it applies. Overspeed applies while the fuel is on, and a generator's other relays while it's on the grid. Shedding applies while the grid is live and not recovering, and some neighborhood is on.
-- A timer trips exactly when its set number of consecutive ticks have been bad, counting from when it last tripped.
+- A tick is bad exactly when the meters are beyond that relay's limit while it applies. Overspeed applies while the fuel is on, and a generator's other relays while it's on the grid. Both shedding timers apply only while some neighborhood is on. The one for low frequency also needs a grid that's live and not recovering, and the one for overload goes by any generator on the grid.
+- A timer trips exactly when its set number of consecutive ticks have been bad, counting from when it last tripped. Neither shedding timer restarts the other.
+- The meters show just how many more bad ticks would trip each timer. They show none for overload shedding exactly when its delay is 0.
 - A step trips a generator exactly when one of its timers trips, or it's on the grid below half speed. It takes none off the grid otherwise.
 
-**Shedding.** A step disconnects a neighborhood exactly when the shedding timer trips, and then just the one that's next in the configured order. It never sheds at the nominal frequency or above, or in a tick in which the grid is recovering, and never an essential neighborhood while an ordinary one is still on. A low tick always counts toward shedding if the frequency isn't rising, or the recovery rate is 0. No command sheds one.
+**Shedding.** A step disconnects a neighborhood exactly when either shedding timer trips, and then just the one that's next in the configured order. It never sheds an essential neighborhood while an ordinary one is still on, and no command sheds one.
+- Nobody is shed for low frequency at the nominal or above, or in a tick in which the grid is recovering. A low tick always counts toward it if the frequency isn't rising, or the recovery rate is 0.
+- Nobody is shed for overload if its delay is 0, or while every generator is within its limit. If both timers trip together, the cause is low frequency.
+
+**Alarms.**
+- Each starts quiet. In a step, a quiet one rings exactly when its cause is present, and an acknowledged one goes quiet exactly when it isn't. The meters show its state, and the tick at which it began to ring.
+- A relay's cause is a count of at least a tenth of its delay, rounded up. The cause of low reserve is a reserve below the set percentage of the capacity, on the readings that the relays judge.
+- A timed relay never trips with its alarm left quiet, and only `acknowledge` stops an alarm ringing.
+- `acknowledge` acknowledges every ringing alarm, and changes nothing else. No other command changes an alarm.
 
 **The account.**
 - It's in order of time, and old entries never change.
-- A call adds one entry for each relay that trips, for an emergency stop and for leaving the grid dead, and no others.
-- Each entry has the right tick and cause, and what the meters showed just before. A relay's entry has a reading that's beyond its limit.
+- A call adds one entry for each of a generator's relays that trips, for a shed neighborhood, for an emergency stop and for leaving the grid dead, and no others.
+- Each entry has the right tick and cause, and what the meters showed just before. A relay's entry has a reading that's beyond its limit, unless it's for overload shedding, whose entry has the neighborhood's load and not the generator's.
 - One call's entries list the neighborhood, then the generators by position and cause, and then the blackout. None is there twice.
 
 **Commands.**
@@ -101,12 +122,13 @@ These hold for the calls that C makes, on any station, at 50 or 60 Hz. The claim
 **Meters and fuel.**
 - The generators' outputs and the neighborhoods' draws add up to the same load. A generator that's off the grid delivers nothing, and a neighborhood without power draws nothing.
 - To within a watt, each generator delivers what its engine gives, and a share of the shortfall in proportion to its inertia.
+- The reserve is the capacity less the load, and 0 on a dead grid. Each generator on the grid counts for the lesser of its rating and what its meter says that it can give.
 - Fuel used never goes down, and doesn't rise for an engine that's stopped or tripped. Each tick burns the rate that the meter shows in it. The meter shows that total in milliliters, rounded down.
 
 **Safety.** No index is out of range and no arithmetic overflows, apart from the totals below.
 
 ### Where the proofs stop
-A step moves the machines, and then the relays judge the meters. The proofs say what the relays do with those readings, and how the grid's speed and the shares follow from the load and from each engine's power and inertia. They don't say that those powers, inertias, draws and fuel rates are the right ones, or how a phase or an engine that's off the grid moves. The speeds of a run-up from rest are proved in plant/engine.stet, but the station's use of them is only tested.
+A step moves the machines, and then the relays judge the meters. The proofs say what the relays do with those readings, and how the grid's speed and the shares follow from the load and from each engine's power and inertia. They don't say that those powers, inertias, draws and fuel rates are the right ones, or what an engine can give as it warms, or how a phase or an engine that's off the grid moves. The speeds of a run-up from rest are proved in plant/engine.stet, but the station's use of them is only tested.
 
 `stet prove` lists one assumption, which is that `Station.moved` returns. That's the first half of `step`, run on a copy, so it returns whenever the step does.
 
@@ -118,6 +140,7 @@ A step moves the machines, and then the relays judge the meters. The proofs say 
 - The physics: running up, governing, warmup, sharing by droop, the surge and fuel rates. The frequency after a load step is compared with a floating-point solution of the same equations, at 50 and 60 Hz and for a 1 kW and a 100 kW engine, but not with a real station.
 - The `typical` settings, by drills that join, shed and set off each relay at both frequencies.
 - That stopping for a recovery saves the clinic and the other generator, by a few losses of one generator. It doesn't always, as the limit under "The model" shows.
-- The C callers. test/hosts.sh runs them, with the drills and the largest station.
+- That an alarm's state makes no difference to a step, by running generated drills on twin stations whose alarms differ.
+- The C callers, including the order in which the console prints alarms and trips. test/hosts.sh runs them, with the drills and the largest station.
 
-As a check on the claims themselves, generated drills on generated stations compare every entry in the account with a plain model of the relays.
+As a check on the claims themselves, generated drills on generated stations compare every entry in the account, every alarm and every timer's meter with a plain model.
