@@ -1,7 +1,7 @@
 # Notes
 
 ## Open questions
-- **Should overload shedding hurry when the generator's own relay is about to trip?** It doesn't. With the typical 4 s and 10 s, only two neighborhoods go first, so small ones can use up the time. Say a 200 kW generator feeds 1, 1, 1 and 195 kW and an 18 kW clinic. Two are shed, and then it trips, which is a blackout. A shorter overload-shedding delay lets more go.
+- **Should a new overload-shedding delay be accepted if that many bad ticks are already counted?** It's refused. Say 300 are counted, and the instructor asks for 200. The ticket has the delay apply at once, with the count kept and nobody shed by the command. The soonest that the timer could then trip is on its 301st bad tick, which breaks rule 3 and SPEC.md's "exactly". For now, the instructor can set 301 to shed on the next bad tick, or set 0 and then 200 to count afresh. Accepting it, and shedding on the next bad tick, would need an exception to rule 3.
 
 ## Rules that must always hold
 1. A generator joins a live grid only when its speed and phase are close enough, and then it always can.
@@ -13,6 +13,7 @@
 7. Fuel used never goes down, and a stopped engine burns none.
 8. A generator's timed relay never trips with its alarm left quiet, and only acknowledging stops an alarm ringing.
 9. Alarms and acknowledging change nothing else. With an overload-shedding delay of 0, overload sheds nobody and changes no reading.
+10. Setting the overload-shedding delay sheds nobody by itself, and changes no other setting, timer, reading or alarm. Nothing else changes a setting.
 
 ## Other rules
 - A station starts with cold, stopped engines, governors at the nominal, every neighborhood off and every refrigerator waiting to restart.
@@ -34,7 +35,11 @@
 - Essential neighborhoods go last, but they can go.
 - Shedding has a timer for low frequency and one for overload, and takes one neighborhood each time either trips. They only count while the grid is live and some neighborhood is on. Nothing is reconnected automatically.
 - A tick is bad for overload shedding if any generator on the grid is beyond its overload limit. Frequency, recovery and reserve make no difference.
-- The overload-shedding delay is from 0 to a day, and 0 switches that timer off.
+- The overload-shedding delay is from 0 to a day, and 0 switches that timer off. The meters show the delay that's in force.
+- `set_overload_shedding_delay` changes that delay at once, until it's set again, and isn't recorded in the account. Bad ticks that are already counted still count. A number outside the range is refused as out of range.
+- Setting the delay to 0 drops the count. Once it's switched on again, the timer counts from the next step.
+- Any other delay has to be more than the bad ticks that are already counted, or it's refused as already counted. That keeps rule 3.
+- Overload shedding doesn't hurry when a generator's own relay is about to trip.
 - Neither shedding timer restarts the other. If both trip in one tick, both count afresh, and one neighborhood goes, for low frequency.
 - A tick's rise is the grid's frequency as the relays see it, less the frequency that the meters showed just before that step.
 - The grid is recovering in a tick if the rise, times the ticks in a second, is at least the recovery rate, and the frequency, plus the rise times half the generators' low-frequency delay (in ticks, rounded down), is at least their low-frequency limit. With a rate of 0, it never is.
@@ -53,5 +58,6 @@
 - Each generator has an alarm for each of its four timed relays. Its cause is present in a step if the relay's count, including that tick, is at least a tenth of its delay, rounded up. That includes the tick in which it trips.
 - An alarm starts quiet, rings in a step in which its cause is present, and goes on ringing until it's acknowledged. It then goes quiet in the first step without its cause. Until then, it keeps the tick at which it began to ring.
 - `acknowledge` acknowledges every ringing alarm, and always succeeds. No other command changes an alarm, not even a reset.
-- A timer's meter shows how many more consecutive bad ticks would trip it, which is its whole delay once it has tripped. Only a step changes that, so a generator that has just left the grid shows its count until the next one.
+- A timer's meter shows how many more consecutive bad ticks would trip it, which is its whole delay once it has tripped. Only a step changes that, so a generator that has just left the grid shows its count until the next one. The exception is the overload-shedding timer, whose meter follows a new delay straight away.
 - Only the overload-shedding timer can be switched off, and then its meter shows none. A timer whose limit can't be passed, such as 0 Hz, shows its whole delay.
+- The sample console's `delay` rounds to the nearest tick, as `wait` does, so less than 0.005 s switches the timer off.
