@@ -660,6 +660,7 @@ export fn Station.meters(self) -> Meters {
 
   claim result.reserve_watts == capacity(self) - result.load_watts
   claim @shed_relay.underfrequency.has_left(result.shedding_ticks_left)
+  claim result.overload_shedding_ticks == @settings.overload_shedding_ticks
   claim (result.overload_shedding_ticks_left is none) == (@settings.overload_shedding_ticks == 0)
   claim if result.overload_shedding_ticks_left is some(ticks) {
     @shed_relay.overload is some(timer) and timer.has_left(ticks)
@@ -694,6 +695,7 @@ export fn Station.meters(self) -> Meters {
     low_reserve: @low_reserve,
     shedding_ticks_left: @shed_relay.underfrequency.ticks_left(),
     overload_shedding_ticks_left: @shed_relay.overload?.ticks_left(),
+    overload_shedding_ticks: @settings.overload_shedding_ticks,
     generators: List.filled_by(
       @generators.size,
       i => meters.of_generator(@generators[i], outputs[i], live, @settings.nominal),

@@ -134,6 +134,7 @@ fn Model.check_warnings(self, panel: Meters) {
 
   Settings { protection, shedding, overload_shedding_ticks: delay, .. } = @setup.settings
   expect panel.shedding_ticks_left == shedding.ticks - @count("low-frequency shedding")
+  expect panel.overload_shedding_ticks == delay
   if delay == 0 {
     expect panel.overload_shedding_ticks_left is none
   } else {

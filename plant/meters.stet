@@ -6,7 +6,7 @@ import ./neighborhood { Feeder, Neighborhood }
 import ./relay { Relay }
 import ./rotor { Rotor }
 import ./synchronizing { Synchroscope }
-import ./units { Microhertz, Nominal, Ticks }
+import ./units { Microhertz, Nominal, Ticks, TicksOrOff }
 
 pub data RelayMeters {
   alarm: Alarm,
@@ -76,6 +76,9 @@ pub data Meters {
   // overload. The second is none if it's switched off.
   shedding_ticks_left: Ticks,
   overload_shedding_ticks_left: Ticks?,
+
+  // The overload-shedding delay that's in force, which is 0 if it's switched off.
+  overload_shedding_ticks: TicksOrOff,
 
   // These are in the order that the station was given them.
   generators: List<GeneratorMeters>,

@@ -36,4 +36,5 @@ test "a relay trips when its meter said that it would" {
 test "a timer that's switched off shows none" {
   station = lit_island([200], [18], Settings { ..typical, overload_shedding_ticks: 0 })
   expect station.meters().overload_shedding_ticks_left is none
+  expect station.meters().overload_shedding_ticks == 0
 }

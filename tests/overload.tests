@@ -79,7 +79,8 @@ test "bad sharing sheds for overload, however much reserve there is" {
 test "a generator's own relay goes on counting while shedding fails to relieve it" {
   var station = lit_island([200], [1, 1, 1, 120, 18])
   station.set_demand(3, 195_000)
-  run_ticks(edit station, 2000)
+  run_ticks(edit station, 3000)
+  expect station.meters().overload_shedding_ticks == 400
   expect account(station) == [
     (7400, shed(0, :overload)),
     (7800, shed(1, :overload)),
