@@ -18,8 +18,9 @@ import ./plant/relay { Relay }
 import ./plant/settings { Settings }
 import ./plant/shedding { ShedRelay, is_next }
 import ./plant/synchronizing { is_close_enough }
+import ./plant/timer { ends_with_bad_run }
 import ./plant/trips { Cause, ShedCause, Trip, is_in_order, names_generator, names_neighborhood }
-import ./plant/units { Microhertz, Watts, max_count }
+import ./plant/units { Microhertz, TicksOrOff, Watts, max_count }
 
 pub type BadSetup =
   | too_many_generators
@@ -68,14 +69,19 @@ pub type Station {
       if (old @generators)[i].state == :tripped { @generators[i].state == :tripped }
     }
   }
-  // Only a step moves the clock or a timer, so no command can hasten a trip or put it off.
+  // Only a step moves the clock or these timers, so no command can hasten their trips or put them
+  // off.
   claim every pub method except [step] {
     @tick == old @tick
-      and @shed_relay == old @shed_relay
+      and @shed_relay.underfrequency == (old @shed_relay).underfrequency
       and @generators.size == (old @generators).size
       and every i in 0..@generators.size {
         @generators[i].relays.count_like((old @generators)[i].relays)
       }
+  }
+  // Just one command changes the overload-shedding timer.
+  claim every pub method except [step, set_overload_shedding_delay] {
+    @shed_relay == old @shed_relay
   }
   // No command but `acknowledge` changes an alarm, not even a reset.
   claim every pub method except [step, acknowledge] {
@@ -116,9 +122,12 @@ pub type Station {
   claim every method {
     if fails { identical(self, old self) }
   }
-  // The settings and the order of shedding stay as they were given.
+  // The overload-shedding delay stays until it's set again.
+  claim every method except [set_overload_shedding_delay] { @settings == old @settings }
+  // The other settings and the order of shedding stay as they were given.
   claim every method {
-    @settings == old @settings
+    @settings
+        == Settings { ..old @settings, overload_shedding_ticks: @settings.overload_shedding_ticks }
       and @neighborhoods.size == (old @neighborhoods).size
       and every i in 0..@neighborhoods.size {
         @neighborhoods[i].shed_rank == (old @neighborhoods)[i].shed_rank
@@ -401,6 +410,32 @@ export fn Station.set_demand(edit self, neighborhood: Int, base_watts: Int) fail
 
   edit place = @neighborhoods.get(neighborhood) else fail :no_such_neighborhood
   place.base_watts = Watts.of(base_watts) else fail :out_of_range
+}
+
+// Sets the overload-shedding delay, from 0 to a day in ticks. 0 switches that timer off, and drops
+// its count. Any other delay keeps the bad ticks that are already counted, and has to be more.
+export fn Station.set_overload_shedding_delay(edit self, ticks: Int) fails Refusal {
+  spec seen = (old @shed_relay).overload_history()
+
+  claim if not 0 <= ticks <= 8_640_000 {
+    fails :out_of_range
+  } else if ticks > 0 and ends_with_bad_run(seen, ticks) {
+    fails :already_counted
+  } else {
+    succeeds
+  }
+
+  claim if succeeds {
+    @settings.overload_shedding_ticks == ticks
+      and @shed_relay.overload_history() == if ticks == 0 { [] } else { seen }
+  }
+
+  // It sheds nobody, records nothing, and changes no machine or alarm.
+  claim identical(self, Station { ..old self, settings: @settings, shed_relay: @shed_relay })
+
+  delay = TicksOrOff.of(ticks) else fail :out_of_range
+  @shed_relay.set_overload_delay(delay)
+  @settings.overload_shedding_ticks = delay
 }
 
 // Acknowledges every alarm that's ringing.

@@ -16,3 +16,5 @@ pub type Refusal =
   | too_slow
   // The speed is close enough, but the phase isn't.
   | out_of_phase
+  // That many bad ticks are already counted, so a timer with that delay could only trip late.
+  | already_counted

@@ -3,6 +3,7 @@
 
 import ./neighborhood { Neighborhood }
 import ./protection { FrequencyLimit }
+import ./refusal { Refusal }
 import ./rotor { Rotor }
 import ./timer { Timer }
 import ./trips { Shed, ShedCause }
@@ -57,6 +58,11 @@ pub spec fn ShedRelay.has_seen_nothing(self) -> Bool {
     and if @overload is some(timer) { timer.history.is_empty() } else { true }
 }
 
+// Whether each tick that the overload timer remembers was bad. It remembers none while it's off.
+pub spec fn ShedRelay.overload_history(self) -> [Bool] {
+  if @overload is some(timer) { timer.history } else { [] }
+}
+
 // Why a neighborhood has to go, given whether the next tick is a bad one for each timer.
 pub spec fn ShedRelay.due_cause(self, is_slow: Bool, is_overloaded: Bool) -> ShedCause? {
   if @underfrequency.is_due(is_slow) { return :underfrequency }
@@ -85,6 +91,17 @@ pub fn ShedRelay.new(limit: FrequencyLimit, overload_ticks: TicksOrOff) -> ShedR
     below: limit.frequency,
     underfrequency: Timer.new(limit.ticks),
     overload: if overload_ticks == 0 { none } else { Timer.new(overload_ticks) },
+  }
+}
+
+// Changes the overload timer's delay. With 0, the timer is dropped, and its count with it.
+pub fn ShedRelay.set_overload_delay(edit self, ticks: TicksOrOff) fails Refusal {
+  if ticks == 0 {
+    @overload = none
+  } else if edit @overload is some(timer) {
+    timer.set_limit(ticks)
+  } else {
+    @overload = Timer.new(ticks)
   }
 }
 

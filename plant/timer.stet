@@ -1,5 +1,6 @@
 // The timer behind every protective relay.
 
+import ./refusal { Refusal }
 import ./units { Ticks }
 
 pub type Timer {
@@ -45,6 +46,17 @@ pub spec fn Timer.has_counted(self, before: Timer, is_bad: Bool) -> Bool {
 
 pub fn Timer.new(limit: Ticks) -> Timer { Timer { limit } }
 
+// Changes the delay, and keeps the count.
+pub fn Timer.set_limit(edit self, limit: Ticks) fails Refusal {
+  claim fails == ends_with_bad_run(old @history, limit)
+  claim succeeds or fails :already_counted
+  claim @history == old @history
+  claim if succeeds { @limit == limit } else { identical(self, old self) }
+
+  if limit <= @bad_ticks { fail :already_counted }
+  @limit = limit
+}
+
 // Returns how many more consecutive bad ticks would trip it.
 pub fn Timer.ticks_left(self) -> Ticks {
   claim @has_left(result)
@@ -64,6 +76,9 @@ pub fn Timer.warns_of(self, is_bad: Bool) -> Bool {
 pub fn Timer.observe(edit self, is_bad: Bool) -> Bool {
   claim result == (old self).is_due(is_bad)
   claim @has_counted(old self, is_bad)
+
+  // No run of bad ticks outlasts the delay, however that has been changed.
+  claim not ends_with_bad_run(old @history + [is_bad], @limit + 1)
 
   run = if is_bad { @bad_ticks + 1 } else { 0 }
   trips = run == @limit

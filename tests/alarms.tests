@@ -1,4 +1,4 @@
-import ./drills { events, lit_island, panel, run_ticks, tripped, typical }
+import ./drills { events, lit_island, panel, run_ticks, run_to, tripped, typical }
 import /atoll { Station }
 import /plant/alarm { Alarm }
 import /plant/settings { Settings }
@@ -16,10 +16,6 @@ fn alarms(station: Station) -> List<(Text, Alarm)> {
   }
 
   all.filter(((_, alarm)) => alarm != :quiet)
-}
-
-fn run_to(edit station: Station, tick: Int) {
-  run_ticks(edit station, tick - station.meters().tick)
 }
 
 test "a healthy station's alarms are quiet, up to the reserve's limit" {

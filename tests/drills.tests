@@ -52,6 +52,10 @@ pub fn run_ticks(edit station: Station, ticks: Int) {
   for _ in 0..ticks { station.step() }
 }
 
+pub fn run_to(edit station: Station, tick: Int) {
+  run_ticks(edit station, tick - station.meters().tick)
+}
+
 pub fn run_seconds(edit station: Station, seconds: Int) {
   run_ticks(edit station, seconds * ticks_per_second)
 }
@@ -84,6 +88,10 @@ pub fn bring_online(edit station: Station, generator: Int) {
 }
 
 pub fn events(station: Station) -> List<Event> { station.trips().map(trip => trip.event) }
+
+pub fn account(station: Station) -> List<(Int, Event)> {
+  station.trips().map(trip => (trip.tick, trip.event))
+}
 
 pub fn hertz_of(trip: Trip) -> Text { (F64(trip.frequency) / F64(hertz)).to_fixed(2) }
 

@@ -1,17 +1,12 @@
 // Overloads a generator, and checks who is shed to save it.
 
-import ./drills { events, hertz_of, lit_island, panel, run_ticks, shed, tripped, typical }
-import /atoll { Station }
+import ./drills { account, events, hertz_of, lit_island, panel, run_ticks, shed, tripped, typical }
 import /plant/settings { Settings }
-import /plant/trips { Event, ShedCause }
+import /plant/trips { ShedCause }
 import /plant/units { hertz }
 
 fn delayed_by(overload_shedding_ticks: Int) -> Settings {
   Settings { ..typical, overload_shedding_ticks }
-}
-
-fn account(station: Station) -> List<(Int, Event)> {
-  station.trips().map(trip => (trip.tick, trip.event))
 }
 
 test "an evening overload sheds one neighborhood, though the frequency is healthy" {

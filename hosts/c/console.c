@@ -44,6 +44,7 @@ static const char *const refusals[] = {
   [atoll_Refusal_too_fast] = "it's too fast for the grid",
   [atoll_Refusal_too_slow] = "it's too slow for the grid",
   [atoll_Refusal_out_of_phase] = "it's out of phase with the grid",
+  [atoll_Refusal_already_counted] = "the overload has already lasted that long",
 };
 
 static atoll_Settings station_settings(void) { return atoll_Settings_typical(50 * atoll_hertz); }
