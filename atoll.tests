@@ -91,7 +91,8 @@ fn busy_station(setup: Setup) -> Station {
   station
 }
 
-// Each alarm that isn't quiet is in `rang_at`.
+// The setup has the overload-shedding delay that's in force. Each alarm that isn't quiet is in
+// `rang_at`.
 type Model {
   setup: Setup,
   verdicts: Map<Text, List<Bool>> = Map(),
@@ -165,6 +166,14 @@ fn Model.is_due(edit self, relay: Str, is_bad: Bool, ticks: Int) -> Bool {
 fn Model.count(self, relay: Str) -> Int {
   seen = @verdicts.get(relay) else return 0
   seen.size - 1 - (seen.find_last_where(was_bad => not was_bad) else -1)
+}
+
+// Takes a new overload-shedding delay, unless the timer could no longer trip after exactly that.
+fn Model.set_delay(edit self, ticks: Int) {
+  if ticks < 0 or 0 < ticks <= @count("overload shedding") { return }
+
+  if ticks == 0 { _ = @verdicts.swap_remove("overload shedding") }
+  @setup.settings.overload_shedding_ticks = ticks
 }
 
 fn Model.causes(edit self, index: Int, meter: GeneratorMeters, tick: Int) -> List<Cause> {
@@ -299,6 +308,7 @@ fn step_and_check(edit station: Station, edit model: Model) {
 type Index = Int where 0 <= it <= 2
 type HertzFromNominal = Int where -6 <= it <= 6
 type Kilowatts = Int where 0 <= it <= 1500
+type Delay = Int where -1 <= it <= 30
 type Pause = Int where 0 <= it <= 30
 
 type Action =
@@ -311,6 +321,7 @@ type Action =
   | connect(Index)
   | disconnect(Index)
   | set_demand((Index, Kilowatts))
+  | set_delay(Delay)
   | acknowledge
 
 fn perform(edit station: Station, action: Action) {
@@ -328,6 +339,7 @@ fn perform(edit station: Station, action: Action) {
     :connect(index) => station.connect(index)
     :disconnect(index) => station.disconnect(index)
     :set_demand((index, kilowatts)) => station.set_demand(index, kilowatts * 1000)
+    :set_delay(ticks) => station.set_overload_shedding_delay(ticks)
     :acknowledge => station.acknowledge()
   }
 }
@@ -344,6 +356,7 @@ fn random_action(edit rng: random.Rng) -> Action {
     :connect(index),
     :disconnect(index),
     :set_demand((index, Kilowatts(rng.below(1501)))),
+    :set_delay(Delay(rng.below(32) - 1)),
     :acknowledge,
   ]
 
@@ -357,6 +370,7 @@ fn checked_drill(setup: Setup, drill: [(Action, Pause)]) -> Station {
     expected = station.trips() + expected_for_command(action, station.meters())
     perform(edit station, action) catch _ {}  // A trainee's commands are often refused.
     if action == :acknowledge { model.acknowledged = Set.of(model.rang_at.keys()) }
+    if action is :set_delay(ticks) { model.set_delay(ticks) }
     expect station.trips() == expected
     model.check_warnings(station.meters())
     for _ in 0..pause { step_and_check(edit station, edit model) }
@@ -373,6 +387,20 @@ test "every trip of any drill comes on the tick that the model says" (drill: [(A
 test "any station agrees with the model" (seed: u64, drill: [(Action, Pause)]) {
   var rng = random.new(seed)
   _ = checked_drill(random_setup(edit rng), drill)
+}
+
+// Few drawn drills set the delay while its timer is counting, so these always start with that.
+test "a delay that changes during an overload agrees with the model" (changes: [(Delay, Pause)]) {
+  var setup = touchy_setup()
+  setup.settings.protection.overload = PowerLimit { percent: 0, ticks: 1000 }
+  setup.places =
+    List.filled(30, NeighborhoodSpec { ..setup.places[1], base_watts: 1000, fridge_watts: 0 })
+
+  start: List<(Action, Pause)> = [(:acknowledge, 10)]
+  _ = checked_drill(
+    setup,
+    start + changes.map(((ticks, pause)) => (Action.set_delay(ticks), pause)),
+  )
 }
 
 // Returns the meters, with every alarm shown as quiet.
