@@ -18,7 +18,8 @@ for drill in drills/*.txt; do
   diff "${drill%.txt}.expected" dist/printed
 done
 
-for line in 'dance' 'speed big fast' 'speed big nan' 'wait -1' 'start big small' 'ack big'; do
+for line in 'dance' 'speed big fast' 'speed big nan' 'wait -1' 'start big small' 'ack big' \
+  'delay' 'delay -1' 'delay soon'; do
   status=0
   echo "$line" | dist/console 2> /dev/null || status=$?
   [ "$status" = 2 ]

@@ -53,6 +53,8 @@ static void test_wild_numbers_are_refused(void) {
   EXPECT(is_refused(atoll_Station_set_speed(&station, 0, INT64_MAX), atoll_Refusal_out_of_range));
   EXPECT(is_refused(atoll_Station_connect(&station, 2), atoll_Refusal_no_such_neighborhood));
   EXPECT(is_refused(atoll_Station_set_demand(&station, 0, -1), atoll_Refusal_out_of_range));
+  EXPECT(is_refused(atoll_Station_set_overload_shedding_delay(&station, INT64_MIN), atoll_Refusal_out_of_range));
+  EXPECT(is_refused(atoll_Station_set_overload_shedding_delay(&station, INT64_MAX), atoll_Refusal_out_of_range));
   atoll_drop_Station(&station);
 }
 
@@ -156,6 +158,11 @@ static void test_the_largest_station(void) {
   EXPECT(meters.reserve_watts == 0 && meters.overload_shedding_ticks_left.value == 400);
   EXPECT(meters.low_reserve.kind == atoll_Alarm_acknowledged && meters.low_reserve.acknowledged == 1001);
   for (int i = 0; i < COUNT; i++) EXPECT(meters.generators.data[i].underfrequency.alarm.kind == atoll_Alarm_acknowledged);
+  atoll_drop_Meters(&meters);
+
+  EXPECT(is_done(atoll_Station_set_overload_shedding_delay(station, DAY)));
+  meters = atoll_Station_meters(station);
+  EXPECT(meters.overload_shedding_ticks == DAY && meters.overload_shedding_ticks_left.value == DAY);
   atoll_drop_Meters(&meters);
   atoll_drop_Station(station);
 }

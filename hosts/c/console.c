@@ -13,6 +13,7 @@ static const char help[] =
   "connect|disconnect PLACE\n"
   "demand PLACE KW          set what it draws apart from its refrigerators\n"
   "ack                      acknowledge every ringing alarm\n"
+  "delay SECONDS            set the overload-shedding delay, or switch it off with 0\n"
   "wait SECONDS\n"
   "panel\n";
 
@@ -128,7 +129,7 @@ static void print_timers(const atoll_Meters *meters) {
                     settings.shedding.ticks);
   if (meters->overload_shedding_ticks_left.is_some) {
     print_if_counting("shedding", shed_causes[atoll_ShedCause_overload], meters->overload_shedding_ticks_left.value,
-                      settings.overload_shedding_ticks);
+                      meters->overload_shedding_ticks);
   }
 
   for (size_t i = 0; i < meters->generators.size; i++) {
@@ -259,6 +260,8 @@ static bool obey(atoll_Station *station, const char *line) {
     answer = atoll_Station_set_speed(station, generator, amount);
   } else if (IS("demand", 3) && read_amount(number, 1000, &amount)) {
     answer = atoll_Station_set_demand(station, place, amount);
+  } else if (IS("delay", 2) && read_amount(name, atoll_ticks_per_second, &amount)) {
+    answer = atoll_Station_set_overload_shedding_delay(station, amount);
   } else if (IS("wait", 2) && read_amount(name, atoll_ticks_per_second, &amount)) {
     for (int64_t tick = 0; tick < amount; tick++) atoll_Station_step(station);
   } else {
