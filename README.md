@@ -21,6 +21,8 @@ In drills/evening.txt, the load creeps up on one generator. The trainee is warne
      111.00 s  ALARM big: overload
      114.00 s  SHED resort: overload, at 48.88 Hz and 30.0 kW
 
+drills/changed-delay.txt repeats that drill with `delay 3` partway through the overload, and the resort goes a second sooner.
+
 You can also type to `dist/console`. Any word that isn't a command lists them. To ship the library, write `release` in place of `build`.
 
 ## Call it from C
@@ -64,6 +66,7 @@ dist/c/atoll.h describes every call and field, with its range.
 | Run an engine | `start`, `stop`, `set_speed`, `trip`, `reset` |
 | Put a generator on the grid, or take it off | `close_breaker`, `open_breaker` |
 | Switch or change a neighborhood | `connect`, `disconnect`, `set_demand` |
+| Change the overload-shedding delay | `set_overload_shedding_delay` |
 | Acknowledge every ringing alarm | `acknowledge` |
 | Advance by one tick, which is 10 ms | `step` |
 | Read the panel, or the account of trips | `meters`, `trips` |
@@ -79,7 +82,9 @@ Low frequency sheds one neighborhood at a time, and stops once the grid is *reco
 
 Recovery has a limit. It looks ahead by half of the generators' *whole* delay, even when most of that has run out, so after a very deep dip a generator can trip while the grid counts as recovering. With the typical settings, say a 180 kW and a 60 kW generator feed 60, 20, 40, 30 and 60 kW and an 18 kW clinic, and the larger one trips. All but the clinic are shed, and 2.18 s after the loss the other generator trips at 42.01 Hz, which is a blackout. With a rate of 0, the clinic is shed and the generator stays on.
 
-Overload sheds too, whatever the frequency. One neighborhood goes each time some generator has been beyond its overload limit for `settings.overload_shedding_ticks`, which is typically 4 s. Set it to 0 to switch that off. The generator's own relay goes on counting, and typically trips at 10 s, so if two neighborhoods aren't enough to relieve it, it still trips.
+Overload sheds too, whatever the frequency. One neighborhood goes each time some generator has been beyond its overload limit for `settings.overload_shedding_ticks`, which is typically 4 s. Set it to 0 to switch that off. The generator's own relay goes on counting, and typically trips at 10 s, so if two neighborhoods aren't enough to relieve it, it still trips. Shedding doesn't hurry to prevent that, but a shorter delay lets more go in time, and `set_overload_shedding_delay` changes it during a drill.
+
+A new delay applies at once, and the meters show it. Bad ticks that are already counted still count, unless it's 0, which drops them. Any other delay has to be more than that count, or it's refused as `already_counted`, since the timer could only trip late. With 300 counted, 301 sheds on the next bad tick, and 0 followed by 200 counts afresh.
 
 The meters warn of all this. They show the *reserve*, which is what the generators on the grid can give, each up to its rating, less the load. An alarm rings when that's below `settings.low_reserve_percent` of the capacity, typically 10. Each of a generator's four timed relays has an alarm too, which rings once it has counted a tenth of its delay. An alarm rings until it's acknowledged, and then goes quiet once its cause has gone. The meters also show how many more bad ticks would trip each timer.
 
@@ -90,11 +95,12 @@ These hold for the calls that C makes, on any station, at 50 or 60 Hz. The claim
 
 **Timers.**
 - Each relay has the limit and the delay that the settings give it, and starts with no ticks counted.
-- A step shows every relay one tick, and no command moves a timer or the clock.
+- A step shows every relay one tick. No command moves the clock, or changes a setting or a timer, except that `set_overload_shedding_delay` changes that one delay and its timer.
+- That command keeps the bad ticks that are counted, or drops them if the delay is 0. It sheds nobody, records nothing, and changes no generator, neighborhood or alarm.
 - The load that the relays judge in a tick is the one that changed the grid's speed in that tick. Tripping and shedding only work switches.
 - A tick is bad exactly when the meters are beyond that relay's limit while it applies. Overspeed applies while the fuel is on, and a generator's other relays while it's on the grid. Both shedding timers apply only while some neighborhood is on. The one for low frequency also needs a grid that's live and not recovering, and the one for overload goes by any generator on the grid.
-- A timer trips exactly when its set number of consecutive ticks have been bad, counting from when it last tripped. Neither shedding timer restarts the other.
-- The meters show just how many more bad ticks would trip each timer. They show none for overload shedding exactly when its delay is 0.
+- A timer trips exactly when its set number of consecutive ticks have been bad, counting from when it last tripped or was switched on. No count ever passes its delay, even one that has been changed. Neither shedding timer restarts the other.
+- The meters show just how many more bad ticks would trip each timer. They show the overload-shedding delay that's in force, and none for its ticks left exactly when that's 0.
 - A step trips a generator exactly when one of its timers trips, or it's on the grid below half speed. It takes none off the grid otherwise.
 
 **Shedding.** A step disconnects a neighborhood exactly when either shedding timer trips, and then just the one that's next in the configured order. It never sheds an essential neighborhood while an ordinary one is still on, and no command sheds one.
@@ -141,6 +147,7 @@ A step moves the machines, and then the relays judge the meters. The proofs say 
 - The `typical` settings, by drills that join, shed and set off each relay at both frequencies.
 - That stopping for a recovery saves the clinic and the other generator, by a few losses of one generator. It doesn't always, as the limit under "The model" shows.
 - That an alarm's state makes no difference to a step, by running generated drills on twin stations whose alarms differ.
+- That a drill which never sets the overload-shedding delay runs as it did before there was a command for it, by the older drills' printouts.
 - The C callers, including the order in which the console prints alarms and trips. test/hosts.sh runs them, with the drills and the largest station.
 
 As a check on the claims themselves, generated drills on generated stations compare every entry in the account, every alarm and every timer's meter with a plain model.
