@@ -13,7 +13,7 @@
 7. Fuel used never goes down, and a stopped engine burns none.
 8. A generator's timed relay never trips with its alarm left quiet, and only acknowledging stops an alarm ringing.
 9. Alarms and acknowledging change nothing else. With an overload-shedding delay of 0, overload sheds nobody and changes no reading.
-10. Setting the overload-shedding delay sheds nobody by itself, and changes no other setting, timer, reading or alarm. Nothing else changes a setting.
+10. Setting the overload-shedding delay sheds nobody by itself, and changes no other setting, timer, reading or alarm. Nothing else changes the station's settings.
 
 ## Other rules
 - A station starts with cold, stopped engines, governors at the nominal, every neighborhood off and every refrigerator waiting to restart.

@@ -95,7 +95,7 @@ These hold for the calls that C makes, on any station, at 50 or 60 Hz. The claim
 
 **Timers.**
 - Each relay has the limit and the delay that the settings give it, and starts with no ticks counted.
-- A step shows every relay one tick. No command moves the clock, or changes a setting or a timer, except that `set_overload_shedding_delay` changes that one delay and its timer.
+- A step shows every relay one tick. No command moves the clock, or changes a timer or the station's settings, except that `set_overload_shedding_delay` changes that one delay and its timer.
 - That command keeps the bad ticks that are counted, or drops them if the delay is 0. It sheds nobody, records nothing, and changes no generator, neighborhood or alarm.
 - The load that the relays judge in a tick is the one that changed the grid's speed in that tick. Tripping and shedding only work switches.
 - A tick is bad exactly when the meters are beyond that relay's limit while it applies. Overspeed applies while the fuel is on, and a generator's other relays while it's on the grid. Both shedding timers apply only while some neighborhood is on. The one for low frequency also needs a grid that's live and not recovering, and the one for overload goes by any generator on the grid.
