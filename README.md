@@ -91,14 +91,16 @@ The meters warn of all this. They show the *reserve*, which is what the generato
 ## What's proved
 These hold for the calls that C makes, on any station, at 50 or 60 Hz. The claims are in atoll.stet, and rules.stet defines most of their words.
 
+A step moves the machines, and then the relays judge the new readings. Those may differ from what `meters` returned before the step, and from what it returns once something has tripped or been shed.
+
 **Joining.** A running generator's breaker closes exactly when the grid is dead, or its speed and phase are both within the window. Nothing else puts a generator on the grid. The synchroscope shows the very slip and angle that the breaker goes by.
 
 **Timers.**
 - Each relay has the limit and the delay that the settings give it, and starts with no ticks counted.
 - A step shows every relay one tick. No command moves the clock, or changes a timer or the station's settings, except that `set_overload_shedding_delay` changes that one delay and its timer.
-- That command keeps the bad ticks that are counted, or drops them if the delay is 0. It sheds nobody, records nothing, and changes no generator, neighborhood or alarm.
+- That command keeps the bad ticks that are counted, or drops them if the delay is 0. It refuses any other delay that's no more than that count. It sheds nobody, records nothing, and changes no generator, neighborhood or alarm.
 - The load that the relays judge in a tick is the one that changed the grid's speed in that tick. Tripping and shedding only work switches.
-- A tick is bad exactly when the meters are beyond that relay's limit while it applies. Overspeed applies while the fuel is on, and a generator's other relays while it's on the grid. Both shedding timers apply only while some neighborhood is on. The one for low frequency also needs a grid that's live and not recovering, and the one for overload goes by any generator on the grid.
+- A tick is bad for a relay exactly when its reading is beyond its limit while the relay applies. Overspeed applies while the fuel is on, and a generator's other relays while it's on the grid. Both shedding timers apply only while some neighborhood is on. The one for low frequency also needs a grid that's live and not recovering, and the one for overload goes by any generator on the grid.
 - A timer trips exactly when its set number of consecutive ticks have been bad, counting from when it last tripped or was switched on. No count ever passes its delay, even one that has been changed. Neither shedding timer restarts the other.
 - The meters show just how many more bad ticks would trip each timer. They show the overload-shedding delay that's in force, and none for its ticks left exactly when that's 0.
 - A step trips a generator exactly when one of its timers trips, or it's on the grid below half speed. It takes none off the grid otherwise.
@@ -107,20 +109,21 @@ These hold for the calls that C makes, on any station, at 50 or 60 Hz. The claim
 - Nobody is shed for low frequency at the nominal or above, or in a tick in which the grid is recovering. A low tick always counts toward it if the frequency isn't rising, or the recovery rate is 0.
 - Nobody is shed for overload if its delay is 0, or while every generator is within its limit. If both timers trip together, the cause is low frequency.
 
-**Alarms.**
-- Each starts quiet. In a step, a quiet one rings exactly when its cause is present, and an acknowledged one goes quiet exactly when it isn't. The meters show its state, and the tick at which it began to ring.
-- A relay's cause is a count of at least a tenth of its delay, rounded up. The cause of low reserve is a reserve below the set percentage of the capacity, on the readings that the relays judge.
-- A timed relay never trips with its alarm left quiet, and only `acknowledge` stops an alarm ringing.
+**Alarms.** There's one for low reserve, and one for each of a generator's four timed relays. Shedding and a stall have none, so they can come with no warning.
+- Each alarm starts quiet. In a step, a quiet one rings exactly when its cause is present, and an acknowledged one goes quiet exactly when it isn't. The meters show its state, and the tick at which it began to ring.
+- The cause of a relay's alarm is a count of at least a tenth of its delay, rounded up. The cause of low reserve is a reserve below the set percentage of the capacity, on the readings that the relays judge.
+- A generator's timed relay never trips with its alarm left quiet, and only `acknowledge` stops an alarm ringing.
 - `acknowledge` acknowledges every ringing alarm, and changes nothing else. No other command changes an alarm.
 
 **The account.**
 - It's in order of time, and old entries never change.
 - A call adds one entry for each of a generator's relays that trips, for a shed neighborhood, for an emergency stop and for leaving the grid dead, and no others.
-- Each entry has the right tick and cause, and what the meters showed just before. A relay's entry has a reading that's beyond its limit, unless it's for overload shedding, whose entry has the neighborhood's load and not the generator's.
+- Each entry has the right tick and cause. A step's entries have the readings that the relays judged, and a command's have what the meters showed just before it.
+- A relay's entry has a reading that's beyond its limit. The exception is overload shedding, whose entry has the neighborhood's load and not the generator's.
 - One call's entries list the neighborhood, then the generators by position and cause, and then the blackout. None is there twice.
 
 **Commands.**
-- Just which setups and commands are accepted, and which reason each refusal gives.
+- A setup or a command is refused only for a reason that the header lists, and always when one applies. The refusal gives that reason.
 - A refused command changes nothing. One that's accepted sets its switch or its number, and leaves the other generators and neighborhoods alone. Only joining a live grid changes a speed or a phase at once. No command changes an engine's power, warmth or fuel, or a surge.
 - Only `set_speed` changes a governor's setting, and only `set_demand` what a neighborhood asks for apart from its refrigerators.
 - A tripped generator stays tripped until that generator is reset.
@@ -134,7 +137,7 @@ These hold for the calls that C makes, on any station, at 50 or 60 Hz. The claim
 **Safety.** No index is out of range and no arithmetic overflows, apart from the totals below.
 
 ### Where the proofs stop
-A step moves the machines, and then the relays judge the meters. The proofs say what the relays do with those readings, and how the grid's speed and the shares follow from the load and from each engine's power and inertia. They don't say that those powers, inertias, draws and fuel rates are the right ones, or what an engine can give as it warms, or how a phase or an engine that's off the grid moves. The speeds of a run-up from rest are proved in plant/engine.stet, but the station's use of them is only tested.
+The proofs say what the relays do with their readings, and how the grid's speed and the shares follow from the load and from each engine's power and inertia. They don't say that those powers, inertias, draws and fuel rates are the right ones, or what an engine can give as it warms, or how a phase or an engine that's off the grid moves. Nor do they cover the tachometer, the warmth meter, or that a new station's engines are cold, at rest and have used no fuel. The speeds of a run-up from rest are proved in plant/engine.stet, but the station's use of them is only tested.
 
 `stet prove` lists one assumption, which is that `Station.moved` returns. That's the first half of `step`, run on a copy, so it returns whenever the step does.
 
