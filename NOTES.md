@@ -21,6 +21,7 @@
 - A setup is refused if the nominal frequency would itself set off a relay.
 - A setup value that's outside its range aborts the process, unless the call is inside `atoll_TRY`.
 - A value that's exactly at a limit is within it, for the relays, the low-reserve alarm and joining the grid.
+- A steady grid comes to rest on the very shares and frequency that its governors' droops give, to the nearest watt and microhertz.
 - A breaker that's refused for both speed and phase reports the speed.
 - Any running generator may close onto a dead grid. One that joins a live grid takes its speed and phase at once.
 - A cold engine may take load.

@@ -10,10 +10,10 @@ Build the library and the sample console, and run a drill:
 
 In that drill, the big generator fails, and shedding saves the clinic and the village:
 
-     175.94 s  TRIP big: emergency stop, at 50.14 Hz and 95.6 kW
-     175.95 s  ALARM station: low reserve
-     176.50 s  SHED resort: low frequency, at 46.77 Hz and 30.0 kW
-     176.70 s  SHED harbor: low frequency, at 46.81 Hz and 45.0 kW
+     175.93 s  TRIP big: emergency stop, at 50.14 Hz and 95.6 kW
+     175.94 s  ALARM station: low reserve
+     176.49 s  SHED resort: low frequency, at 46.77 Hz and 30.0 kW
+     176.69 s  SHED harbor: low frequency, at 46.81 Hz and 45.0 kW
 
 In drills/evening.txt, the load creeps up on one generator. The trainee is warned twice, and then shedding saves it:
 

@@ -1,6 +1,10 @@
 // A diesel engine and its governor, which turn a speed into power at the shaft.
 
-import ./units { Microhertz, Nominal, Ticks, max_watts, ticks_per_second }
+import ./rotor { Rotor }
+import ./units {
+  Microhertz, Nominal, Ticks, femtohertz_per_microhertz, max_watts, microwatts_per_watt, nearest,
+  ticks_per_second,
+}
 
 pub type RatedWatts = Int where 1000 <= it <= max_watts
 
@@ -54,7 +58,8 @@ export fn EngineSpec.typical(rated_watts: RatedWatts) -> EngineSpec {
 }
 
 // Power at the shaft, after friction. It's negative while the engine is being dragged around.
-pub type ShaftWatts = Int where -max_watts <= it <= 2 * max_watts
+pub type ShaftMicrowatts = Int
+  where -max_watts * microwatts_per_watt <= it <= 2 * max_watts * microwatts_per_watt
 
 // The most that an engine can give, as a percentage of its rating.
 const cold_percent = 50
@@ -68,9 +73,9 @@ pub type Engine {
 
   // The speed that the governor holds at no load.
   pub set_speed: Microhertz,
-  pub readonly shaft_watts: ShaftWatts = 0,
+  pub readonly shaft_microwatts: ShaftMicrowatts = 0,
 
-  // The part of a watt that `shaft_watts` rounds down, out of `response_ticks`.
+  // The part of a microwatt that `shaft_microwatts` rounds down, out of `response_ticks`.
   carried: Int = 0,
 
   // How many more ticks of rest would leave it cold.
@@ -85,7 +90,7 @@ pub fn Engine.new(spec: EngineSpec, set_speed: Microhertz) -> Engine { Engine { 
 
 // Whether the two have the same power, warmth and fuel used.
 pub spec fn Engine.runs_like(self, other: Engine) -> Bool {
-  @shaft_watts == other.shaft_watts
+  @shaft_microwatts == other.shaft_microwatts
     and @carried == other.carried
     and @heat == other.heat
     and @fuel_rate_sum == other.fuel_rate_sum
@@ -93,6 +98,8 @@ pub spec fn Engine.runs_like(self, other: Engine) -> Bool {
 
 // Returns the millijoules that the spinning mass stores at nominal speed.
 pub fn Engine.inertia(self) -> Int { @spec.rated_watts * @spec.inertia_ms }
+
+pub fn Engine.shaft_watts(self) -> Int { nearest(@shaft_microwatts, microwatts_per_watt) }
 
 pub fn Engine.friction_watts(self) -> Int { @spec.rated_watts / 10 }
 
@@ -110,7 +117,7 @@ pub fn Engine.available_watts(self) -> Int {
 // Returns the rate at which it burns fuel while the fuel is on. If the engine is dragged around
 // hard enough, its governor injects none.
 pub fn Engine.fuel_ml_per_hour(self) -> Int {
-  max(0, @spec.idle_ml_per_hour + @shaft_watts * @spec.ml_per_kwh / 1000)
+  max(0, @spec.idle_ml_per_hour + @shaft_watts() * @spec.ml_per_kwh / 1000)
 }
 
 pub fn Engine.fuel_used_ml(self) -> Int {
@@ -122,14 +129,17 @@ pub fn Engine.fuel_used_ml(self) -> Int {
 
 // Runs for one tick under the governor, which asks for more power the further the speed is below
 // its setting. That droop is also what makes engines on one grid share its load.
-pub fn Engine.govern(edit self, speed: Microhertz, nominal: Nominal) {
-  full_load_sag = nominal * @spec.droop_permille / 1000
-  asked = @spec.rated_watts * (@set_speed - speed) / full_load_sag
-  gap = asked.clamp(-@friction_watts(), @available_watts()) - @shaft_watts
+pub fn Engine.govern(edit self, rotor: Rotor, nominal: Nominal) {
+  // `sag` is in femtohertz and `full_load_sag` in nanohertz, so `asked` is in microwatts.
+  sag = @set_speed * femtohertz_per_microhertz - rotor.femtohertz()
+  full_load_sag = nominal * @spec.droop_permille
+  asked = Int(i128(@spec.rated_watts) * sag / full_load_sag)
+  least = -@friction_watts() * microwatts_per_watt
+  gap = asked.clamp(least, @available_watts() * microwatts_per_watt) - @shaft_microwatts
 
-  // What's too small to move a whole watt is carried over, so no rounding builds up.
+  // What's too small to move a whole microwatt is carried over, so no rounding builds up.
   due = gap + @carried
-  @shaft_watts += due.floor_div(@spec.response_ticks)
+  @shaft_microwatts += due.floor_div(@spec.response_ticks)
   @carried = due.floor_mod(@spec.response_ticks)
   @burn()
 }
@@ -143,7 +153,7 @@ pub fn Engine.run_up(edit self, speed: Microhertz, nominal: Nominal) -> Microher
     }
   }
 
-  @shaft_watts = 0
+  @shaft_microwatts = 0
   @burn()
   if speed >= @set_speed { return speed }
 
@@ -161,7 +171,7 @@ spec fn Engine.scheduled_speed(self, ticks: Int, nominal: Nominal) -> Int {
 
 // Spends one tick with the fuel shut off.
 pub fn Engine.rest(edit self) {
-  @shaft_watts = -@friction_watts()
+  @shaft_microwatts = -@friction_watts() * microwatts_per_watt
   if @heat > 0 { @heat -= 1 }
 }
 

@@ -116,10 +116,10 @@ pub fn Generator.step(edit self, nominal: Nominal) {
       if @rotor.speed >= @engine.set_speed { @state = :running }
     }
     :running => {
-      @engine.govern(@rotor.speed, nominal)
+      @engine.govern(@rotor, nominal)
       @spin_alone(nominal)
     }
-    :online => @engine.govern(@rotor.speed, nominal)
+    :online => @engine.govern(@rotor, nominal)
   }
 }
 
@@ -128,7 +128,7 @@ pub fn Generator.follow(edit self, grid: Rotor) {
 }
 
 fn Generator.spin_alone(edit self, nominal: Nominal) {
-  @rotor = @rotor.pushed(@engine.shaft_watts, @engine.inertia(), nominal)
+  @rotor = @rotor.pushed(@engine.shaft_microwatts, @engine.inertia(), nominal)
 }
 
 pub spec fn Generator.reading(self, watts: Int) -> Reading {

@@ -3,7 +3,7 @@
 import ./generator { Generator }
 import ./neighborhood { Neighborhood, max_draw }
 import ./rotor { Rotor, has_swung }
-import ./units { Nominal, max_count }
+import ./units { Nominal, max_count, microwatts_per_watt, nearest }
 
 // Returns the grid's speed and phase, or none if it's dead.
 pub fn rotor(generators: [Generator]) -> Rotor? {
@@ -49,21 +49,17 @@ pub fn outputs(generators: [Generator], load_watts: Load) -> List<Int> {
   if rotor(generators) is none { return List.filled(generators.size, 0) }
 
   total_inertia = generators.sum(inertia)
-  shortfall = load_watts - generators.sum(shaft_watts)
+  shortfall = load_watts * microwatts_per_watt - generators.sum(shaft_microwatts)
 
   // It's the running total that's rounded, and not each share, so that no watt is lost.
-  var watts = List<Int>(), inertia_so_far = 0, covered = 0
-  for at, set in generators {
-    invariant inertia_so_far == generators[..at].sum(inertia)
-    invariant covered == shortfall * inertia_so_far / total_inertia
-    invariant watts.sum() == generators[..at].sum(shaft_watts) + covered
-    invariant watts.size == at
-      and every i in 0..at { is_share(watts[i], generators[i], generators, load_watts) }
-
+  var watts = List<Int>(), inertia_so_far = 0, shaft_so_far = 0, delivered = 0
+  for set in generators {
     inertia_so_far += inertia(set)
-    covered_now = Int(i128(shortfall) * inertia_so_far / total_inertia)
-    watts.push(shaft_watts(set) + covered_now - covered)
-    covered = covered_now
+    shaft_so_far += shaft_microwatts(set)
+    covered = Int(i128(shortfall) * inertia_so_far / total_inertia)
+    delivered_now = nearest(shaft_so_far + covered, microwatts_per_watt)
+    watts.push(delivered_now - delivered)
+    delivered = delivered_now
   }
 
   watts
@@ -72,8 +68,9 @@ pub fn outputs(generators: [Generator], load_watts: Load) -> List<Int> {
 // Whether a generator's output, to within a watt, leaves it slowing at the same rate as the grid.
 pub spec fn is_share(watts: Int, set: Generator, generators: [Generator], load_watts: Int) -> Bool {
   total_inertia = generators.sum(inertia)
-  shortfall = load_watts - generators.sum(shaft_watts)
-  ((watts - shaft_watts(set)) * total_inertia - shortfall * inertia(set)).abs() < total_inertia
+  shortfall = load_watts * microwatts_per_watt - generators.sum(shaft_microwatts)
+  covered = watts * microwatts_per_watt - shaft_microwatts(set)
+  (covered * total_inertia - shortfall * inertia(set)).abs() < microwatts_per_watt * total_inertia
 }
 
 // Whether the generators on the grid have turned for one tick under this load, from `before`.
@@ -83,7 +80,7 @@ pub spec fn has_carried(
   load_watts: Int,
   nominal: Nominal,
 ) -> Bool {
-  surplus = after.sum(shaft_watts) - load_watts
+  surplus = after.sum(shaft_microwatts) - load_watts * microwatts_per_watt
   every set in after {
     if set.state == :online {
       before is some(live) and has_swung(live, set.rotor, surplus, after.sum(inertia), nominal)
@@ -105,7 +102,8 @@ pub fn turn(edit generators: [Generator], load_watts: Load, nominal: Nominal) {
   claim has_carried(rotor(old generators), generators, load_watts, nominal)
 
   before = rotor(generators) else return
-  after = before.pushed(generators.sum(shaft_watts) - load_watts, generators.sum(inertia), nominal)
+  surplus = generators.sum(shaft_microwatts) - load_watts * microwatts_per_watt
+  after = before.pushed(surplus, generators.sum(inertia), nominal)
   for at, edit set in generators {
     invariant every done in generators[..at] {
       if done.state == :online { done.rotor == after }
@@ -115,8 +113,8 @@ pub fn turn(edit generators: [Generator], load_watts: Load, nominal: Nominal) {
   }
 }
 
-fn shaft_watts(set: Generator) -> Int {
-  if set.state == :online { set.engine.shaft_watts } else { 0 }
+fn shaft_microwatts(set: Generator) -> Int {
+  if set.state == :online { set.engine.shaft_microwatts } else { 0 }
 }
 
 fn usable_watts(set: Generator) -> Int {

@@ -24,6 +24,14 @@ export const max_watts = 10_000_000
 
 pub type Watts = Int where 0 <= it <= max_watts
 
+// Power and speed are worked out in much finer units than the meters show. Otherwise a grid would
+// come to rest a watt or a microhertz from where it should, and a relay would count that forever.
+pub const microwatts_per_watt = 1_000_000
+pub const femtohertz_per_microhertz = 1_000_000_000
+
+// Converts to a unit that's `parts` times as large. A half rounds up.
+pub fn nearest(amount: Int, parts: Int) -> Int { (amount + parts / 2).floor_div(parts) }
+
 // The most generators, and the most neighborhoods, that a station can have.
 export const max_count = 1000
 

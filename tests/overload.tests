@@ -68,7 +68,7 @@ test "bad sharing sheds for overload, however much reserve there is" {
   station.set_speed(0, 53 * hertz)
   run_ticks(edit station, 2000)
   expect account(station)[0] == (7499, shed(0, :overload))
-  expect hertz_of(station.trips()[0]) == "50.82"
+  expect station.trips()[0].frequency == 50_825_000
 }
 
 test "a generator's own relay goes on counting while shedding fails to relieve it" {
