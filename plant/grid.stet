@@ -2,6 +2,7 @@
 
 import ./generator { Generator }
 import ./neighborhood { Neighborhood, max_draw }
+import ./output { Share }
 import ./rotor { Rotor, has_swung }
 import ./units { Nominal, max_count, microwatts_per_watt, nearest }
 
@@ -51,18 +52,15 @@ pub fn outputs(generators: [Generator], load_watts: Load) -> List<Int> {
   total_inertia = generators.sum(inertia)
   shortfall = load_watts * microwatts_per_watt - generators.sum(shaft_microwatts)
 
-  // It's the running total that's rounded, and not each share, so that no watt is lost.
-  var watts = List<Int>(), inertia_so_far = 0, shaft_so_far = 0, delivered = 0
-  for set in generators {
-    inertia_so_far += inertia(set)
-    shaft_so_far += shaft_microwatts(set)
-    covered = Int(i128(shortfall) * inertia_so_far / total_inertia)
-    delivered_now = nearest(shaft_so_far + covered, microwatts_per_watt)
-    watts.push(delivered_now - delivered)
-    delivered = delivered_now
-  }
+  shares = generators.map(set => {
+    covered = Int(i128(shortfall) * inertia(set) / total_inertia)
+    Share {
+      milliwatts: nearest(shaft_microwatts(set) + covered, 1000),
+      rated_watts: set.engine.spec.rated_watts,
+    }
+  })
 
-  watts
+  output.whole_watts(shares, load_watts)
 }
 
 // Whether a generator's output, to within a watt, leaves it slowing at the same rate as the grid.

@@ -26,6 +26,7 @@ pub type Watts = Int where 0 <= it <= max_watts
 
 // Power and speed are worked out in much finer units than the meters show. Otherwise a grid would
 // come to rest a watt or a microhertz from where it should, and a relay would count that forever.
+pub const milliwatts_per_watt = 1000
 pub const microwatts_per_watt = 1_000_000
 pub const femtohertz_per_microhertz = 1_000_000_000
 
