@@ -2,7 +2,7 @@
 
 import /atoll { Station }
 import /plant/engine { EngineSpec }
-import /plant/meters { GeneratorMeters }
+import /plant/meters { GeneratorMeters, Meters }
 import /plant/neighborhood { NeighborhoodSpec }
 import /plant/settings { Settings }
 import /plant/trips { Cause, Event, GeneratorTrip, Shed, ShedCause, Trip }
@@ -39,13 +39,19 @@ pub fn lit_island(kilowatts: [Int], loads: [Int], settings: Settings = typical) 
 
   var station =
     Station.new(settings, kilowatts.map(size => EngineSpec.typical(size * 1000)), places)
-  for generator in 0..kilowatts.size { station.start(generator) }
-  run_ticks(edit station, 6000)
-  for generator in 0..kilowatts.size { station.close_breaker(generator) }
-  for generator in 0..kilowatts.size { station.set_speed(generator, settings.nominal + hertz) }
-  for place in 0..loads.size { station.connect(place) }
-  run_ticks(edit station, 1000)
+  light(edit station)
   station
+}
+
+// Takes a new station to tick 7,000, with every governor raised by 1 Hz and everyone on.
+pub fn light(edit station: Station) {
+  Meters { generators, neighborhoods, .. } = station.meters()
+  for generator in 0..generators.size { station.start(generator) }
+  run_ticks(edit station, 6000)
+  for generator in 0..generators.size { station.close_breaker(generator) }
+  for generator, meter in generators { station.set_speed(generator, meter.set_speed + hertz) }
+  for place in 0..neighborhoods.size { station.connect(place) }
+  run_ticks(edit station, 1000)
 }
 
 pub fn run_ticks(edit station: Station, ticks: Int) {

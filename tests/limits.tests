@@ -1,7 +1,10 @@
 // Holds a generator exactly at a relay's limit, and just beyond it.
 
-import ./drills { account, lit_island, panel, run_seconds, shed, tripped, typical }
+import ./drills {
+  account, light, lit_island, panel, run_seconds, shed, steady_load, tripped, typical,
+}
 import /atoll { Station }
+import /plant/engine { EngineSpec }
 import /plant/settings { Settings }
 import /plant/units { hertz }
 
@@ -55,6 +58,17 @@ test "a generator that gives more than its overload limit sheds on time" {
 test "a load of exactly the overload limit stays on, and a watt more is shed" {
   var station = lit_island(each([200, 100], [100, 200]), [210])
   extra_watts = each(0, 1)
+  station.set_demand(0, 315_000 + extra_watts)
+  run_seconds(edit station, 3600)
+  expect account(station) == if extra_watts == 0 { [] } else { [(7400, shed(0, :overload))] }
+}
+
+test "limits that aren't whole watts are just as exact" {
+  // At 105%, these give 210,007.35 W and 104,992.65 W, so one of the meters has to round up.
+  ratings = each([200_007, 99_993], [99_993, 200_007])
+  extra_watts = each(0, 1)
+  var station = Station.new(typical, ratings.map(EngineSpec.typical), [steady_load(210)])
+  light(edit station)
   station.set_demand(0, 315_000 + extra_watts)
   run_seconds(edit station, 3600)
   expect account(station) == if extra_watts == 0 { [] } else { [(7400, shed(0, :overload))] }

@@ -118,6 +118,29 @@ test "any station settles on its exact shares and frequency, and no timer counts
   }
 }
 
+test "no timer counts at a limit that isn't a whole watt" (seed: u64) {
+  set_time_limit(120s)
+  var rng = random.new(seed)
+  var plan = random_plan(edit rng)
+
+  // Two generators have the same duty, so moving a few watts of rating keeps the load whole.
+  percent = [-9, -5, 101, 105][rng.below(4)]
+  moved_watts = 1 + rng.below(99)
+  rated_watts = plan.duties[0].engine.rated_watts
+  plan.duties[0].percent = 100
+  plan.duties.truncate(1)
+  for change in [-moved_watts, moved_watts] {
+    plan.duties.push(Duty { engine: random_engine(edit rng, rated_watts + 100 + change), percent })
+  }
+
+  var station = plan.station()
+  run_ticks(edit station, settling_ticks)
+  for _ in 0..200 {
+    station.step()
+    expect account(station) == [] and not is_any_timer_counting(station)
+  }
+}
+
 test "a watt more than the limits allow is an overload in every tick" (seed: u64) {
   var rng = random.new(seed)
   var plan = random_plan(edit rng)
