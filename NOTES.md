@@ -23,6 +23,7 @@
 - A value that's exactly at a limit is within it, for the relays, the low-reserve alarm and joining the grid.
 - A steady grid comes to rest on the very shares and frequency that its governors' droops give, to the nearest watt and microhertz.
 - A generator's meter shows its share of the load to the nearest watt. If those don't add up, the shares that were nearest to rounding the other way make up the difference. The generators' order only decides that between equal shares of equal ratings.
+- A tick is bad for overload or reverse power only if a generator is beyond the limit in both its whole watts and its milliwatts. So rounding never counts against it, and a whole watt too much always counts.
 - A breaker that's refused for both speed and phase reports the speed.
 - Any running generator may close onto a dead grid. One that joins a live grid takes its speed and phase at once.
 - A cold engine may take load.

@@ -12,7 +12,8 @@ import ./plant/generator { Generator, State, has_burned_as_shown, is_acknowledge
 import ./plant/grid
 import ./plant/meters { GeneratorMeters, Meters, RelayMeters }
 import ./plant/neighborhood { Neighborhood, NeighborhoodSpec }
-import ./plant/protection { Reading }
+import ./plant/output { Output }
+import ./plant/protection { Reading, is_beyond }
 import ./plant/refusal { Refusal }
 import ./plant/relay { Relay }
 import ./plant/settings { Settings }
@@ -351,7 +352,7 @@ export fn Station.trip(edit self, generator: Int) fails Refusal {
   if set.state == :tripped { return }
 
   blackout = @blackout_entry()
-  watts = grid.outputs(@generators, @load())[generator]
+  watts = grid.outputs(@generators, @load())[generator].watts
   @account.push(trips.of_generator(@tick, generator, :emergency_stop, set.rotor.speed, watts))
   @generators[generator].trip()
   @record_if_dark(blackout)
@@ -614,7 +615,7 @@ fn Station.protect(edit self, earlier: Microhertz) {
   spec before = self
   spec known = @account.size
   prove shows(panel, before)
-  prove every i in 0..outputs.size { panel.generators[i].watts == outputs[i] }
+  prove every i in 0..outputs.size { output_of(panel.generators[i]) == outputs[i] }
   prove if blackout is some(entry) { has_readings(entry, panel.frequency, panel.load_watts) }
 
   @shed(earlier, outputs)
@@ -641,7 +642,7 @@ fn Station.watch_reserve(edit self, load_watts: grid.Load) {
   @low_reserve.observe(is_short, @tick)
 }
 
-fn Station.shed(edit self, earlier: Microhertz, outputs: [Int]) {
+fn Station.shed(edit self, earlier: Microhertz, outputs: [Output]) {
   spec panel = (old self).meters()
   spec rise = panel.frequency - earlier
   spec known = (old @account).size
@@ -667,7 +668,7 @@ fn Station.shed(edit self, earlier: Microhertz, outputs: [Int]) {
   }
 
   prove shows(panel, self)
-  prove every i in 0..outputs.size { panel.generators[i].watts == outputs[i] }
+  prove every i in 0..outputs.size { output_of(panel.generators[i]) == outputs[i] }
   live = grid.rotor(@generators)
   is_recovering = live is some(rotor) and @settings.is_recovering(earlier, rotor.speed)
   is_overloaded = generator.is_any_overloaded(@generators, outputs)
@@ -690,7 +691,7 @@ export fn Station.meters(self) -> Meters {
   claim result.generators.sum(meter => meter.watts) == result.load_watts
   claim result.neighborhoods.sum(meter => meter.watts) == result.load_watts
   claim every meter in result.generators {
-    if meter.state != :online { meter.watts == 0 }
+    if meter.state != :online { meter.watts == 0 and meter.milliwatts == 0 }
   }
 
   claim result.reserve_watts == capacity(self) - result.load_watts

@@ -182,7 +182,7 @@ fn Model.causes(edit self, index: Int, meter: GeneratorMeters, tick: Int) -> Lis
   rating = @setup.engines[index].rated_watts
   is_on = meter.state == :online
   has_fuel = meter.state is not :stopped | :tripped
-  is_motored = -100 * meter.watts > rating * reverse_power.percent
+  is_motored = -max(1000 * meter.watts, meter.milliwatts) > 10 * rating * reverse_power.percent
   rules: List<(Cause, Bool, Int)> = [
     (:overload, @is_overloaded(index, meter), overload.ticks),
     (:reverse_power, is_on and is_motored, reverse_power.ticks),
@@ -227,7 +227,8 @@ fn Model.is_recovering(self, earlier: Meters, panel: Meters) -> Bool {
 
 fn Model.is_overloaded(self, index: Int, meter: GeneratorMeters) -> Bool {
   percent = @setup.settings.protection.overload.percent
-  meter.state == :online and 100 * meter.watts > @setup.engines[index].rated_watts * percent
+  milliwatts = min(1000 * meter.watts, meter.milliwatts)
+  meter.state == :online and milliwatts > 10 * @setup.engines[index].rated_watts * percent
 }
 
 // Returns why a neighborhood has to go in this tick, or none if nobody does.

@@ -58,12 +58,17 @@ spec fn is_slow_tick(before: Station, panel: Meters, rise: Int) -> Bool {
 
 // Whether the tick is a bad one for overload shedding.
 spec fn is_overloaded_tick(before: Station, panel: Meters) -> Bool {
-  percent = before.settings.protection.overload.percent
+  limit = before.settings.protection.overload
   panel.generators.size == before.generators.size
     and before.neighborhoods.any(place => place.feeder == :closed)
     and any i in 0..panel.generators.size {
       panel.generators[i].state == :online
-        and 100 * panel.generators[i].watts > before.generators[i].engine.spec.rated_watts * percent
+        and is_beyond(
+          output_of(panel.generators[i]),
+          1,
+          before.generators[i].engine.spec.rated_watts,
+          limit,
+        )
     }
 }
 
@@ -87,13 +92,17 @@ spec fn has_shed(before: Station, panel: Meters, rise: Int, after: Station) -> B
     }
 }
 
+spec fn output_of(meter: GeneratorMeters) -> Output {
+  Output { watts: meter.watts, milliwatts: meter.milliwatts }
+}
+
 // A generator's relays see its own meters, and its own rating.
 spec fn reading_of(meter: GeneratorMeters, set: Generator) -> Reading {
   Reading {
     is_firing: meter.state is not :stopped | :tripped,
     is_online: meter.state == :online,
     speed: meter.speed,
-    watts: meter.watts,
+    output: output_of(meter),
     rated_watts: set.engine.spec.rated_watts,
   }
 }

@@ -2,6 +2,7 @@
 // it.
 
 import ./engine { Engine, EngineSpec }
+import ./output { Output }
 import ./protection { Reading, Relays }
 import ./refusal { Refusal }
 import ./rotor { Rotor }
@@ -131,20 +132,20 @@ fn Generator.spin_alone(edit self, nominal: Nominal) {
   @rotor = @rotor.pushed(@engine.shaft_microwatts, @engine.inertia(), nominal)
 }
 
-pub spec fn Generator.reading(self, watts: Int) -> Reading {
+pub spec fn Generator.reading(self, output: Output) -> Reading {
   Reading {
     is_firing: @state is not :stopped | :tripped,
     is_online: @state == :online,
     speed: @rotor.speed,
-    watts,
+    output,
     rated_watts: @engine.spec.rated_watts,
   }
 }
 
-// Shows the relays one tick, in which the generator delivered `watts`. Returns why it has tripped,
-// which is empty if it hasn't.
-pub fn Generator.protect(edit self, watts: Int, tick: Int) -> List<Cause> {
-  spec reading = (old self).reading(watts)
+// Shows the relays one tick, in which the generator delivered `output`. Returns why it has
+// tripped, which is empty if it hasn't.
+pub fn Generator.protect(edit self, output: Output, tick: Int) -> List<Cause> {
+  spec reading = (old self).reading(output)
 
   claim is_judged(old self, reading, tick, self)
   claim every relay: Cause { result.has(relay) == (old @relays).is_due(relay, reading) }
@@ -160,7 +161,7 @@ pub fn Generator.protect(edit self, watts: Int, tick: Int) -> List<Cause> {
     is_firing: @is_firing(),
     is_online: @state == :online,
     speed: @rotor.speed,
-    watts,
+    output,
     rated_watts: @engine.spec.rated_watts,
   }
 
@@ -181,7 +182,7 @@ pub spec fn is_judged(before: Generator, reading: Reading, tick: Int, after: Gen
 }
 
 // Whether any generator on the grid is beyond its overload limit.
-pub fn is_any_overloaded(generators: [Generator], outputs: [Int]) -> Bool {
+pub fn is_any_overloaded(generators: [Generator], outputs: [Output]) -> Bool {
   require outputs.size == generators.size
 
   claim result == any i in 0..generators.size {
@@ -197,7 +198,7 @@ pub fn is_any_overloaded(generators: [Generator], outputs: [Int]) -> Bool {
 }
 
 // Shows each generator's relays its output, and returns the trips.
-pub fn protect_all(edit generators: [Generator], outputs: [Int], tick: Int) -> List<trips.Trip> {
+pub fn protect_all(edit generators: [Generator], outputs: [Output], tick: Int) -> List<trips.Trip> {
   require outputs.size == generators.size
 
   claim every trip in result { trip.tick == tick and trip.event is :generator_tripped(_) }
@@ -237,8 +238,8 @@ pub fn protect_all(edit generators: [Generator], outputs: [Int], tick: Int) -> L
 
     invariant trips.is_in_order(found)
 
-    watts = outputs[index]
-    causes = set.protect(watts, tick)
+    watts = outputs[index].watts
+    causes = set.protect(outputs[index], tick)
     added = causes.map(cause => trips.of_generator(tick, index, cause, set.rotor.speed, watts))
     prove if not causes.is_empty() { trips.names_generator(added[0], index) }
     prove every trip in added { is_due_entry(old generators, outputs, tick, trip) }
@@ -258,17 +259,17 @@ pub fn protect_all(edit generators: [Generator], outputs: [Int], tick: Int) -> L
 // Whether an entry names a relay that's due, and has its generator's readings.
 pub spec fn is_due_entry(
   generators: [Generator],
-  outputs: [Int],
+  outputs: [Output],
   tick: Int,
   trip: trips.Trip,
 ) -> Bool {
   :generator_tripped(details) = trip.event else return false
   set = generators.get(details.generator) else return false
-  watts = outputs.get(details.generator) else return false
-  set.relays.is_due(details.cause, set.reading(watts))
+  output = outputs.get(details.generator) else return false
+  set.relays.is_due(details.cause, set.reading(output))
     and trip.tick == tick
     and trip.frequency == set.rotor.speed
-    and trip.watts == watts
+    and trip.watts == output.watts
 }
 
 // Either the generator has just tripped and is named, or it's as it was and isn't.

@@ -2,7 +2,7 @@
 
 import ./generator { Generator }
 import ./neighborhood { Neighborhood, max_draw }
-import ./output { Share }
+import ./output { Output, Share }
 import ./rotor { Rotor, has_swung }
 import ./units { Nominal, max_count, microwatts_per_watt, nearest }
 
@@ -32,22 +32,25 @@ pub fn capacity(generators: [Generator]) -> Int {
   generators.sum(usable_watts)
 }
 
-// Returns the watts that each generator delivers. That's what its engine gives, and a share of any
+// Returns what each generator delivers. That's what its engine gives, and a share of any
 // shortfall, which comes out of the spinning masses in proportion to their inertia.
-pub fn outputs(generators: [Generator], load_watts: Load) -> List<Int> {
+pub fn outputs(generators: [Generator], load_watts: Load) -> List<Output> {
   require generators.size <= max_count
 
   claim result.size == generators.size
   claim every i in 0..generators.size {
-    if generators[i].state != :online { result[i] == 0 }
+    if generators[i].state != :online { result[i] == Output {} }
   }
 
-  claim result.sum() == if rotor(generators) is none { 0 } else { load_watts }
+  claim result.sum(delivered => delivered.watts)
+    == if rotor(generators) is none { 0 } else { load_watts }
   claim if rotor(generators) is not none {
-    every i in 0..generators.size { is_share(result[i], generators[i], generators, load_watts) }
+    every i in 0..generators.size {
+      is_share(result[i].watts, generators[i], generators, load_watts)
+    }
   }
 
-  if rotor(generators) is none { return List.filled(generators.size, 0) }
+  if rotor(generators) is none { return List.filled(generators.size, Output {}) }
 
   total_inertia = generators.sum(inertia)
   shortfall = load_watts * microwatts_per_watt - generators.sum(shaft_microwatts)
@@ -60,7 +63,8 @@ pub fn outputs(generators: [Generator], load_watts: Load) -> List<Int> {
     }
   })
 
-  output.whole_watts(shares, load_watts)
+  watts = output.whole_watts(shares, load_watts)
+  List.filled_by(shares.size, i => Output { watts: watts[i], milliwatts: shares[i].milliwatts })
 }
 
 // Whether a generator's output, to within a watt, leaves it slowing at the same rate as the grid.

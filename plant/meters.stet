@@ -3,6 +3,7 @@
 import ./alarm { Alarm }
 import ./generator { Generator, State }
 import ./neighborhood { Feeder, Neighborhood }
+import ./output { Output }
 import ./relay { Relay }
 import ./rotor { Rotor }
 import ./synchronizing { Synchroscope }
@@ -21,6 +22,10 @@ pub data GeneratorMeters {
 
   // What it delivers to the grid. This is negative while the grid is driving it like a motor.
   watts: Int,
+
+  // The same, before it's rounded to a whole watt. A tick is only bad for overload or reverse power
+  // if both are beyond the limit.
+  milliwatts: Int,
 
   // How warm the engine is, from 0 to 100, and the most that it can give as a result.
   warmth_percent: Int,
@@ -87,14 +92,15 @@ pub data Meters {
 
 pub fn of_generator(
   generator: Generator,
-  watts: Int,
+  output: Output,
   grid: Rotor?,
   nominal: Nominal,
 ) -> GeneratorMeters {
   GeneratorMeters {
     state: generator.state,
     rpm: (generator.rotor.speed * generator.engine.spec.rated_rpm + nominal / 2) / nominal,
-    watts,
+    watts: output.watts,
+    milliwatts: output.milliwatts,
     warmth_percent: generator.engine.warmth_percent(),
     available_watts: generator.engine.available_watts(),
     fuel_ml_per_hour: generator.fuel_ml_per_hour(),

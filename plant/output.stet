@@ -1,8 +1,11 @@
-// Turns the generators' shares of the load into whole watts for their meters.
+// What each generator delivers, and how that's rounded to whole watts that add up to the load.
 
 import sorted
 import ./engine { RatedWatts }
 import ./units { milliwatts_per_watt, nearest }
+
+// `milliwatts` is a generator's share of the load, and `watts` is that rounded up or down.
+pub data Output { watts: Int = 0, milliwatts: Int = 0 }
 
 pub data Share { milliwatts: Int, rated_watts: RatedWatts }
 

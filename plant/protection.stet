@@ -2,9 +2,10 @@
 
 import ./alarm { Alarm }
 import ./engine { RatedWatts }
+import ./output { Output }
 import ./relay { Relay }
 import ./trips { Cause }
-import ./units { Microhertz, Nominal, Ticks }
+import ./units { Microhertz, Nominal, Ticks, milliwatts_per_watt }
 
 pub type PowerPercent = Int where 0 <= it <= 1000
 
@@ -29,7 +30,7 @@ pub data Reading {
   is_firing: Bool,
   is_online: Bool,
   speed: Microhertz,
-  watts: Int,
+  output: Output,
   rated_watts: RatedWatts,
 }
 
@@ -58,12 +59,20 @@ pub spec fn Relays.have_seen_nothing(self) -> Bool {
     and @overspeed.timer.history.is_empty()
 }
 
-// Whether a tick is a bad one for a relay. The percentages are exact here, with no rounding.
+// Whether both of a generator's power readings are beyond a limit, so that being rounded to a whole
+// watt never counts against it. `direction` is 1 for overload, and -1 for reverse power. The
+// percentage is exact here, with no rounding.
+pub spec fn is_beyond(output: Output, direction: Int, rated_watts: Int, limit: PowerLimit) -> Bool {
+  100 * direction * output.watts > rated_watts * limit.percent
+    and 100 * direction * output.milliwatts > 1000 * rated_watts * limit.percent
+}
+
+// Whether a tick is a bad one for a relay.
 pub spec fn Relays.is_bad(self, relay: Cause, reading: Reading) -> Bool {
-  Reading { is_firing, is_online, speed, watts, rated_watts } = reading
+  Reading { is_firing, is_online, speed, output, rated_watts } = reading
   match relay {
-    :overload => is_online and 100 * watts > rated_watts * @limits.overload.percent
-    :reverse_power => is_online and -100 * watts > rated_watts * @limits.reverse_power.percent
+    :overload => is_online and is_beyond(output, 1, rated_watts, @limits.overload)
+    :reverse_power => is_online and is_beyond(output, -1, rated_watts, @limits.reverse_power)
     :underfrequency => is_online and speed < @limits.underfrequency.frequency
     :overspeed => is_firing and speed > @limits.overspeed.frequency
     :stall => is_online and speed < @stall_speed
@@ -160,8 +169,19 @@ pub fn Relays.new(limits: ProtectionSpec, nominal: Nominal) -> Relays {
   }
 }
 
-pub fn Relays.is_overload(self, watts: Int, rated_watts: RatedWatts) -> Bool {
-  watts > rated_watts * @limits.overload.percent / 100
+pub fn Relays.is_overload(self, output: Output, rated_watts: RatedWatts) -> Bool {
+  limit = @limits.overload.milliwatts(rated_watts)
+  output.milliwatts > limit and output.watts > limit / milliwatts_per_watt
+}
+
+fn Relays.is_reverse_power(self, output: Output, rated_watts: RatedWatts) -> Bool {
+  limit = @limits.reverse_power.milliwatts(rated_watts)
+  output.milliwatts < -limit and output.watts < -(limit / milliwatts_per_watt)
+}
+
+// This is exact, since a percentage of a rating is a whole number of milliwatts.
+fn PowerLimit.milliwatts(self, rated_watts: RatedWatts) -> Int {
+  rated_watts * milliwatts_per_watt * @percent / 100
 }
 
 // Call this once a tick. Returns every reason to trip that has come due in it.
@@ -175,9 +195,9 @@ pub fn Relays.observe(edit self, reading: Reading, tick: Int) -> List<Cause> {
   claim not result.has(:emergency_stop)
   claim reading.is_firing or reading.is_online or result.is_empty()
 
-  Reading { is_firing, is_online, speed, watts, rated_watts } = reading
-  is_overloaded = is_online and @is_overload(watts, rated_watts)
-  is_motoring = is_online and watts < -(rated_watts * @limits.reverse_power.percent / 100)
+  Reading { is_firing, is_online, speed, output, rated_watts } = reading
+  is_overloaded = is_online and @is_overload(output, rated_watts)
+  is_motoring = is_online and @is_reverse_power(output, rated_watts)
   is_slow = is_online and speed < @limits.underfrequency.frequency
   is_fast = is_firing and speed > @limits.overspeed.frequency
 
