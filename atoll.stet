@@ -647,6 +647,7 @@ fn Station.shed(edit self, earlier: Microhertz, outputs: [Output]) {
   spec rise = panel.frequency - earlier
   spec known = (old @account).size
 
+  proved require outputs.size == @generators.size
   proved require outputs == grid.outputs(@generators, @load())
 
   claim has_shed(old self, panel, rise, self)
@@ -705,7 +706,7 @@ export fn Station.meters(self) -> Meters {
   claim result.is_live or (result.frequency == 0 and result.reserve_watts == 0)
   claim if result.is_live {
     every i, set in @generators {
-      grid.is_share(result.generators[i].watts, set, @generators, result.load_watts)
+      grid.is_share(output_of(result.generators[i]), set, @generators, result.load_watts)
     }
   }
 

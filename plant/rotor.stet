@@ -14,7 +14,11 @@ pub type Remainder = Int where -femtohertz_per_microhertz <= 2 * it < femtohertz
 // `speed` is to the nearest microhertz, and `remainder` is the femtohertz that this leaves out.
 pub data Rotor { speed: Microhertz = 0, remainder: Remainder = 0, phase: Phase = 0 }
 
-pub fn Rotor.femtohertz(self) -> Int { @speed * femtohertz_per_microhertz + @remainder }
+pub fn Rotor.femtohertz(self) -> Int {
+  claim (result - 1_000_000_000 * @speed).abs() <= 500_000_000
+
+  @speed * femtohertz_per_microhertz + @remainder
+}
 
 // Returns the rotor one tick later, if it holds `speed` through that tick.
 pub fn Rotor.turned_at(self, speed: Microhertz) -> Rotor {

@@ -31,7 +31,11 @@ pub const microwatts_per_watt = 1_000_000
 pub const femtohertz_per_microhertz = 1_000_000_000
 
 // Converts to a unit that's `parts` times as large. A half rounds up.
-pub fn nearest(amount: Int, parts: Int) -> Int { (amount + parts / 2).floor_div(parts) }
+pub fn nearest(amount: Int, parts: u32) -> Int {
+  require parts > 0 and amount <= Int.max_value() - parts
+
+  (amount + parts / 2).floor_div(parts)
+}
 
 // The most generators, and the most neighborhoods, that a station can have.
 export const max_count = 1000
