@@ -332,7 +332,7 @@ export fn Station.open_breaker(edit self, generator: Int) fails Refusal {
   claim changes_only_generator(old self, self, generator)
   claim has_recorded_command(old self, (old self).meters(), self, generator)
 
-  blackout = @blackout_entry()
+  blackout = @blackout_entry(@load())
   edit set = @generators.get(generator) else fail :no_such_generator
   set.open_breaker()
   @record_if_dark(blackout)
@@ -351,7 +351,7 @@ export fn Station.trip(edit self, generator: Int) fails Refusal {
   set = @generators.get(generator) else fail :no_such_generator
   if set.state == :tripped { return }
 
-  blackout = @blackout_entry()
+  blackout = @blackout_entry(@load())
   watts = grid.outputs(@generators, @load())[generator].watts
   @account.push(trips.of_generator(@tick, generator, :emergency_stop, set.rotor.speed, watts))
   @generators[generator].trip()
@@ -609,8 +609,8 @@ fn Station.protect(edit self, earlier: Microhertz) {
   claim is_accounted_for(old self, self)
   claim is_shed_in_order(old @neighborhoods, @neighborhoods)
 
-  blackout = @blackout_entry()
   load_watts = @load()
+  blackout = @blackout_entry(load_watts)
   outputs = grid.outputs(@generators, load_watts)
   spec before = self
   spec known = @account.size
@@ -780,9 +780,9 @@ export fn Station.trips(self) -> [Trip] {
 }
 
 // Returns what to record if the grid were to go dark now, or none if it already is.
-fn Station.blackout_entry(self) -> Trip? {
+fn Station.blackout_entry(self, load_watts: grid.Load) -> Trip? {
   live = try grid.rotor(@generators)
-  Trip { tick: @tick, event: :blackout, frequency: live.speed, watts: @load() }
+  Trip { tick: @tick, event: :blackout, frequency: live.speed, watts: load_watts }
 }
 
 fn Station.record_if_dark(edit self, blackout: Trip?) {
