@@ -2,6 +2,7 @@
 
 ## Open questions
 - **Should a new overload-shedding delay be accepted if that many bad ticks are already counted?** It's refused. Say 300 are counted, and the instructor asks for 200. The ticket has the delay apply at once, with the count kept and nobody shed by the command. The soonest that the timer could then trip is on its 301st bad tick, which breaks rule 3 and SPEC.md's "exactly". For now, the instructor can set 301 to shed on the next bad tick, or set 0 and then 200 to count afresh. Accepting it, and shedding on the next bad tick, would need an exception to rule 3.
+- **Should a generator be let off if it swings past a limit on its way to settling exactly there?** It isn't. Say 500 and 2,000 kW generators feed 100 kW, the reverse-power limit is 10%, and the larger one's governor is turned down to 48 Hz. It would settle at -200,000 W, but first it's up to 211 W beyond that for just over 3 s, so it trips. That swing is in the equations and isn't rounding, so letting it off would need a margin or an exception to rule 3.
 
 ## Rules that must always hold
 1. A generator joins a live grid only when its speed and phase are close enough, and then it always can.
@@ -14,6 +15,7 @@
 8. A generator's timed relay never trips with its alarm left quiet, and only acknowledging stops an alarm ringing.
 9. Alarms and acknowledging change nothing else. With an overload-shedding delay of 0, overload sheds nobody and changes no reading.
 10. Setting the overload-shedding delay sheds nobody by itself, and changes no other setting, timer, reading or alarm. Nothing else changes the station's settings.
+11. A generator that has settled exactly at a limit is within it, whatever its size and wherever it's listed. The limits have no margin, so one that stays a watt beyond trips or sheds on time.
 
 ## Other rules
 - A station starts with cold, stopped engines, governors at the nominal, every neighborhood off and every refrigerator waiting to restart.

@@ -71,12 +71,14 @@ dist/c/atoll.h describes every call and field, with its range.
 | Advance by one tick, which is 10 ms | `step` |
 | Read the panel, or the account of trips | `meters`, `trips` |
 
-- Every number is a whole one, in watts, microhertz, microdegrees, milliliters or ticks, so a drill repeats exactly.
+- Every number is a whole one, in watts, milliwatts, microhertz, microdegrees, milliliters or ticks, so a drill repeats exactly.
 - A command takes any number, and returns the reason if it's refused. But a *setup* value outside the header's range aborts the process. That includes the argument of a `typical` call. If your setup comes from a file, make the calls inside `atoll_TRY`, as hosts/c/api_test.c shows, and then use that heap for every call on the station.
 - Free each `meters` result. The result of `trips` is borrowed, and lasts until the next command or step. Use a station from one thread at a time.
 
 ## The model
 The generators on the grid turn as one mass, which speeds up or slows down by the difference between their engines' power and the load. Each governor gives more power the further the speed is below its setting, so they share the load, and the operator trims the frequency with `set_speed`. There's no voltage or reactive power, and load doesn't vary with frequency. NOTES.md has the remaining rules.
+
+A steady grid comes to rest on the very shares and frequency that the droops give, so a generator that settles exactly at a limit is within it. Its meters show its share in milliwatts, and in whole watts that add up to the load. A power relay counts a tick only if both are beyond its limit. A generator can still trip on its way there, if it swings past the limit for the whole delay.
 
 Low frequency sheds one neighborhood at a time, and stops once the grid is *recovering*. That's while the frequency rises at `settings.recovery_rate` or faster, and at that pace would be within the generators' low-frequency limit in half of their delay. The typical rate is 1.5% of the nominal per second. Set it to 0 to shed however fast the frequency is rising.
 
@@ -89,7 +91,7 @@ A new delay applies at once, and the meters show it. Bad ticks that are already 
 The meters warn of all this. They show the *reserve*, which is what the generators on the grid can give, each up to its rating, less the load. An alarm rings when that's below `settings.low_reserve_percent` of the capacity, typically 10. Each of a generator's four timed relays has an alarm too, which rings once it has counted a tenth of its delay. An alarm rings until it's acknowledged, and then goes quiet once its cause has gone. The meters also show how many more bad ticks would trip each timer.
 
 ## What's proved
-These hold for the calls that C makes, on any station, at 50 or 60 Hz. The claims are in atoll.stet, and rules.stet defines most of their words.
+These hold for the calls that C makes, on any station, at 50 or 60 Hz. The claims are in atoll.stet, apart from one about rounding in plant/grid.stet, and rules.stet defines most of their words.
 
 A step moves the machines, and then the relays judge the new readings. Those may differ from what `meters` returned before the step, and from what it returns once something has tripped or been shed.
 
@@ -100,7 +102,8 @@ A step moves the machines, and then the relays judge the new readings. Those may
 - A step shows every relay one tick. No command moves the clock, or changes a timer or the station's settings, except that `set_overload_shedding_delay` changes that one delay and its timer.
 - That command keeps the bad ticks that are counted, or drops them if the delay is 0. It refuses any other delay that's no more than that count. It sheds nobody, records nothing, and changes no generator, neighborhood or alarm.
 - The load that the relays judge in a tick is the one that changed the grid's speed in that tick. Tripping and shedding only work switches.
-- A tick is bad for a relay exactly when its reading is beyond its limit while the relay applies. Overspeed applies while the fuel is on, and a generator's other relays while it's on the grid. Both shedding timers apply only while some neighborhood is on. The one for low frequency also needs a grid that's live and not recovering, and the one for overload goes by any generator on the grid.
+- A tick is bad for a relay exactly when its reading is beyond its limit while the relay applies. For power, that's both the watts and the milliwatts. Overspeed applies while the fuel is on, and a generator's other relays while it's on the grid. Both shedding timers apply only while some neighborhood is on. The one for low frequency also needs a grid that's live and not recovering, and the one for overload goes by any generator on the grid.
+- Rounding never makes a tick bad for a generator whose exact share of the load is at a power limit or within it, and never lets off one that's a watt beyond. That a grid settles on the right shares is only tested.
 - A timer trips exactly when its set number of consecutive ticks have been bad, counting from when it last tripped or was switched on. No count ever passes its delay, even one that has been changed. Neither shedding timer restarts the other.
 - The meters show just how many more bad ticks would trip each timer. They show the overload-shedding delay that's in force, and none for its ticks left exactly when that's 0.
 - A step trips a generator exactly when one of its timers trips, or it's on the grid below half speed. It takes none off the grid otherwise.
@@ -130,7 +133,7 @@ A step moves the machines, and then the relays judge the new readings. Those may
 
 **Meters and fuel.**
 - The generators' outputs and the neighborhoods' draws add up to the same load. A generator that's off the grid delivers nothing, and a neighborhood without power draws nothing.
-- To within a watt, each generator delivers what its engine gives, and a share of the shortfall in proportion to its inertia.
+- Each generator delivers what its engine gives, and a share of the shortfall in proportion to its inertia. One meter shows that to within a watt, and the other to within a milliwatt.
 - The reserve is the capacity less the load, and 0 on a dead grid. Each generator on the grid counts for the lesser of its rating and what its meter says that it can give.
 - Fuel used never goes down, and doesn't rise for an engine that's stopped or tripped. Each tick burns the rate that the meter shows in it. The meter shows that total in milliliters, rounded down.
 
@@ -147,6 +150,7 @@ The proofs say what the relays do with their readings, and how the grid's speed 
 
 ## What's only tested
 - The physics: running up, governing, warmup, sharing by droop, the surge and fuel rates. The frequency after a load step is compared with a floating-point solution of the same equations, at 50 and 60 Hz and for a 1 kW and a 100 kW engine, but not with a real station.
+- That a grid settles on its exact shares and frequency, and that the order of the generators changes no reading, by drawn stations of two to four unlike generators with their limits set to just those.
 - The `typical` settings, by drills that join, shed and set off each relay at both frequencies.
 - That stopping for a recovery saves the clinic and the other generator, by a few losses of one generator. It doesn't always, as the limit under "The model" shows.
 - That an alarm's state makes no difference to a step, by running generated drills on twin stations whose alarms differ.

@@ -1,7 +1,7 @@
 // Holds a generator exactly at a relay's limit, and just beyond it.
 
 import ./drills {
-  account, light, lit_island, panel, run_seconds, shed, steady_load, tripped, typical,
+  account, light, lit_island, panel, run_seconds, run_to, shed, steady_load, tripped, typical,
 }
 import /atoll { Station }
 import /plant/engine { EngineSpec }
@@ -72,4 +72,20 @@ test "limits that aren't whole watts are just as exact" {
   station.set_demand(0, 315_000 + extra_watts)
   run_seconds(edit station, 3600)
   expect account(station) == if extra_watts == 0 { [] } else { [(7400, shed(0, :overload))] }
+}
+
+test "a generator that swings past its limit for the whole delay trips, wherever it would settle" {
+  large = each(0, 1)
+  var kilowatts = List.filled(2, 500)
+  kilowatts[large] = 2000
+  var station = lit_island(kilowatts, [100], limited_to(reverse_power: 10))
+  station.set_speed(large, 48 * hertz)
+  run_to(edit station, 7324)
+  for _ in 1..300 {
+    station.step()
+    expect panel(station, large).watts < -200_000
+  }
+
+  station.step()
+  expect account(station) == [(7624, tripped(large, :reverse_power))]
 }
