@@ -18,6 +18,8 @@ for drill in drills/*.txt; do
   diff "${drill%.txt}.expected" dist/printed
 done
 
+sh hosts/c/console_test.sh
+
 for line in 'dance' 'speed big fast' 'speed big nan' 'wait -1' 'start big small' 'ack big' \
   'delay' 'delay -1' 'delay soon'; do
   status=0

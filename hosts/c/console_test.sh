@@ -1,0 +1,34 @@
+# Checks the console's own rules on whole families of drills. test/hosts.sh runs this.
+set -eu
+
+# Prints a drill in which the big set has been overloaded for $2 seconds, with a shedding delay of
+# $1, when `sync` is given for the small one at $3 Hz. There's a panel on either side of the `sync`.
+overloaded_sync() {
+  printf '%s\n' 'start big' 'start small' "speed small $3" 'wait 60' 'close big' 'speed big 51' \
+    'demand village 80' 'connect village' 'wait 20' 'connect clinic' 'wait 10' 'demand resort 20' \
+    'connect resort' 'wait 20' 'ack' "delay $1" 'demand village 149' "wait $2" panel 'sync small' panel
+}
+
+for delay in 0 4 7; do
+  for wait in 0.5 1 2 3 5 6.5 8 9 9.99 10 11; do
+    for speed in 48.7 48.8 48.85 48.87 48.88 48.89 48.9 48.95 49.05; do
+      echo "DRILL $delay $wait $speed"
+      overloaded_sync $delay $wait $speed | dist/console
+    done
+  done
+done > dist/syncs
+
+# A `sync` on a live grid joins that grid or nothing, and stops in the tick that it goes dark.
+awk '
+  function check(is_ok, rule) { if (!is_ok) { print drill ": " rule; failures++ } }
+  /^DRILL/ { drill = $0; panels = 0; dark_at = ""; said_dead = 0 }
+  /^ *[0-9.]+ s  ([0-9]|the grid)/ { now = $1; if (++panels == 1) was_dead = /dead/ }
+  panels == 1 && /BLACKOUT/ { dark_at = $1; blackouts++ }
+  $0 == "Can\047t sync small: the grid went dead." { said_dead = 1 }
+  panels == 2 && $1 == "small" {
+    check(said_dead == (dark_at != ""), "it says that the grid went dead just if it did")
+    if (dark_at != "") check($2 == "running" && now == dark_at, "it stops at once with the breaker open")
+    if (was_dead) { check($2 == "online", "it closes onto a grid that was already dead"); dead_starts++ }
+  }
+  END { exit failures || !blackouts || !dead_starts }
+' dist/syncs
