@@ -16,6 +16,7 @@
 9. Alarms and acknowledging change nothing else. With an overload-shedding delay of 0, overload sheds nobody and changes no reading.
 10. Setting the overload-shedding delay sheds nobody by itself, and changes no other setting, timer, reading or alarm. Nothing else changes the station's settings.
 11. A generator that has settled exactly at a limit is within it, whatever its size and wherever it's listed. The limits have no margin, so one that stays a watt beyond trips or sheds on time.
+12. A `sync` that the console was given on a live grid never closes onto a dead one.
 
 ## Other rules
 - A station starts with cold, stopped engines, governors at the nominal, every neighborhood off and every refrigerator waiting to restart.
@@ -65,4 +66,5 @@
 - `acknowledge` acknowledges every ringing alarm, and always succeeds. No other command changes an alarm, not even a reset.
 - A timer's meter shows how many more consecutive bad ticks would trip it, which is its whole delay once it has tripped. Only a step changes that, so a generator that has just left the grid shows its count until the next one. The exception is the overload-shedding timer, whose meter follows a new delay straight away.
 - Only the overload-shedding timer can be switched off, and then its meter shows none. A timer whose limit can't be passed, such as 0 Hz, shows its whole delay.
+- If the grid goes dead while the sample console's `sync` waits, it stops in that tick with the breaker open, and says so. One that's given on a dead grid closes at once.
 - The sample console's `delay` rounds to the nearest tick, as `wait` does, so less than 0.005 s switches the timer off.

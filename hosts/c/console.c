@@ -223,13 +223,29 @@ static bool read_amount(const char *word, int64_t unit, int64_t *amount) {
   return true;
 }
 
+// Returns why a command was refused, or NULL if it wasn't.
+static const char *reason_in(atoll_NothingOrRefusal answer) {
+  return answer.kind == atoll_NothingOrRefusal_failed ? refusals[answer.failed] : NULL;
+}
+
+static bool is_live(const atoll_Station *station) {
+  atoll_Meters meters = atoll_Station_meters(station);
+  bool result = meters.is_live;
+  atoll_drop_Meters(&meters);
+  return result;
+}
+
 // Watches the synchroscope as an operator would, and closes the breaker when the needle comes around.
-static atoll_NothingOrRefusal synchronize(atoll_Station *station, int64_t generator) {
+// Returns why it gave up, or NULL if the breaker closed.
+static const char *synchronize(atoll_Station *station, int64_t generator) {
   for (int waited = 0;; waited++) {
     atoll_NothingOrRefusal answer = atoll_Station_close_breaker(station, generator);
     bool is_worth_waiting = answer.kind == atoll_NothingOrRefusal_failed && answer.failed == atoll_Refusal_out_of_phase;
-    if (!is_worth_waiting || waited == 30 * atoll_ticks_per_second) return answer;
+    if (!is_worth_waiting || waited == 30 * atoll_ticks_per_second) return reason_in(answer);
     atoll_Station_step(station);
+
+    // A dead grid would let the breaker close, onto every neighborhood that's still switched on.
+    if (!is_live(station)) return "the grid went dead";
   }
 }
 
@@ -242,33 +258,33 @@ static bool obey(atoll_Station *station, const char *line) {
   int64_t generator = words > 1 ? find(generator_names, COUNT(generator_names), name) : -1;
   int64_t place = words > 1 ? find(place_names, COUNT(place_names), name) : -1;
   int64_t amount;
-  atoll_NothingOrRefusal answer = {.kind = atoll_NothingOrRefusal_ok};
+  const char *refusal = NULL;
 
 #define IS(command, word_count) (words == (word_count) && strcmp(verb, command) == 0)
   if (IS("panel", 1)) print_panel(station);
   else if (IS("ack", 1)) atoll_Station_acknowledge(station);
-  else if (IS("start", 2)) answer = atoll_Station_start(station, generator);
-  else if (IS("stop", 2)) answer = atoll_Station_stop(station, generator);
-  else if (IS("close", 2)) answer = atoll_Station_close_breaker(station, generator);
-  else if (IS("sync", 2)) answer = synchronize(station, generator);
-  else if (IS("open", 2)) answer = atoll_Station_open_breaker(station, generator);
-  else if (IS("trip", 2)) answer = atoll_Station_trip(station, generator);
-  else if (IS("reset", 2)) answer = atoll_Station_reset(station, generator);
-  else if (IS("connect", 2)) answer = atoll_Station_connect(station, place);
-  else if (IS("disconnect", 2)) answer = atoll_Station_disconnect(station, place);
+  else if (IS("start", 2)) refusal = reason_in(atoll_Station_start(station, generator));
+  else if (IS("stop", 2)) refusal = reason_in(atoll_Station_stop(station, generator));
+  else if (IS("close", 2)) refusal = reason_in(atoll_Station_close_breaker(station, generator));
+  else if (IS("sync", 2)) refusal = synchronize(station, generator);
+  else if (IS("open", 2)) refusal = reason_in(atoll_Station_open_breaker(station, generator));
+  else if (IS("trip", 2)) refusal = reason_in(atoll_Station_trip(station, generator));
+  else if (IS("reset", 2)) refusal = reason_in(atoll_Station_reset(station, generator));
+  else if (IS("connect", 2)) refusal = reason_in(atoll_Station_connect(station, place));
+  else if (IS("disconnect", 2)) refusal = reason_in(atoll_Station_disconnect(station, place));
   else if (IS("speed", 3) && read_amount(number, atoll_hertz, &amount)) {
-    answer = atoll_Station_set_speed(station, generator, amount);
+    refusal = reason_in(atoll_Station_set_speed(station, generator, amount));
   } else if (IS("demand", 3) && read_amount(number, 1000, &amount)) {
-    answer = atoll_Station_set_demand(station, place, amount);
+    refusal = reason_in(atoll_Station_set_demand(station, place, amount));
   } else if (IS("delay", 2) && read_amount(name, atoll_ticks_per_second, &amount)) {
-    answer = atoll_Station_set_overload_shedding_delay(station, amount);
+    refusal = reason_in(atoll_Station_set_overload_shedding_delay(station, amount));
   } else if (IS("wait", 2) && read_amount(name, atoll_ticks_per_second, &amount)) {
     for (int64_t tick = 0; tick < amount; tick++) atoll_Station_step(station);
   } else {
     return false;
   }
 
-  if (answer.kind == atoll_NothingOrRefusal_failed) printf("Can't %s %s: %s.\n", verb, name, refusals[answer.failed]);
+  if (refusal) printf("Can't %s %s: %s.\n", verb, name, refusal);
   return true;
 }
 
