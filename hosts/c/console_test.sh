@@ -32,3 +32,15 @@ awk '
   }
   END { exit failures || !blackouts || !dead_starts }
 ' dist/syncs
+
+# Time never runs backward down the page. A refusal has no time of its own, but it ends its command,
+# so the panel that these drills ask for next has to come straight after it.
+awk '
+  function check(is_ok, rule) { if (!is_ok) { print drill ": " rule ": " $0; failures++ } }
+  /^DRILL/ { drill = $0; latest = 0 }
+  { is_news = /^ *[0-9.]+ s  [A-Z]/ }
+  /^ *[0-9.]+ s  / { check($1 + 0 >= latest, "printed after something later"); latest = $1 + 0 }
+  follows_refusal { check(!is_news, "printed after the refusal that it came before") }
+  { follows_refusal = /^Can\047t/; explained += follows_refusal && follows_news; follows_news = is_news }
+  END { exit failures || !explained }
+' dist/syncs
