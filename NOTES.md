@@ -17,6 +17,7 @@
 10. Setting the overload-shedding delay sheds nobody by itself, and changes no other setting, timer, reading or alarm. Nothing else changes the station's settings.
 11. A generator that has settled exactly at a limit is within it, whatever its size and wherever it's listed. The limits have no margin, so one that stays a watt beyond trips or sheds on time.
 12. A `sync` that the console was given on a live grid never closes onto a dead one.
+13. The console prints alarms, trips and refusals in the order that they happened.
 
 ## Other rules
 - A station starts with cold, stopped engines, governors at the nominal, every neighborhood off and every refrigerator waiting to restart.

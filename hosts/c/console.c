@@ -249,8 +249,8 @@ static const char *synchronize(atoll_Station *station, int64_t generator) {
   }
 }
 
-// Returns false if the line isn't a command.
-static bool obey(atoll_Station *station, const char *line) {
+// Carries out a command, and prints what came of it. Returns false if the line isn't a command.
+static bool obey(atoll_Station *station, const char *line, Shown *shown) {
   char verb[32], name[32], number[32], extra[2];
   int words = sscanf(line, "%31s %31s %31s %1s", verb, name, number, extra);
   if (words < 1 || verb[0] == '#') return true;
@@ -284,6 +284,8 @@ static bool obey(atoll_Station *station, const char *line) {
     return false;
   }
 
+  // A refusal ends its command, so whatever happened during that comes first.
+  print_news(station, shown);
   if (refusal) printf("Can't %s %s: %s.\n", verb, name, refusal);
   return true;
 }
@@ -301,12 +303,11 @@ int main(void) {
   char *line = NULL;
   int status = 0;
   while (getline(&line, &capacity, stdin) != -1) {
-    if (!obey(station, line)) {
+    if (!obey(station, line, &shown)) {
       fprintf(stderr, "That isn't a command. Try:\n%s", help);
       status = 2;
     }
 
-    print_news(station, &shown);
     fflush(stdout);
   }
 
