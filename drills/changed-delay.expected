@@ -20,6 +20,7 @@
   alarm    big: overload, from 111.00 s, RINGING
   timer    shedding: overload, 0.50 s left
   timer    big: overload, 7.50 s left
+  delay    shedding: overload, 3.00 s
  113.00 s  SHED resort: overload, at 48.88 Hz and 30.0 kW
  122.50 s  49.18 Hz, 182.0 kW
   big      online    182.0 kW  1475 rpm  100% warm   50.5 L/h    0.78 L used
@@ -31,6 +32,7 @@
   reserve             18.0 kW
   alarm    station: low reserve, from 100.01 s, acknowledged
   alarm    big: overload, from 111.00 s, RINGING
+  delay    shedding: overload, 3.00 s
  123.50 s  49.18 Hz, 182.0 kW
   big      online    182.0 kW  1475 rpm  100% warm   50.5 L/h    0.80 L used
   small    stopped     0.0 kW     0 rpm    0% warm    0.0 L/h    0.00 L used
@@ -40,6 +42,7 @@
   resort   SHED        0.0 kW  (would draw 31.1)
   reserve             18.0 kW
   alarm    station: low reserve, from 100.01 s, acknowledged
+  delay    shedding: overload, 3.00 s
  124.50 s  ALARM big: overload
 Can't delay 2: the overload has already lasted that long.
 Can't delay 86400.01: the number is out of range.
@@ -55,6 +58,7 @@ Can't delay 86400.01: the number is out of range.
   alarm    big: overload, from 124.50 s, RINGING
   timer    shedding: overload, 6.00 s left
   timer    big: overload, 8.00 s left
+  delay    shedding: overload, 8.00 s
  125.50 s  48.87 Hz, 212.0 kW
   big      online    212.0 kW  1466 rpm  100% warm   58.0 L/h    0.83 L used
   small    stopped     0.0 kW     0 rpm    0% warm    0.0 L/h    0.00 L used
@@ -66,5 +70,6 @@ Can't delay 86400.01: the number is out of range.
   alarm    station: low reserve, from 100.01 s, acknowledged
   alarm    big: overload, from 124.50 s, RINGING
   timer    big: overload, 8.00 s left
+  delay    shedding: overload, off
  133.50 s  TRIP big: overload, at 48.88 Hz and 212.0 kW
  133.50 s  BLACKOUT, at 48.88 Hz and 212.0 kW

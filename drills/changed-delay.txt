@@ -43,7 +43,7 @@ delay 2
 delay 86400.01
 panel
 
-# With the timer off, the panel leaves it out, and the generator trips.
+# With the timer off, the panel leaves out its count, and the generator trips.
 delay 0
 panel
 wait 10

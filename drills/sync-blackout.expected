@@ -21,6 +21,7 @@ Can't sync small: the grid went dead.
   reserve              0.0 kW
   alarm    station: low reserve, from 100.01 s, acknowledged
   alarm    big: overload, from 111.00 s, RINGING
+  delay    shedding: overload, off
  120.00 s  48.85 Hz, 212.0 kW
   big      TRIPPED     0.0 kW  1466 rpm  100% warm    0.0 L/h    0.76 L used
   small    online    212.0 kW  1466 rpm  100% warm    3.0 L/h    0.10 L used
@@ -31,3 +32,4 @@ Can't sync small: the grid went dead.
   reserve            -92.0 kW
   alarm    station: low reserve, from 100.01 s, acknowledged
   alarm    big: overload, from 111.00 s, RINGING
+  delay    shedding: overload, off
