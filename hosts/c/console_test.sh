@@ -44,3 +44,32 @@ awk '
   { follows_refusal = /^Can\047t/; explained += follows_refusal && follows_news; follows_news = is_news }
   END { exit failures || !explained }
 ' dist/syncs
+
+# Gives each of the delays after $1 in place of one of 7 s, and expects the panel to end by showing
+# $1. "refused" keeps the 7 s, and "built" is the station's own delay, which has no line.
+expect_delays() {
+  outcome=$1
+  shift
+  for delay in "$@"; do
+    {
+      [ "$outcome" != refused ] || echo "Can't delay $delay: the number is out of range."
+      echo panel | dist/console
+      case $outcome in
+        built) ;;
+        refused) echo '  delay    shedding: overload, 7.00 s' ;;
+        *) echo "  delay    shedding: overload, $outcome" ;;
+      esac
+    } > dist/wanted
+    printf '%s\n' 'delay 7' "delay $delay" panel | dist/console | diff dist/wanted - ||
+      { echo "That was for: delay $delay"; exit 1; }
+  done
+}
+
+# Only a zero switches shedding off, however it's spelled, and no delay takes effect unseen.
+expect_delays refused 0.0049999 0.004 0.001 1e-9 1e-320 1e-400 0x1p-2000 86400.005 1000000
+expect_delays off 0 0.000 -0 0e5 0x0
+expect_delays '0.01 s' 0.005 0.01 0.014
+expect_delays '3.99 s' 3.99
+expect_delays built 3.996 4 4.004
+expect_delays '4.01 s' 4.01
+expect_delays '86400.00 s' 86400
