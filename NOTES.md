@@ -68,4 +68,5 @@
 - A timer's meter shows how many more consecutive bad ticks would trip it, which is its whole delay once it has tripped. Only a step changes that, so a generator that has just left the grid shows its count until the next one. The exception is the overload-shedding timer, whose meter follows a new delay straight away.
 - Only the overload-shedding timer can be switched off, and then its meter shows none. A timer whose limit can't be passed, such as 0 Hz, shows its whole delay.
 - If the grid goes dead while the sample console's `sync` waits, it stops in that tick with the breaker open, and says so. One that's given on a dead grid closes at once.
-- The sample console's `delay` rounds to the nearest tick, as `wait` does, so less than 0.005 s switches the timer off.
+- The sample console's `delay` rounds to the nearest tick, as `wait` does. A delay above 0 that rounds to no ticks is refused as out of range.
+- The sample console's panel ends with the overload-shedding delay, or with `off`, whenever that differs from the one that the station was built with.

@@ -21,7 +21,7 @@ In drills/evening.txt, the load creeps up on one generator. The trainee is warne
      111.00 s  ALARM big: overload
      114.00 s  SHED resort: overload, at 48.88 Hz and 30.0 kW
 
-drills/changed-delay.txt repeats that drill with `delay 3` partway through the overload, and the resort goes a second sooner.
+drills/changed-delay.txt repeats that drill with `delay 3` partway through the overload, and the resort goes a second sooner. The panel then ends with the delay that's in force.
 
 You can also type to `dist/console`. Any word that isn't a command lists them. To ship the library, write `release` in place of `build`.
 
@@ -155,6 +155,6 @@ The proofs say what the relays do with their readings, and how the grid's speed 
 - That stopping for a recovery saves the clinic and the other generator, by a few losses of one generator. It doesn't always, as the limit under "The model" shows.
 - That an alarm's state makes no difference to a step, by running generated drills on twin stations whose alarms differ.
 - That a drill which never sets the overload-shedding delay runs as it did before there was a command for it, by the older drills' printouts.
-- The C callers, including the order in which the console prints alarms and trips. test/hosts.sh runs them, with the drills and the largest station.
+- The C callers. That includes the order in which the console prints alarms, trips and refusals, that its `sync` stops if the grid goes dead, and that its `delay` only switches shedding off for a 0. test/hosts.sh runs them, with the drills and the largest station.
 
 As a check on the claims themselves, generated drills on generated stations compare every entry in the account, every alarm and every timer's meter with a plain model.

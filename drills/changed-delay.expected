@@ -73,3 +73,12 @@ Can't delay 86400.01: the number is out of range.
   delay    shedding: overload, off
  133.50 s  TRIP big: overload, at 48.88 Hz and 212.0 kW
  133.50 s  BLACKOUT, at 48.88 Hz and 212.0 kW
+ 135.50 s  the grid is dead
+  big      TRIPPED     0.0 kW  1391 rpm   99% warm    0.0 L/h    0.95 L used
+  small    stopped     0.0 kW     0 rpm    0% warm    0.0 L/h    0.00 L used
+  clinic   on          0.0 kW  (would draw 18.1)
+  village  on          0.0 kW  (would draw 149.3)
+  harbor   on          0.0 kW  (would draw 45.5)
+  resort   SHED        0.0 kW  (would draw 32.2)
+  reserve              0.0 kW
+  alarm    big: overload, from 124.50 s, RINGING

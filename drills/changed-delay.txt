@@ -47,3 +47,7 @@ panel
 delay 0
 panel
 wait 10
+
+# Back at the delay that the station was built with, the panel has no line for it.
+delay 4
+panel

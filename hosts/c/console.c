@@ -1,4 +1,5 @@
 // A small training console. It reads one command a line, and prints the panel, each alarm and each trip.
+#include <errno.h>
 #include <stdio.h>
 #include <stdlib.h>
 #include <string.h>
@@ -140,6 +141,16 @@ static void print_timers(const atoll_Meters *meters) {
   }
 }
 
+// Shows the overload-shedding delay, unless it's the one that the station was built with.
+static void print_delay(const atoll_Meters *meters) {
+  int64_t delay = meters->overload_shedding_ticks;
+  if (delay == station_settings().overload_shedding_ticks) return;
+
+  printf("  delay    shedding: %s, ", shed_causes[atoll_ShedCause_overload]);
+  if (delay == 0) puts("off");
+  else printf("%.2f s\n", seconds(delay));
+}
+
 static void print_panel(const atoll_Station *station) {
   atoll_Meters meters = atoll_Station_meters(station);
   printf("%7.2f s  ", seconds(meters.tick));
@@ -168,6 +179,7 @@ static void print_panel(const atoll_Station *station) {
   printf("  %-17s %6.1f kW\n", "reserve", kw(meters.reserve_watts));
   print_alarms(&meters);
   print_timers(&meters);
+  print_delay(&meters);
   atoll_drop_Meters(&meters);
 }
 
@@ -221,6 +233,12 @@ static bool read_amount(const char *word, int64_t unit, int64_t *amount) {
   if (end == word || *end != '\0' || !(number >= 0 && number <= 1e6)) return false;
   *amount = (int64_t)(number * (double)unit + 0.5);
   return true;
+}
+
+// Whether a number is exactly 0, and not just too small for a double.
+static bool is_zero(const char *word) {
+  errno = 0;
+  return strtod(word, NULL) == 0 && errno != ERANGE;
 }
 
 // Returns why a command was refused, or NULL if it wasn't.
@@ -277,7 +295,9 @@ static bool obey(atoll_Station *station, const char *line, Shown *shown) {
   } else if (IS("demand", 3) && read_amount(number, 1000, &amount)) {
     refusal = reason_in(atoll_Station_set_demand(station, place, amount));
   } else if (IS("delay", 2) && read_amount(name, atoll_ticks_per_second, &amount)) {
-    refusal = reason_in(atoll_Station_set_overload_shedding_delay(station, amount));
+    // No ticks would switch the timer off, which only 0 asks for.
+    if (amount == 0 && !is_zero(name)) refusal = refusals[atoll_Refusal_out_of_range];
+    else refusal = reason_in(atoll_Station_set_overload_shedding_delay(station, amount));
   } else if (IS("wait", 2) && read_amount(name, atoll_ticks_per_second, &amount)) {
     for (int64_t tick = 0; tick < amount; tick++) atoll_Station_step(station);
   } else {
