@@ -110,3 +110,23 @@ test "switching off and on again counts afresh, even with no step between" {
   station.set_overload_shedding_delay(150)
   expect outcome(edit station) == sheds_at([7450, 7600, 7750, 7900])
 }
+
+// Gets to a delay that's refused as already counted, in the way that README.md advises.
+fn shorten_delay(edit station: Station, ticks: Int) {
+  (delay, ticks_left) = delay_and_ticks_left(station)
+  counted = delay - (ticks_left else panic("the timer is off"))
+  if each(true, false) {
+    station.set_overload_shedding_delay(counted + 1)
+  } else {
+    station.set_overload_shedding_delay(0)
+    station.set_overload_shedding_delay(ticks)
+  }
+}
+
+test "the advice for a refused delay saves the generator" {
+  var station = overloaded_until(7300)
+  expect station.set_overload_shedding_delay(200) fails :already_counted
+  shorten_delay(edit station, 200)
+  expect outcome(edit station) == sheds_at([7301, 7501, 7701, 7901])
+  expect panel(station, 0).state == :online
+}
