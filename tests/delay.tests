@@ -130,3 +130,16 @@ test "the advice for a refused delay saves the generator" {
   expect outcome(edit station) == sheds_at([7301, 7501, 7701, 7901])
   expect panel(station, 0).state == :online
 }
+
+type Count = Int where 1 <= it <= 399
+
+test "the advice for any refused delay sheds at once, and then at the pace that was wanted" (
+  one: Count,
+  other: Count,
+) {
+  (wanted, counted) = (min(one, other), max(one, other))
+  var station = overloaded_until(7000 + counted)
+  expect station.set_overload_shedding_delay(wanted) fails :already_counted
+  shorten_delay(edit station, wanted)
+  expect outcome(edit station).first_items(2) == sheds_at([7001 + counted, 7001 + counted + wanted])
+}
