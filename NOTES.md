@@ -1,7 +1,6 @@
 # Notes
 
 ## Open questions
-- **Should a new overload-shedding delay be accepted if that many bad ticks are already counted?** It's refused. Say 300 are counted, and the instructor asks for 200. The ticket has the delay apply at once, with the count kept and nobody shed by the command. The soonest that the timer could then trip is on its 301st bad tick, which breaks rule 3 and SPEC.md's "exactly". For now, the instructor can set 301 to shed on the next bad tick, or set 0 and then 200 to count afresh. Accepting it, and shedding on the next bad tick, would need an exception to rule 3.
 - **Should a generator be let off if it swings past a limit on its way to settling exactly there?** It isn't. Say 500 and 2,000 kW generators feed 100 kW, the reverse-power limit is 10%, and the larger one's governor is turned down to 48 Hz. It would settle at -200,000 W, but first it's up to 211 W beyond that for just over 3 s, so it trips. That swing is in the equations and isn't rounding, so letting it off would need a margin or an exception to rule 3.
 
 ## Rules that must always hold
@@ -45,7 +44,7 @@
 - The overload-shedding delay is from 0 to a day, and 0 switches that timer off. The meters show the delay that's in force.
 - `set_overload_shedding_delay` changes that delay at once, until it's set again, and isn't recorded in the account. Bad ticks that are already counted still count. A number outside the range is refused as out of range.
 - Setting the delay to 0 drops the count. Once it's switched on again, the timer counts from the next step.
-- Any other delay has to be more than the bad ticks that are already counted, or it's refused as already counted. That keeps rule 3.
+- Any other delay has to be more than the bad ticks that are already counted, or it's refused as already counted. That keeps rule 3, which has no exception.
 - Overload shedding doesn't hurry when a generator's own relay is about to trip.
 - Neither shedding timer restarts the other. If both trip in one tick, both count afresh, and one neighborhood goes, for low frequency.
 - A tick's rise is the grid's frequency as the relays see it, less the frequency that the meters showed just before that step.

@@ -86,7 +86,7 @@ Recovery has a limit. It looks ahead by half of the generators' *whole* delay, e
 
 Overload sheds too, whatever the frequency. One neighborhood goes each time some generator has been beyond its overload limit for `settings.overload_shedding_ticks`, which is typically 4 s. Set it to 0 to switch that off. The generator's own relay goes on counting, and typically trips at 10 s, so if two neighborhoods aren't enough to relieve it, it still trips. Shedding doesn't hurry to prevent that, but a shorter delay lets more go in time, and `set_overload_shedding_delay` changes it during a drill.
 
-A new delay applies at once, and the meters show it. Bad ticks that are already counted still count, unless it's 0, which drops them. Any other delay has to be more than that count, or it's refused as `already_counted`, since the timer could only trip late. With 300 counted, 301 sheds on the next bad tick, and 0 followed by 200 counts afresh.
+A new delay applies at once, and the meters show it. Bad ticks that are already counted still count, unless it's 0, which drops them. Any other delay has to be more than that count, or it's refused as `already_counted`, since the timer could only trip late. To get to such a delay, set one more than the count, step once, and then set the one that you want. The count is the delay in force less the ticks left. Say 200 is refused at tick 7,300, with 300 counted: set 301, step once, and then set 200. That sheds at 7,301, and then at 7,501, 7,701 and 7,901 if the overload lasts, which is before the generator's own relay would trip at 8,000.
 
 The meters warn of all this. They show the *reserve*, which is what the generators on the grid can give, each up to its rating, less the load. An alarm rings when that's below `settings.low_reserve_percent` of the capacity, typically 10. Each of a generator's four timed relays has an alarm too, which rings once it has counted a tenth of its delay. An alarm rings until it's acknowledged, and then goes quiet once its cause has gone. The meters also show how many more bad ticks would trip each timer.
 

@@ -115,12 +115,9 @@ test "switching off and on again counts afresh, even with no step between" {
 fn shorten_delay(edit station: Station, ticks: Int) {
   (delay, ticks_left) = delay_and_ticks_left(station)
   counted = delay - (ticks_left else panic("the timer is off"))
-  if each(true, false) {
-    station.set_overload_shedding_delay(counted + 1)
-  } else {
-    station.set_overload_shedding_delay(0)
-    station.set_overload_shedding_delay(ticks)
-  }
+  station.set_overload_shedding_delay(counted + 1)
+  station.step()
+  station.set_overload_shedding_delay(ticks)
 }
 
 test "the advice for a refused delay saves the generator" {
