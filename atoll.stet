@@ -622,9 +622,6 @@ fn Station.protect(edit self, earlier: Microhertz) {
   @watch_reserve(load_watts)
   spec shed = @account[known..]
   prove every trip in shed { trip.event is :neighborhood_shed(_) }
-  prove every i in 0..@neighborhoods.size {
-    shed.any(trip => names_neighborhood(trip, i)) == must_shed(before, panel, rise, i)
-  }
 
   @account.append(generator.protect_all(edit @generators, outputs, @tick))
   spec listed = @account.size

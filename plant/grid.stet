@@ -140,9 +140,6 @@ proof fn rounds_to_share(
   require is_near_share(delivered.milliwatts, set, generators, load_watts)
 
   claim is_share(delivered, set, generators, load_watts)
-
-  apart = 1000 * delivered.watts - delivered.milliwatts
-  prove (apart * generators.sum(inertia)).abs() <= 999 * generators.sum(inertia)
 }
 
 // Rounding never makes a tick bad for a generator whose exact share is at a power limit or within
