@@ -154,7 +154,7 @@ The proofs say what the relays do with their readings, and how the grid's speed 
 - The `typical` settings, by drills that join, shed and set off each relay at both frequencies.
 - That stopping for a recovery saves the clinic and the other generator, by a few losses of one generator. It doesn't always, as the limit under "The model" shows.
 - That an alarm's state makes no difference to a step, by running generated drills on twin stations whose alarms differ.
-- That a drill which never sets the overload-shedding delay runs as it did before there was a command for it, by the older drills' printouts.
+- Whole drills from start to end, by their printouts in drills/.
 - The C callers. That includes the order in which the console prints alarms, trips and refusals, that its `sync` stops if the grid goes dead, and that its `delay` only switches shedding off for a 0. test/hosts.sh runs them, with the drills and the largest station.
 
 As a check on the claims themselves, generated drills on generated stations compare every entry in the account, every alarm and every timer's meter with a plain model.
