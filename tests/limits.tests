@@ -1,7 +1,8 @@
 // Holds a generator exactly at a relay's limit, and just beyond it.
 
 import ./drills {
-  account, light, lit_island, panel, run_seconds, run_to, shed, steady_load, tripped, typical,
+  account, light, lit_island, panel, run_seconds, run_to, shed, station_of, steady_load, tripped,
+  typical,
 }
 import /atoll { Station }
 import /plant/engine { EngineSpec }
@@ -32,6 +33,20 @@ test "a generator that's motored at exactly its limit stays on" {
   station = hour_with_governor(48 * hertz, limited_to(reverse_power: 10), small, scale)
   expect account(station) == []
   expect panel(station, small).watts == -12_000 * scale
+}
+
+test "a generator that's motored at its limit shows the very same share in every tick" {
+  var station = station_of([2100, 1200], loads: [1500], limited_to(reverse_power: 10))
+  light(edit station)
+  station.set_speed(1, 48 * hertz)
+  run_to(edit station, 20_000)
+  for _ in 0..1000 {
+    station.step()
+    expect station.meters().frequency == 49_457_143
+    expect station.meters().generators.map(set => set.milliwatts) == [1_620_000_000, -120_000_000]
+  }
+
+  expect account(station) == []
 }
 
 test "a generator that gives exactly its overload limit sheds nobody" {

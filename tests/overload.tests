@@ -1,6 +1,9 @@
 // Overloads a generator, and checks who is shed to save it.
 
-import ./drills { account, events, hertz_of, lit_island, panel, run_ticks, shed, tripped, typical }
+import ./drills {
+  account, events, hertz_of, light, lit_island, panel, run_ticks, shed, station_of, tripped,
+  typical,
+}
 import /plant/settings { Settings }
 import /plant/trips { ShedCause }
 import /plant/units { hertz }
@@ -82,4 +85,17 @@ test "a generator's own relay goes on counting while shedding fails to relieve i
     (8000, tripped(0, :overload)),
     (8000, :blackout),
   ]
+}
+
+test "a shed in the tick that the generator trips is too late to save it" {
+  var station = station_of([200], loads: [30, 120, 18], delayed_by(1000))
+  light(edit station)
+  station.set_demand(1, 164_000)
+  run_ticks(edit station, 2000)
+  expect events(station) == [shed(0, :overload), tripped(0, :overload), :blackout]
+  expect station.trips().map(trip => trip.watts) == [30_000, 212_000, 212_000]
+  expect station.trips().all(trip => trip.tick == 8000 and trip.frequency == 48_880_000)
+
+  station.disconnect(0)
+  expect station.meters().neighborhoods[0].feeder == :open and station.trips().size == 3
 }

@@ -76,6 +76,35 @@ static void test_the_account_reaches_c(void) {
   atoll_drop_Station(&station);
 }
 
+// These are at exactly 105% of their ratings, which isn't a whole watt for either.
+static void test_watts_and_milliwatts_reach_c(void) {
+  atoll_Settings settings = atoll_Settings_typical(50 * atoll_hertz);
+  atoll_EngineSpec generators[] = {atoll_EngineSpec_typical(200007), atoll_EngineSpec_typical(99993)};
+  atoll_NeighborhoodSpec town = {.base_watts = 210000};
+  atoll_StationOrBadSetup made = atoll_Station_new(
+    &settings, (atoll_EngineSpecSlice){generators, 2}, (atoll_NeighborhoodSpecSlice){&town, 1});
+  EXPECT(made.kind == atoll_StationOrBadSetup_ok);
+
+  atoll_Station *station = &made.ok;
+  for (int i = 0; i < 2; i++) EXPECT(is_done(atoll_Station_start(station, i)));
+  run_seconds(station, 60);
+  for (int i = 0; i < 2; i++) {
+    EXPECT(is_done(atoll_Station_close_breaker(station, i)));
+    EXPECT(is_done(atoll_Station_set_speed(station, i, 51 * atoll_hertz)));
+  }
+  EXPECT(is_done(atoll_Station_connect(station, 0)));
+  run_seconds(station, 10);
+  EXPECT(is_done(atoll_Station_set_demand(station, 0, 315000)));
+  run_seconds(station, 30);
+
+  atoll_Meters meters = atoll_Station_meters(station);
+  EXPECT(meters.tick == 10000 && atoll_Station_trips(station).size == 0);
+  EXPECT(meters.generators.data[0].watts == 210007 && meters.generators.data[0].milliwatts == 210007350);
+  EXPECT(meters.generators.data[1].watts == 104993 && meters.generators.data[1].milliwatts == 104992650);
+  atoll_drop_Meters(&meters);
+  atoll_drop_Station(station);
+}
+
 static void test_a_setup_out_of_range_can_be_survived(void) {
   atoll_Settings settings = atoll_Settings_typical(50 * atoll_hertz);
   atoll_EngineSpec engine = atoll_EngineSpec_typical(100000);
@@ -171,6 +200,7 @@ int main(void) {
   test_an_engine_starts();
   test_wild_numbers_are_refused();
   test_the_account_reaches_c();
+  test_watts_and_milliwatts_reach_c();
   test_a_setup_out_of_range_can_be_survived();
   test_the_settings_have_their_ranges();
   test_the_largest_station();
