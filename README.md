@@ -21,8 +21,6 @@ In drills/evening.txt, the load creeps up on one generator. The trainee is warne
      111.00 s  ALARM big: overload
      114.00 s  SHED resort: overload, at 48.88 Hz and 30.0 kW
 
-drills/changed-delay.txt repeats that drill with `delay 3` partway through the overload, and the resort goes a second sooner. The panel then ends with the delay that's in force.
-
 You can also type to `dist/console`. Any word that isn't a command lists them. To ship the library, write `release` in place of `build`.
 
 ## Call it from C

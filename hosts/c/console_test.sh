@@ -1,5 +1,110 @@
-# Checks the console's own rules on whole families of drills. test/hosts.sh runs this.
+# All of the console's checks. test/hosts.sh builds dist/console, and then runs this.
 set -eu
+
+# ---- Whole printouts ----
+
+# Gives the console the commands on standard input, and expects it to print just what's in file $1.
+expect_printout() {
+  dist/console > dist/printed
+  diff "$1" dist/printed
+}
+
+# Prints the evening drill up to the moment that the big set is overloaded, at 110 s.
+evening_overload() { sed '/^demand village 104$/q' drills/evening.txt; }
+
+for drill in drills/*.txt; do
+  expect_printout "${drill%.txt}.expected" < "$drill"
+done
+
+{ evening_overload; cat; } << 'END' | expect_printout hosts/c/printouts/changed-delay.expected
+# The instructor shortens the delay, and the 2.5 s so far still count.
+wait 2.5
+delay 3
+panel
+wait 10
+panel
+ack
+wait 1
+panel
+
+# A longer delay counts from where it is, and can't be cut to what has already passed.
+delay 8
+demand village 134
+wait 2
+delay 2
+delay 86400.01
+panel
+
+# With the timer off, the panel leaves out its count, and the generator trips.
+delay 0
+panel
+wait 10
+
+# Back at the delay that the station was built with, the panel has no line for it.
+delay 4
+panel
+END
+
+{ evening_overload; cat; } << 'END' | expect_printout hosts/c/printouts/refused-delay.expected
+# README.md's advice for a delay that's refused: set one tick more than the count, and step once.
+wait 3
+delay 2
+delay 3.01
+wait 0.01
+delay 2
+panel
+END
+
+{ echo 'start small'; evening_overload; cat; } << 'END' | expect_printout hosts/c/printouts/sync-blackout.expected
+# Nothing is shed, and the big set trips while the trainee waits for the phase to come around.
+delay 0
+speed small 48.85
+wait 5
+sync small
+panel
+
+# The grid is already dead when this one is given, so it closes.
+sync small
+panel
+END
+
+{ echo 'start small'; evening_overload; cat; } << 'END' | expect_printout hosts/c/printouts/sync-shed.expected
+# The resort is shed while the trainee waits for the phase, and the grid runs away from the small set.
+speed small 48.85
+wait 3
+sync small
+panel
+END
+
+expect_printout hosts/c/printouts/sync-timeout.expected << 'END'
+# The two sets turn at the same speed, half a turn apart, so `sync` gives up after 30 s.
+start big
+wait 0.01
+start small
+wait 60
+close big
+sync small
+panel
+END
+
+expect_printout hosts/c/printouts/refusals.expected << 'END'
+start big
+sync big
+close tiny
+connect airport
+wait 10
+close big
+stop big
+END
+
+# A delay that's too short to be a tick is refused, and the evening drill goes on as it would have.
+awk '1; $0 == "wait 2.5" { print "delay 0.004" }' drills/evening.txt > dist/commands
+awk '1; /ALARM big: overload/ { print "Can\047t delay 0.004: the number is out of range." }' \
+  drills/evening.expected > dist/wanted
+grep -q 'delay 0.004' dist/wanted
+expect_printout dist/wanted < dist/commands
+
+# ---- `sync`, and the order of what's printed ----
 
 # Prints a drill in which the big set has been overloaded for $2 seconds, with a shedding delay of
 # $1, when `sync` is given for the small one at $3 Hz. There's a panel on either side of the `sync`.
@@ -45,6 +150,8 @@ awk '
   END { exit failures || !explained }
 ' dist/syncs
 
+# ---- `delay` ----
+
 # Gives each of the delays after $1 in place of one of 7 s, and expects the panel to end by showing
 # $1. "refused" keeps the 7 s, and "built" is the station's own delay, which has no line.
 expect_delays() {
@@ -73,3 +180,21 @@ expect_delays '3.99 s' 3.99
 expect_delays built 3.996 4 4.004
 expect_delays '4.01 s' 4.01
 expect_delays '86400.00 s' 86400
+
+# ---- Exit codes ----
+
+for line in 'dance' 'speed big fast' 'speed big nan' 'wait -1' 'start big small' 'ack big' \
+  'delay' 'delay -1' 'delay soon'; do
+  status=0
+  echo "$line" | dist/console 2> /dev/null || status=$?
+  [ "$status" = 2 ]
+done
+
+# A drill that can't be read, or whose output can't be written, mustn't pass for one that ran.
+status=0
+dist/console < drills 2> /dev/null || status=$?
+[ "$status" = 1 ]
+
+status=0
+dist/console < drills/morning.txt >&- 2> /dev/null || status=$?
+[ "$status" = 1 ]

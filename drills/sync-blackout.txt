@@ -1,33 +1,0 @@
-# The evening drill again, with the small set running but not yet on the grid.
-start big
-start small
-wait 60
-close big
-speed big 51
-demand resort 20
-connect resort
-wait 10
-connect harbor
-wait 10
-connect village
-wait 10
-connect clinic
-wait 10
-panel
-
-# The evening load creeps up, and the reserve runs low.
-demand village 80
-wait 10
-ack
-
-# Nothing is shed, and the big set trips while the trainee waits for the phase to come around.
-demand village 104
-delay 0
-speed small 48.85
-wait 5
-sync small
-panel
-
-# The grid is already dead when this one is given, so it closes.
-sync small
-panel
