@@ -4,7 +4,7 @@
 // A panic would end the console, so every index and sum has to be proved safe.
 must only panic explicitly
 
-part rules
+part rules, stepping
 
 import ./plant/alarm { Alarm }
 import ./plant/engine { EngineSpec }
@@ -147,37 +147,6 @@ pub type Station {
   // It only grows, and it gains just what has happened, in order and with nothing twice.
   claim every pub method { is_accounted_for(old self, self) }
 
-spec fn is_nominal_healthy(settings: Settings) -> Bool {
-  settings.nominal >= settings.shedding.frequency
-    and settings.nominal >= settings.protection.underfrequency.frequency
-    and settings.nominal <= settings.protection.overspeed.frequency
-}
-
-spec fn is_accounted_for(before: Station, after: Station) -> Bool {
-  known = before.account.size
-  if after.account.size < known or after.generators.size != before.generators.size { return false }
-  if after.neighborhoods.size != before.neighborhoods.size { return false }
-
-  added = after.account[known..]
-  after.account[..known] == before.account
-    and added.all(trip => trip.tick == after.tick)
-    and is_in_order(added)
-    and added.any(trip => trip.event == :blackout) == (before.is_live() and not after.is_live())
-    and every i in 0..after.generators.size {
-      added.any(trip => names_generator(trip, i))
-        == (before.generators[i].state != :tripped and after.generators[i].state == :tripped)
-    }
-    and every i in 0..after.neighborhoods.size {
-      added.any(trip => names_neighborhood(trip, i))
-        == (before.neighborhoods[i].feeder != :shed and after.neighborhoods[i].feeder == :shed)
-    }
-}
-
-spec fn fuel_is_sound(before: Generator, after: Generator) -> Bool {
-  burned = after.engine.fuel_used_ml() - before.engine.fuel_used_ml()
-  if before.state is :stopped | :tripped { burned == 0 } else { burned >= 0 }
-}
-
 // Builds a station whose engines are all stopped, and whose neighborhoods are all switched off.
 export fn Station.new(
   settings: Settings,
@@ -314,12 +283,6 @@ export fn Station.close_breaker(edit self, generator: Int) fails Refusal {
   live = grid.rotor(@generators)
   edit set = @generators.get(generator) else fail :no_such_generator
   set.close_breaker(live, @settings.sync)
-}
-
-spec fn may_join(joining: Generator, generators: [Generator], settings: Settings) -> Bool {
-  joining.state is :running | :online and every other in generators {
-    if other.state == :online { is_close_enough(settings.sync, joining.rotor, other.rotor) }
-  }
 }
 
 // Takes a generator off the grid, and leaves its engine running.
@@ -555,134 +518,6 @@ export fn Station.step(edit self) {
   prove every trip in @account[(old @account).size..] { is_owed(old self, panel, rise, self, trip) }
 }
 
-// The only switch that can have moved is that of the neighborhood that was next in the order.
-spec fn is_shed_in_order(before: [Neighborhood], after: [Neighborhood]) -> Bool {
-  after.size == before.size and every i in 0..after.size {
-    after[i].shed_rank == before[i].shed_rank
-      and after[i].is_essential == before[i].is_essential
-      and (after[i].feeder == before[i].feeder or (after[i].feeder == :shed and is_next(before, i)))
-  }
-}
-
-// Returns the station as its relays will see it in the next step. Only claims and tests call this.
-fn Station.moved(self) -> Station {
-  var next = copy self
-  next.move()
-  next
-}
-
-fn Station.move(edit self) {
-  claim @account == old @account and @is_live() == old @is_live()
-  claim @tick == old @tick + 1 and @shed_relay == old @shed_relay
-  claim @low_reserve == old @low_reserve
-  claim every i in 0..@generators.size { has_same_switches((old @generators)[i], @generators[i]) }
-  claim every i in 0..@generators.size { has_burned_as_shown((old @generators)[i], @generators[i]) }
-  claim every i in 0..@neighborhoods.size {
-    @neighborhoods[i].feeder == (old @neighborhoods)[i].feeder
-  }
-
-  claim grid.has_carried(grid.rotor(old @generators), @generators, @load(), @settings.nominal)
-
-  @tick += 1
-  is_live = @is_live()
-  for edit place in @neighborhoods { place.step(is_live) }
-  for edit set in @generators { set.step(@settings.nominal) }
-  prove grid.rotor(@generators) == grid.rotor(old @generators)
-  grid.turn(edit @generators, @load(), @settings.nominal)
-}
-
-spec fn has_same_switches(before: Generator, after: Generator) -> Bool {
-  after.relays == before.relays
-    and (after.state == before.state or (before.state == :starting and after.state == :running))
-}
-
-// `earlier` is the grid's frequency from before the machines moved.
-fn Station.protect(edit self, earlier: Microhertz) {
-  spec panel = (old self).meters()
-  spec rise = panel.frequency - earlier
-
-  claim has_shed(old self, panel, rise, self)
-  claim has_judged_generators(old self, panel, self)
-  claim has_recorded(old self, panel, rise, self)
-  claim has_watched_reserve(old self, panel, self)
-  claim changes_only_switches(old self, self)
-  claim is_accounted_for(old self, self)
-  claim is_shed_in_order(old @neighborhoods, @neighborhoods)
-
-  load_watts = @load()
-  blackout = @blackout_entry(load_watts)
-  outputs = grid.outputs(@generators, load_watts)
-  spec before = self
-  spec known = @account.size
-  prove shows(panel, before)
-  prove every i in 0..outputs.size { output_of(panel.generators[i]) == outputs[i] }
-  prove if blackout is some(entry) { has_readings(entry, panel.frequency, panel.load_watts) }
-
-  @shed(earlier, outputs)
-  @watch_reserve(load_watts)
-  spec shed = @account[known..]
-  prove every trip in shed { trip.event is :neighborhood_shed(_) }
-
-  @account.append(generator.protect_all(edit @generators, outputs, @tick))
-  spec listed = @account.size
-  @record_if_dark(blackout)
-  spec dark = @account[listed..]
-  prove every trip: Trip {
-    dark.has(trip) == (trip.event == :blackout and is_owed(before, panel, rise, self, trip))
-  }
-}
-
-// `load_watts` is from before this tick's shedding.
-fn Station.watch_reserve(edit self, load_watts: grid.Load) {
-  capacity_watts = grid.capacity(@generators)
-  is_short = 100 * (capacity_watts - load_watts) < @settings.low_reserve_percent * capacity_watts
-  @low_reserve.observe(is_short, @tick)
-}
-
-fn Station.shed(edit self, earlier: Microhertz, outputs: [Output]) {
-  spec panel = (old self).meters()
-  spec rise = panel.frequency - earlier
-  spec known = (old @account).size
-
-  proved require outputs.size == @generators.size
-  proved require outputs == grid.outputs(@generators, @load())
-
-  claim has_shed(old self, panel, rise, self)
-  claim @account.size == known + if shed_cause(old self, panel, rise) is none { 0 } else { 1 }
-  claim @account[..known] == old @account
-  claim every trip in @account[known..] {
-    trip.event is :neighborhood_shed(_) and is_owed(old self, panel, rise, old self, trip)
-  }
-
-  claim every trip: Trip {
-    if trip.event is :neighborhood_shed(_) and is_owed(old self, panel, rise, old self, trip) {
-      @account[known..].has(trip)
-    }
-  }
-
-  claim every i in 0..@neighborhoods.size {
-    @account[known..].any(trip => names_neighborhood(trip, i))
-      == must_shed(old self, panel, rise, i)
-  }
-
-  prove shows(panel, self)
-  prove every i in 0..outputs.size { output_of(panel.generators[i]) == outputs[i] }
-  live = grid.rotor(@generators)
-  is_recovering = live is some(rotor) and @settings.is_recovering(earlier, rotor.speed)
-  is_overloaded = generator.is_any_overloaded(@generators, outputs)
-  prove is_overloaded_tick(self, panel)
-    == (is_overloaded and @neighborhoods.any(place => place.feeder == :closed))
-  shed = @shed_relay.observe(live, is_recovering, is_overloaded, @neighborhoods) else return
-  @account.push(Trip {
-    tick: @tick,
-    event: :neighborhood_shed(shed),
-    frequency: live?.speed else never,
-    watts: @neighborhoods[shed.neighborhood].demand(),
-  })
-
-  @neighborhoods[shed.neighborhood].feeder = :shed
-}
-
 // Reads every meter on the panel.
 export fn Station.meters(self) -> Meters {
   claim shows(result, self)
@@ -736,37 +571,6 @@ export fn Station.meters(self) -> Meters {
     ),
     neighborhoods: @neighborhoods.map(place => meters.of_neighborhood(place, live is not none)),
   }
-}
-
-spec fn shows(panel: Meters, station: Station) -> Bool {
-  panel.tick == station.tick
-    and panel.low_reserve == station.low_reserve
-    and panel.is_live == station.generators.any(set => set.state == :online)
-    and panel.generators.size == station.generators.size
-    and panel.neighborhoods.size == station.neighborhoods.size
-    and every i, set in station.generators {
-      panel.generators[i].state == set.state
-        and panel.generators[i].speed == set.rotor.speed
-        and panel.generators[i].set_speed == set.engine.set_speed
-        and panel.generators[i].available_watts == set.engine.available_watts()
-        and panel.generators[i].fuel_ml_per_hour == set.fuel_ml_per_hour()
-        and panel.generators[i].fuel_used_ml == set.engine.fuel_used_ml()
-        and shows_relay(panel.generators[i].overload, set.relays.overload)
-        and shows_relay(panel.generators[i].reverse_power, set.relays.reverse_power)
-        and shows_relay(panel.generators[i].underfrequency, set.relays.underfrequency)
-        and shows_relay(panel.generators[i].overspeed, set.relays.overspeed)
-        and (set.state != :online or panel.frequency == set.rotor.speed)
-    }
-    and every i, place in station.neighborhoods {
-      panel.neighborhoods[i].feeder == place.feeder
-        and panel.neighborhoods[i].demand_watts == place.demand()
-        and panel.neighborhoods[i].watts
-          == if panel.is_live and place.feeder == :closed { place.demand() } else { 0 }
-    }
-}
-
-spec fn shows_relay(meter: RelayMeters, relay: Relay) -> Bool {
-  meter.alarm == relay.alarm and relay.timer.has_left(meter.ticks_left)
 }
 
 // Returns every trip so far, oldest first. It's borrowed until the next command or step.

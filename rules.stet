@@ -1,9 +1,130 @@
-// What a step or a command has to do, in the words that the station's claims use. In each rule,
-// `before` is the station as the call found it, and `panel` is what the meters showed just before
-// anything tripped. For a step, that's once the machines have moved, and `rise` is the panel's
-// frequency less the one that the meters showed just before the step.
+// The words that the station's claims use. In each rule, `before` is the station as a call found
+// it, and `panel` is what the meters showed just before anything tripped.
 
 part of atoll
+
+// ---- Every call ----
+
+spec fn is_nominal_healthy(settings: Settings) -> Bool {
+  settings.nominal >= settings.shedding.frequency
+    and settings.nominal >= settings.protection.underfrequency.frequency
+    and settings.nominal <= settings.protection.overspeed.frequency
+}
+
+spec fn fuel_is_sound(before: Generator, after: Generator) -> Bool {
+  burned = after.engine.fuel_used_ml() - before.engine.fuel_used_ml()
+  if before.state is :stopped | :tripped { burned == 0 } else { burned >= 0 }
+}
+
+spec fn is_accounted_for(before: Station, after: Station) -> Bool {
+  known = before.account.size
+  if after.account.size < known or after.generators.size != before.generators.size { return false }
+  if after.neighborhoods.size != before.neighborhoods.size { return false }
+
+  added = after.account[known..]
+  after.account[..known] == before.account
+    and added.all(trip => trip.tick == after.tick)
+    and is_in_order(added)
+    and added.any(trip => trip.event == :blackout) == (before.is_live() and not after.is_live())
+    and every i in 0..after.generators.size {
+      added.any(trip => names_generator(trip, i))
+        == (before.generators[i].state != :tripped and after.generators[i].state == :tripped)
+    }
+    and every i in 0..after.neighborhoods.size {
+      added.any(trip => names_neighborhood(trip, i))
+        == (before.neighborhoods[i].feeder != :shed and after.neighborhoods[i].feeder == :shed)
+    }
+}
+
+// ---- The meters ----
+
+spec fn shows(panel: Meters, station: Station) -> Bool {
+  panel.tick == station.tick
+    and panel.low_reserve == station.low_reserve
+    and panel.is_live == station.generators.any(set => set.state == :online)
+    and panel.generators.size == station.generators.size
+    and panel.neighborhoods.size == station.neighborhoods.size
+    and every i, set in station.generators {
+      panel.generators[i].state == set.state
+        and panel.generators[i].speed == set.rotor.speed
+        and panel.generators[i].set_speed == set.engine.set_speed
+        and panel.generators[i].available_watts == set.engine.available_watts()
+        and panel.generators[i].fuel_ml_per_hour == set.fuel_ml_per_hour()
+        and panel.generators[i].fuel_used_ml == set.engine.fuel_used_ml()
+        and shows_relay(panel.generators[i].overload, set.relays.overload)
+        and shows_relay(panel.generators[i].reverse_power, set.relays.reverse_power)
+        and shows_relay(panel.generators[i].underfrequency, set.relays.underfrequency)
+        and shows_relay(panel.generators[i].overspeed, set.relays.overspeed)
+        and (set.state != :online or panel.frequency == set.rotor.speed)
+    }
+    and every i, place in station.neighborhoods {
+      panel.neighborhoods[i].feeder == place.feeder
+        and panel.neighborhoods[i].demand_watts == place.demand()
+        and panel.neighborhoods[i].watts
+          == if panel.is_live and place.feeder == :closed { place.demand() } else { 0 }
+    }
+}
+
+spec fn shows_relay(meter: RelayMeters, relay: Relay) -> Bool {
+  meter.alarm == relay.alarm and relay.timer.has_left(meter.ticks_left)
+}
+
+// Each generator on the grid counts for the lesser of its rating and what it can give now.
+spec fn capacity(station: Station) -> Int {
+  station.generators.sum(set => {
+    rating = set.engine.spec.rated_watts
+    if set.state == :online { min(rating, set.engine.available_watts()) } else { 0 }
+  })
+}
+
+spec fn output_of(meter: GeneratorMeters) -> Output {
+  Output { watts: meter.watts, milliwatts: meter.milliwatts }
+}
+
+// ---- Commands ----
+
+// This is none if there's no such generator.
+spec fn Station.state_of(self, generator: Int) -> State? { @generators.get(generator)?.state }
+
+spec fn changes_only_generator(before: Station, after: Station, index: Int) -> Bool {
+  after.neighborhoods == before.neighborhoods
+    and after.generators.size == before.generators.size
+    and every i, set in after.generators { i == index or set == before.generators[i] }
+}
+
+spec fn changes_only_neighborhood(before: Station, after: Station, index: Int) -> Bool {
+  after.generators == before.generators
+    and after.neighborhoods.size == before.neighborhoods.size
+    and every i, place in after.neighborhoods { i == index or place == before.neighborhoods[i] }
+}
+
+spec fn may_join(joining: Generator, generators: [Generator], settings: Settings) -> Bool {
+  joining.state is :running | :online and every other in generators {
+    if other.state == :online { is_close_enough(settings.sync, joining.rotor, other.rotor) }
+  }
+}
+
+// A command can only add its generator's emergency stop and a blackout, with the readings from just
+// before it. `is_accounted_for` says when it has to.
+spec fn has_recorded_command(before: Station, panel: Meters, after: Station, index: Int) -> Bool {
+  if after.account.size < before.account.size { return false }
+
+  every trip in after.account[before.account.size..] {
+    match trip.event {
+      :generator_tripped(details) => details.generator == index
+        and details.cause == :emergency_stop
+        and panel.generators.get(index) is some(meter)
+        and has_readings(trip, meter.speed, meter.watts)
+      :neighborhood_shed(_) => false
+      :blackout => has_readings(trip, panel.frequency, panel.load_watts)
+    }
+  }
+}
+
+// ---- A step ----
+
+// Here `panel` is read once the machines have moved, and `rise` is its frequency less the one that
+// the meters showed just before the step.
 
 // The relays see the switches as they were before the step, and the speeds as they are after it.
 spec fn is_read_between(before: Station, panel: Meters, after: Station) -> Bool {
@@ -18,12 +139,9 @@ spec fn is_read_between(before: Station, panel: Meters, after: Station) -> Bool 
     }
 }
 
-// Each generator on the grid counts for the lesser of its rating and what it can give now.
-spec fn capacity(station: Station) -> Int {
-  station.generators.sum(set => {
-    rating = set.engine.spec.rated_watts
-    if set.state == :online { min(rating, set.engine.available_watts()) } else { 0 }
-  })
+spec fn has_same_switches(before: Generator, after: Generator) -> Bool {
+  after.relays == before.relays
+    and (after.state == before.state or (before.state == :starting and after.state == :running))
 }
 
 spec fn is_reserve_low(settings: Settings, panel: Meters) -> Bool {
@@ -92,8 +210,13 @@ spec fn has_shed(before: Station, panel: Meters, rise: Int, after: Station) -> B
     }
 }
 
-spec fn output_of(meter: GeneratorMeters) -> Output {
-  Output { watts: meter.watts, milliwatts: meter.milliwatts }
+// The only switch that can have moved is that of the neighborhood that was next in the order.
+spec fn is_shed_in_order(before: [Neighborhood], after: [Neighborhood]) -> Bool {
+  after.size == before.size and every i in 0..after.size {
+    after[i].shed_rank == before[i].shed_rank
+      and after[i].is_essential == before[i].is_essential
+      and (after[i].feeder == before[i].feeder or (after[i].feeder == :shed and is_next(before, i)))
+  }
 }
 
 // A generator's relays see its own meters, and its own rating.
@@ -180,37 +303,5 @@ spec fn is_beyond_limit(trip: Trip, station: Station) -> Bool {
       }
     }
     :blackout => true
-  }
-}
-
-// This is none if there's no such generator.
-spec fn Station.state_of(self, generator: Int) -> State? { @generators.get(generator)?.state }
-
-spec fn changes_only_generator(before: Station, after: Station, index: Int) -> Bool {
-  after.neighborhoods == before.neighborhoods
-    and after.generators.size == before.generators.size
-    and every i, set in after.generators { i == index or set == before.generators[i] }
-}
-
-spec fn changes_only_neighborhood(before: Station, after: Station, index: Int) -> Bool {
-  after.generators == before.generators
-    and after.neighborhoods.size == before.neighborhoods.size
-    and every i, place in after.neighborhoods { i == index or place == before.neighborhoods[i] }
-}
-
-// A command can only add its generator's emergency stop and a blackout, with the readings from just
-// before it. `is_accounted_for` says when it has to.
-spec fn has_recorded_command(before: Station, panel: Meters, after: Station, index: Int) -> Bool {
-  if after.account.size < before.account.size { return false }
-
-  every trip in after.account[before.account.size..] {
-    match trip.event {
-      :generator_tripped(details) => details.generator == index
-        and details.cause == :emergency_stop
-        and panel.generators.get(index) is some(meter)
-        and has_readings(trip, meter.speed, meter.watts)
-      :neighborhood_shed(_) => false
-      :blackout => has_readings(trip, panel.frequency, panel.load_watts)
-    }
   }
 }

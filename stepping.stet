@@ -1,0 +1,118 @@
+// The two halves of a step. `move` runs the machines for a tick, and then `protect` has every relay
+// judge the same readings.
+
+part of atoll
+
+// Returns the station as its relays will see it in the next step. Only claims and tests call this.
+fn Station.moved(self) -> Station {
+  var next = copy self
+  next.move()
+  next
+}
+
+fn Station.move(edit self) {
+  claim @account == old @account and @is_live() == old @is_live()
+  claim @tick == old @tick + 1 and @shed_relay == old @shed_relay
+  claim @low_reserve == old @low_reserve
+  claim every i in 0..@generators.size { has_same_switches((old @generators)[i], @generators[i]) }
+  claim every i in 0..@generators.size { has_burned_as_shown((old @generators)[i], @generators[i]) }
+  claim every i in 0..@neighborhoods.size {
+    @neighborhoods[i].feeder == (old @neighborhoods)[i].feeder
+  }
+
+  claim grid.has_carried(grid.rotor(old @generators), @generators, @load(), @settings.nominal)
+
+  @tick += 1
+  is_live = @is_live()
+  for edit place in @neighborhoods { place.step(is_live) }
+  for edit set in @generators { set.step(@settings.nominal) }
+  prove grid.rotor(@generators) == grid.rotor(old @generators)
+  grid.turn(edit @generators, @load(), @settings.nominal)
+}
+
+// `earlier` is the grid's frequency from before the machines moved.
+fn Station.protect(edit self, earlier: Microhertz) {
+  spec panel = (old self).meters()
+  spec rise = panel.frequency - earlier
+
+  claim has_shed(old self, panel, rise, self)
+  claim has_judged_generators(old self, panel, self)
+  claim has_recorded(old self, panel, rise, self)
+  claim has_watched_reserve(old self, panel, self)
+  claim changes_only_switches(old self, self)
+  claim is_accounted_for(old self, self)
+  claim is_shed_in_order(old @neighborhoods, @neighborhoods)
+
+  load_watts = @load()
+  blackout = @blackout_entry(load_watts)
+  outputs = grid.outputs(@generators, load_watts)
+  spec before = self
+  spec known = @account.size
+  prove shows(panel, before)
+  prove every i in 0..outputs.size { output_of(panel.generators[i]) == outputs[i] }
+  prove if blackout is some(entry) { has_readings(entry, panel.frequency, panel.load_watts) }
+
+  @shed(earlier, outputs)
+  @watch_reserve(load_watts)
+  spec shed = @account[known..]
+  prove every trip in shed { trip.event is :neighborhood_shed(_) }
+
+  @account.append(generator.protect_all(edit @generators, outputs, @tick))
+  spec listed = @account.size
+  @record_if_dark(blackout)
+  spec dark = @account[listed..]
+  prove every trip: Trip {
+    dark.has(trip) == (trip.event == :blackout and is_owed(before, panel, rise, self, trip))
+  }
+}
+
+// `load_watts` is from before this tick's shedding.
+fn Station.watch_reserve(edit self, load_watts: grid.Load) {
+  capacity_watts = grid.capacity(@generators)
+  is_short = 100 * (capacity_watts - load_watts) < @settings.low_reserve_percent * capacity_watts
+  @low_reserve.observe(is_short, @tick)
+}
+
+fn Station.shed(edit self, earlier: Microhertz, outputs: [Output]) {
+  spec panel = (old self).meters()
+  spec rise = panel.frequency - earlier
+  spec known = (old @account).size
+
+  proved require outputs.size == @generators.size
+  proved require outputs == grid.outputs(@generators, @load())
+
+  claim has_shed(old self, panel, rise, self)
+  claim @account.size == known + if shed_cause(old self, panel, rise) is none { 0 } else { 1 }
+  claim @account[..known] == old @account
+  claim every trip in @account[known..] {
+    trip.event is :neighborhood_shed(_) and is_owed(old self, panel, rise, old self, trip)
+  }
+
+  claim every trip: Trip {
+    if trip.event is :neighborhood_shed(_) and is_owed(old self, panel, rise, old self, trip) {
+      @account[known..].has(trip)
+    }
+  }
+
+  claim every i in 0..@neighborhoods.size {
+    @account[known..].any(trip => names_neighborhood(trip, i))
+      == must_shed(old self, panel, rise, i)
+  }
+
+  prove shows(panel, self)
+  prove every i in 0..outputs.size { output_of(panel.generators[i]) == outputs[i] }
+  live = grid.rotor(@generators)
+  is_recovering = live is some(rotor) and @settings.is_recovering(earlier, rotor.speed)
+  is_overloaded = generator.is_any_overloaded(@generators, outputs)
+  prove is_overloaded_tick(self, panel)
+    == (is_overloaded and @neighborhoods.any(place => place.feeder == :closed))
+  shed = @shed_relay.observe(live, is_recovering, is_overloaded, @neighborhoods) else return
+  @account.push(Trip {
+    tick: @tick,
+    event: :neighborhood_shed(shed),
+    frequency: live?.speed else never,
+    watts: @neighborhoods[shed.neighborhood].demand(),
+  })
+
+  @neighborhoods[shed.neighborhood].feeder = :shed
+}
