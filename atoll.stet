@@ -40,45 +40,89 @@ pub type Station {
   tick: Int = 0,
   account: List<Trip> = [],
 }
+  // ---- What's true of any station ----
   claim @generators.size <= max_count and @neighborhoods.size <= max_count
+  claim is_nominal_healthy(@settings)
   // Every relay has the limit and the delay that the settings give it.
   claim @shed_relay.is_set_to(@settings.shedding, @settings.overload_shedding_ticks)
   claim every set in @generators {
     set.relays.are_set_to(@settings.protection, @settings.nominal)
   }
-  claim is_nominal_healthy(@settings)
   // The generators on the grid are always in step.
   claim every a in @generators {
     every b in @generators {
       if a.state == :online and b.state == :online { a.rotor == b.rotor }
     }
   }
+  // The account is in order of time.
+  claim every trip in @account { trip.tick <= @tick }
+  claim every i in 1..@account.size { @account[i - 1].tick <= @account[i].tick }
+
+  // ---- What may change the setup ----
+
+  // The order of shedding stays as it was given, and so does every setting but one delay.
+  claim every method {
+    @settings
+        == Settings { ..old @settings, overload_shedding_ticks: @settings.overload_shedding_ticks }
+      and every_neighborhood(old self, self, (was, now) => {
+        now.shed_rank == was.shed_rank and now.is_essential == was.is_essential
+      })
+  }
+  // The overload-shedding delay stays until it's set again.
+  claim every method except [set_overload_shedding_delay] { @settings == old @settings }
+  // An engine keeps its spec, including the rating that its relays' percentages are of.
+  claim every method {
+    every_generator(old self, self, (was, now) => now.engine.spec == was.engine.spec)
+  }
+
+  // ---- What may change the operator's controls ----
+
+  // A command that's refused changes nothing.
+  claim every method {
+    if fails { identical(self, old self) }
+  }
   // Only `close_breaker` puts a generator on the grid.
   claim every method except [close_breaker] {
-    @generators.size == (old @generators).size and every i in 0..@generators.size {
-      if @generators[i].state == :online { (old @generators)[i].state == :online }
-    }
-  }
-  // Fuel used never goes down, and an engine that's shut off burns none.
-  claim every method {
-    @generators.size == (old @generators).size
-      and every i in 0..@generators.size { fuel_is_sound((old @generators)[i], @generators[i]) }
+    every_generator(old self, self, (was, now) => was.state == :online or now.state != :online)
   }
   // Only `reset` releases a generator that has tripped.
   claim every method except [reset] {
-    @generators.size == (old @generators).size and every i in 0..@generators.size {
-      if (old @generators)[i].state == :tripped { @generators[i].state == :tripped }
-    }
+    every_generator(old self, self, (was, now) => was.state != :tripped or now.state == :tripped)
   }
-  // Only a step moves the clock or these timers, so no command can hasten their trips or put them
-  // off.
+  // Only `set_speed` changes a governor's setting.
+  claim every method except [set_speed] {
+    every_generator(old self, self, (was, now) => now.engine.set_speed == was.engine.set_speed)
+  }
+  // Only `set_demand` changes what a neighborhood asks for apart from its refrigerators.
+  claim every method except [set_demand] {
+    every_neighborhood(old self, self, (was, now) => now.base_watts == was.base_watts)
+  }
+
+  // ---- What may change the machines ----
+
+  // Fuel used never goes down, and an engine that's shut off burns none.
+  claim every method { every_generator(old self, self, fuel_is_sound) }
+  // No command warms an engine, changes its power or burns fuel.
+  claim every pub method except [step] {
+    every_generator(old self, self, (was, now) => now.engine.runs_like(was.engine))
+  }
+  // No command changes an engine's speed or phase at once, apart from joining the grid.
+  claim every pub method except [step, close_breaker] {
+    every_generator(old self, self, (was, now) => now.rotor == was.rotor)
+  }
+  // No command changes a surge.
+  claim every pub method except [step] {
+    every_neighborhood(old self, self, (was, now) => now.fridges == was.fridges)
+  }
+
+  // ---- What may change the timers and alarms ----
+
+  // No command moves the clock, the low-frequency shedding timer or a generator's timers, so none
+  // can hasten their trips or put them off.
   claim every pub method except [step] {
     @tick == old @tick
       and @shed_relay.underfrequency == (old @shed_relay).underfrequency
-      and @generators.size == (old @generators).size
-      and every i in 0..@generators.size {
-        @generators[i].relays.count_like((old @generators)[i].relays)
-      }
+      and every_generator(old self, self, (was, now) => now.relays.count_like(was.relays))
   }
   // Just one command changes the overload-shedding timer.
   claim every pub method except [step, set_overload_shedding_delay] {
@@ -87,65 +131,15 @@ pub type Station {
   // No command but `acknowledge` changes an alarm, not even a reset.
   claim every pub method except [step, acknowledge] {
     @low_reserve == old @low_reserve
-      and @generators.size == (old @generators).size
-      and every i in 0..@generators.size { @generators[i].relays == (old @generators)[i].relays }
+      and every_generator(old self, self, (was, now) => now.relays == was.relays)
   }
-  // No command changes an engine's speed or phase at once, apart from joining the grid.
-  claim every pub method except [step, close_breaker] {
-    @generators.size == (old @generators).size
-      and every i in 0..@generators.size { @generators[i].rotor == (old @generators)[i].rotor }
-  }
-  // No command warms an engine, changes its power, burns fuel, or changes a surge.
-  claim every pub method except [step] {
-    @generators.size == (old @generators).size and every i in 0..@generators.size {
-      @generators[i].engine.runs_like((old @generators)[i].engine)
-    }
-  }
-  claim every pub method except [step] {
-    @neighborhoods.size == (old @neighborhoods).size and every i in 0..@neighborhoods.size {
-      @neighborhoods[i].fridges == (old @neighborhoods)[i].fridges
-    }
-  }
-  // A governor's setting and a neighborhood's demand stay as the operator left them.
-  claim every method except [set_speed] {
-    @generators.size == (old @generators).size and every i in 0..@generators.size {
-      @generators[i].engine.set_speed == (old @generators)[i].engine.set_speed
-    }
-  }
-  claim every method except [set_demand] {
-    @neighborhoods.size == (old @neighborhoods).size and every i in 0..@neighborhoods.size {
-      @neighborhoods[i].base_watts == (old @neighborhoods)[i].base_watts
-    }
-  }
+
+  // ---- What may change the account ----
+
+  // The account only grows, and it gains just what has happened, in order and with nothing twice.
+  claim every pub method { is_accounted_for(old self, self) }
   // Apart from these three, no call trips or sheds anything, or leaves the grid dead.
   claim every pub method except [step, trip, open_breaker] { @account == old @account }
-  // A command that's refused changes nothing.
-  claim every method {
-    if fails { identical(self, old self) }
-  }
-  // The overload-shedding delay stays until it's set again.
-  claim every method except [set_overload_shedding_delay] { @settings == old @settings }
-  // The other settings and the order of shedding stay as they were given.
-  claim every method {
-    @settings
-        == Settings { ..old @settings, overload_shedding_ticks: @settings.overload_shedding_ticks }
-      and @neighborhoods.size == (old @neighborhoods).size
-      and every i in 0..@neighborhoods.size {
-        @neighborhoods[i].shed_rank == (old @neighborhoods)[i].shed_rank
-          and @neighborhoods[i].is_essential == (old @neighborhoods)[i].is_essential
-      }
-  }
-  // So do the engines' ratings, which the relays' percentages are of.
-  claim every method {
-    @generators.size == (old @generators).size and every i in 0..@generators.size {
-      @generators[i].engine.spec == (old @generators)[i].engine.spec
-    }
-  }
-  // The account is in order of time.
-  claim every trip in @account { trip.tick <= @tick }
-  claim every i in 1..@account.size { @account[i - 1].tick <= @account[i].tick }
-  // It only grows, and it gains just what has happened, in order and with nothing twice.
-  claim every pub method { is_accounted_for(old self, self) }
 
 // Builds a station whose engines are all stopped, and whose neighborhoods are all switched off.
 export fn Station.new(

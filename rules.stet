@@ -5,6 +5,28 @@ part of atoll
 
 // ---- Every call ----
 
+// Whether the station has the same number of generators, and each has kept a rule. The rule is
+// given the generator as it was, and then as it is now.
+spec fn every_generator(
+  before: Station,
+  after: Station,
+  rule: pure fn(Generator, Generator) -> Bool,
+) -> Bool {
+  after.generators.size == before.generators.size
+    and every i in 0..after.generators.size { rule(before.generators[i], after.generators[i]) }
+}
+
+// Whether the station has the same number of neighborhoods, and each has kept a rule.
+spec fn every_neighborhood(
+  before: Station,
+  after: Station,
+  rule: pure fn(Neighborhood, Neighborhood) -> Bool,
+) -> Bool {
+  after.neighborhoods.size == before.neighborhoods.size and every i in 0..after.neighborhoods.size {
+    rule(before.neighborhoods[i], after.neighborhoods[i])
+  }
+}
+
 spec fn is_nominal_healthy(settings: Settings) -> Bool {
   settings.nominal >= settings.shedding.frequency
     and settings.nominal >= settings.protection.underfrequency.frequency
