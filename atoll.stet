@@ -4,7 +4,7 @@
 // A panic would end the console, so every index and sum has to be proved safe.
 must only panic explicitly
 
-part rules, stepping
+part lemmas, rules, stepping
 
 import ./plant/alarm { Alarm }
 import ./plant/engine { EngineSpec }
@@ -413,103 +413,45 @@ export fn Station.step(edit self) {
   spec panel = moved.meters()
   spec rise = panel.frequency - (old self).meters().frequency
   spec cause = shed_cause(old self, panel, rise)
+  spec known = (old @account).size
 
+  // Every timer and alarm sees the tick once, and just what's due is shed, tripped and recorded.
   claim is_read_between(old self, panel, self)
   claim has_shed(old self, panel, rise, self)
   claim has_judged_generators(old self, panel, self)
   claim has_recorded(old self, panel, rise, self)
   claim has_watched_reserve(old self, panel, self)
-  claim is_shed_in_order(old @neighborhoods, @neighborhoods)
 
-  // The load that the relays judge is the one that the engines have just carried.
-  claim grid.has_carried(
-    grid.rotor(old @generators),
-    moved.generators,
-    panel.load_watts,
-    @settings.nominal,
-  )
-
-  // The relays only work switches, so the machines are left as the relays saw them.
+  // The relays judge the load that the engines have just carried, and then only work switches.
+  claim has_carried_load(old self, panel, moved)
+  claim every_generator(old self, moved, has_burned_as_shown)
   claim changes_only_switches(moved, self)
-  claim every i in 0..@generators.size {
-    has_burned_as_shown((old @generators)[i], moved.generators[i])
-  }
 
-  // The clinic never goes dark while an ordinary neighborhood is left on.
-  claim every i in 0..@neighborhoods.size {
-    if @neighborhoods[i].is_essential
-        and @neighborhoods[i].feeder != (old @neighborhoods)[i].feeder {
-      every place in @neighborhoods { place.is_essential or place.feeder != :closed }
-    }
-  }
+  // Shedding keeps to its order, and happens when the grid needs it and at no other time.
+  claim is_shed_in_order(old @neighborhoods, @neighborhoods)
+  claim spares_essentials(old self, self)
+  claim if cause == :overload { may_shed_for_overload(old self, panel, self) }
+  claim if cause != :overload { spares_healthy_grid(old self, self) }
+  claim if cause != :overload { spares_recovering_grid(old self, panel, rise, self) }
+  claim if cause is not none { has_lost_neighborhood(old self, self) }
+  claim counts_sinking_grid(old self, panel, rise, self)
 
-  // Nobody is shed for overload if that's switched off, or while every generator is within its
-  // limit.
-  claim if cause == :overload {
-    @settings.overload_shedding_ticks > 0 and is_overloaded_tick(old self, panel)
-  }
+  // A stalled generator always trips, and no trip has readings that are within the limits.
+  claim trips_stalled_generators(old self, self)
+  claim every trip in @account[known..] { is_beyond_limit(trip, old self) }
 
-  // Otherwise, nobody is shed while a generator that feeds them is at the nominal or faster.
-  claim every i in 0..@neighborhoods.size {
-    if @neighborhoods[i].feeder != (old @neighborhoods)[i].feeder and cause != :overload {
-      old @is_live() and every g in 0..@generators.size {
-        if (old @generators)[g].state == :online { @generators[g].rotor.speed < @settings.nominal }
-      }
-    }
-  }
-
-  // Nor is anybody in a tick in which the grid is recovering.
-  claim if is_recovering(@settings, panel, rise) and cause != :overload {
-    every i in 0..@neighborhoods.size { @neighborhoods[i].feeder == (old @neighborhoods)[i].feeder }
-  }
-
-  // A grid that has been bad for either timer's whole delay always loses a neighborhood.
-  claim if cause is not none {
-    any i in 0..@neighborhoods.size {
-      (old @neighborhoods)[i].feeder == :closed and @neighborhoods[i].feeder == :shed
-    }
-  }
-
-  // A low grid that's sinking or stuck is never let off, and nor is any if the recovery rate is 0.
-  claim if is_low(old self, panel) and (rise <= 0 or @settings.recovery_rate == 0) {
-    @shed_relay.underfrequency.has_counted((old @shed_relay).underfrequency, true)
-  }
-
-  // No generator is left on the grid below half speed, and none leaves it without a trip.
-  claim every i, set in @generators {
-    if (old @generators)[i].state == :online {
-      set.state == :tripped or (set.state == :online and 2 * set.rotor.speed >= @settings.nominal)
-    }
-  }
-
-  // A trainee is never shown a trip whose own readings are within the station's limits.
-  claim every trip in @account[(old @account).size..] { is_beyond_limit(trip, old self) }
-
-  // A timed relay never trips with its alarm left quiet.
-  claim every trip in @account[(old @account).size..] {
-    if trip.event is :generator_tripped(details) {
-      @generators.get(details.generator) is some(set) and set.relays.alarm(details.cause) != :quiet
-    }
-  }
-
-  // No step stops an alarm ringing, or changes when it began.
-  claim if old @low_reserve is :ringing(_) { @low_reserve == old @low_reserve }
-  claim every i in 0..@generators.size {
-    every relay: Cause {
-      was = (old @generators)[i].relays.alarm(relay)
-      if was is some(:ringing(_)) { @generators[i].relays.alarm(relay) == was }
-    }
-  }
-
-  // If any neighborhood is on, one of them is next.
-  prove if @neighborhoods.any(place => place.feeder == :closed) {
-    shedding.next_to_shed(@neighborhoods) is some(next) and is_next(@neighborhoods, next)
-  }
+  // A timed relay never trips with its alarm left quiet, and no step stops an alarm ringing.
+  claim every trip in @account[known..] { is_warned_of(trip, self) }
+  claim keeps_ringing(old self, self)
 
   earlier = grid.rotor(@generators)?.speed else 0
   @move()
   @protect(earlier)
-  prove every trip in @account[(old @account).size..] { is_owed(old self, panel, rise, self, trip) }
+
+  proof someone_is_next(old self)
+  proof moving_owes_the_same(old self, moved, panel, rise, self)
+  proof stalls_are_due(old self, panel, self)
+  proof entries_are_justified(old self, panel, rise, self)
 }
 
 // Reads every meter on the panel.

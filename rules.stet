@@ -161,9 +161,31 @@ spec fn is_read_between(before: Station, panel: Meters, after: Station) -> Bool 
     }
 }
 
-spec fn has_same_switches(before: Generator, after: Generator) -> Bool {
-  after.relays == before.relays
-    and (after.state == before.state or (before.state == :starting and after.state == :running))
+// The grid's speed has changed by the very load that the panel shows for `moved`.
+spec fn has_carried_load(before: Station, panel: Meters, moved: Station) -> Bool {
+  live = grid.rotor(before.generators)
+  grid.has_carried(live, moved.generators, panel.load_watts, before.settings.nominal)
+}
+
+// The clock has moved on by a tick, and no switch, relay, alarm or entry has changed, except that
+// an engine may have finished running up.
+spec fn has_only_moved(before: Station, after: Station) -> Bool {
+  after.tick == before.tick + 1
+    and after.settings == before.settings
+    and after.account == before.account
+    and after.is_live() == before.is_live()
+    and after.shed_relay == before.shed_relay
+    and after.low_reserve == before.low_reserve
+    and every_generator(before, after, (was, now) => {
+      now.relays == was.relays
+        and now.engine.spec == was.engine.spec
+        and (now.state == was.state or (was.state == :starting and now.state == :running))
+    })
+    and every_neighborhood(before, after, (was, now) => {
+      now.feeder == was.feeder
+        and now.shed_rank == was.shed_rank
+        and now.is_essential == was.is_essential
+    })
 }
 
 spec fn is_reserve_low(settings: Settings, panel: Meters) -> Bool {
@@ -306,6 +328,68 @@ spec fn has_recorded(before: Station, panel: Meters, rise: Int, after: Station) 
   every trip: Trip { added.has(trip) == is_owed(before, panel, rise, after, trip) }
 }
 
+// ---- The harm that a step must never do ----
+
+// The clinic never goes dark while an ordinary neighborhood is left on.
+spec fn spares_essentials(before: Station, after: Station) -> Bool {
+  are_others_off = every place in after.neighborhoods {
+    place.is_essential or place.feeder != :closed
+  }
+
+  every_neighborhood(before, after, (was, now) => {
+    not now.is_essential or now.feeder == was.feeder or are_others_off
+  })
+}
+
+// Nobody is shed for overload if that's switched off, or while every generator is within its limit.
+spec fn may_shed_for_overload(before: Station, panel: Meters, after: Station) -> Bool {
+  after.settings.overload_shedding_ticks > 0 and is_overloaded_tick(before, panel)
+}
+
+spec fn sheds_nobody(before: Station, after: Station) -> Bool {
+  every_neighborhood(before, after, (was, now) => now.feeder == was.feeder)
+}
+
+// Nobody is shed for low frequency from a dead grid, or while a generator that feeds them is at the
+// nominal or faster.
+spec fn spares_healthy_grid(before: Station, after: Station) -> Bool {
+  is_below_nominal = before.is_live() and every_generator(before, after, (was, now) => {
+    was.state != :online or now.rotor.speed < before.settings.nominal
+  })
+
+  is_below_nominal or sheds_nobody(before, after)
+}
+
+// Nobody is shed for low frequency in a tick in which the grid is recovering.
+spec fn spares_recovering_grid(before: Station, panel: Meters, rise: Int, after: Station) -> Bool {
+  not is_recovering(before.settings, panel, rise) or sheds_nobody(before, after)
+}
+
+// A grid that has been bad for a shedding timer's whole delay never keeps all its neighborhoods.
+spec fn has_lost_neighborhood(before: Station, after: Station) -> Bool {
+  after.neighborhoods.size == before.neighborhoods.size and any i in 0..after.neighborhoods.size {
+    before.neighborhoods[i].feeder == :closed and after.neighborhoods[i].feeder == :shed
+  }
+}
+
+// A low grid is never let off if it's sinking or stuck, or if the recovery rate is 0.
+spec fn counts_sinking_grid(before: Station, panel: Meters, rise: Int, after: Station) -> Bool {
+  must_count = is_low(before, panel) and (rise <= 0 or before.settings.recovery_rate == 0)
+  not must_count
+    or after.shed_relay.underfrequency.has_counted(before.shed_relay.underfrequency, true)
+}
+
+// No generator is left on the grid below half speed, and none leaves it without a trip.
+spec fn trips_stalled_generators(before: Station, after: Station) -> Bool {
+  after.generators.size == before.generators.size and every i, set in after.generators {
+    if before.generators[i].state == :online {
+      set.state == :tripped
+        or (set.state == :online and 2 * set.rotor.speed >= before.settings.nominal)
+    }
+  }
+}
+
+// A trainee is never shown a trip whose own readings are within the station's limits.
 spec fn is_beyond_limit(trip: Trip, station: Station) -> Bool {
   limits = station.settings.protection
   match trip.event {
@@ -326,4 +410,20 @@ spec fn is_beyond_limit(trip: Trip, station: Station) -> Bool {
     }
     :blackout => true
   }
+}
+
+// A timed relay never trips with its alarm left quiet.
+spec fn is_warned_of(trip: Trip, after: Station) -> Bool {
+  :generator_tripped(details) = trip.event else return true
+  set = after.generators.get(details.generator) else return false
+  set.relays.alarm(details.cause) != :quiet
+}
+
+// No step stops an alarm ringing, or changes when it began.
+spec fn keeps_ringing(before: Station, after: Station) -> Bool {
+  (before.low_reserve is not :ringing(_) or after.low_reserve == before.low_reserve)
+    and every_generator(before, after, (was, now) => every relay: Cause {
+      alarm = was.relays.alarm(relay)
+      if alarm is some(:ringing(_)) { now.relays.alarm(relay) == alarm }
+    })
 }

@@ -11,15 +11,8 @@ fn Station.moved(self) -> Station {
 }
 
 fn Station.move(edit self) {
-  claim @account == old @account and @is_live() == old @is_live()
-  claim @tick == old @tick + 1 and @shed_relay == old @shed_relay
-  claim @low_reserve == old @low_reserve
-  claim every i in 0..@generators.size { has_same_switches((old @generators)[i], @generators[i]) }
-  claim every i in 0..@generators.size { has_burned_as_shown((old @generators)[i], @generators[i]) }
-  claim every i in 0..@neighborhoods.size {
-    @neighborhoods[i].feeder == (old @neighborhoods)[i].feeder
-  }
-
+  claim has_only_moved(old self, self)
+  claim every_generator(old self, self, has_burned_as_shown)
   claim grid.has_carried(grid.rotor(old @generators), @generators, @load(), @settings.nominal)
 
   @tick += 1
