@@ -17,7 +17,7 @@ import ./plant/protection { Reading, is_beyond }
 import ./plant/refusal { Refusal }
 import ./plant/relay { Relay }
 import ./plant/settings { Settings }
-import ./plant/shedding { ShedRelay, is_next }
+import ./plant/shedding { GridReading, ShedRelay, Verdict, is_next }
 import ./plant/synchronizing { is_close_enough }
 import ./plant/timer { ends_with_bad_run }
 import ./plant/trips { Cause, ShedCause, Trip, is_in_order, names_generator, names_neighborhood }

@@ -235,8 +235,8 @@ fn Model.is_overloaded(self, index: Int, meter: GeneratorMeters) -> Bool {
 fn Model.why_shed(edit self, earlier: Meters, panel: Meters) -> ShedCause? {
   Settings { shedding: limit, overload_shedding_ticks: delay, .. } = @setup.settings
   is_anyone_on = @next_to_go(panel) is not none
-  is_low = panel.is_live and panel.frequency < limit.frequency and is_anyone_on
-  is_bad = is_low and not @is_recovering(earlier, panel)
+  is_low = panel.is_live and panel.frequency < limit.frequency
+  is_bad = is_anyone_on and is_low and not @is_recovering(earlier, panel)
   for_frequency = @is_due("low-frequency shedding", is_bad, limit.ticks)
 
   var is_overloaded = false

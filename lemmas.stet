@@ -6,7 +6,7 @@ part of atoll
 proof fn someone_is_next(station: Station) {
   spec places = station.neighborhoods
 
-  claim if places.any(place => place.feeder == :closed) {
+  claim if is_anyone_on(station) {
     shedding.next_to_shed(places) is some(next) and is_next(places, next)
   }
 }
@@ -22,8 +22,7 @@ proof fn moving_owes_the_same(
 ) {
   require has_only_moved(before, moved)
 
-  claim is_overloaded_tick(before, panel) == is_overloaded_tick(moved, panel)
-  claim is_low(before, panel) == is_low(moved, panel)
+  claim shed_verdict(before, panel, rise) == shed_verdict(moved, panel, rise)
   claim every i: Int {
     must_shed(before, panel, rise, i) == must_shed(moved, panel, rise, i)
   }

@@ -206,23 +206,25 @@ spec fn is_recovering(settings: Settings, panel: Meters, rise: Int) -> Bool {
     and panel.frequency + rise * limit.ticks.floor_div(2) >= limit.frequency
 }
 
-// Whether the grid is below the shedding limit, with some neighborhood left to shed.
-spec fn is_low(before: Station, panel: Meters) -> Bool {
-  panel.is_live
-    and panel.frequency < before.settings.shedding.frequency
-    and before.neighborhoods.any(place => place.feeder == :closed)
+spec fn is_anyone_on(station: Station) -> Bool {
+  station.neighborhoods.any(place => place.feeder == :closed)
 }
 
-// Whether the tick is a bad one for low-frequency shedding.
-spec fn is_slow_tick(before: Station, panel: Meters, rise: Int) -> Bool {
-  is_low(before, panel) and not is_recovering(before.settings, panel, rise)
+// Whether the grid is live and below the shedding limit, even if it's recovering.
+spec fn is_low(settings: Settings, panel: Meters) -> Bool {
+  panel.is_live and panel.frequency < settings.shedding.frequency
 }
 
-// Whether the tick is a bad one for overload shedding.
-spec fn is_overloaded_tick(before: Station, panel: Meters) -> Bool {
+spec fn is_bad_for_frequency(before: Station, panel: Meters, rise: Int) -> Bool {
+  is_anyone_on(before)
+    and is_low(before.settings, panel)
+    and not is_recovering(before.settings, panel, rise)
+}
+
+spec fn is_bad_for_overload(before: Station, panel: Meters) -> Bool {
   limit = before.settings.protection.overload
   panel.generators.size == before.generators.size
-    and before.neighborhoods.any(place => place.feeder == :closed)
+    and is_anyone_on(before)
     and any i in 0..panel.generators.size {
       panel.generators[i].state == :online
         and is_beyond(
@@ -234,9 +236,16 @@ spec fn is_overloaded_tick(before: Station, panel: Meters) -> Bool {
     }
 }
 
+spec fn shed_verdict(before: Station, panel: Meters, rise: Int) -> Verdict {
+  Verdict {
+    is_bad_for_frequency: is_bad_for_frequency(before, panel, rise),
+    is_bad_for_overload: is_bad_for_overload(before, panel),
+  }
+}
+
 // Why the step has to shed a neighborhood, or none if it mustn't.
 spec fn shed_cause(before: Station, panel: Meters, rise: Int) -> ShedCause? {
-  before.shed_relay.due_cause(is_slow_tick(before, panel, rise), is_overloaded_tick(before, panel))
+  before.shed_relay.due_cause(shed_verdict(before, panel, rise))
 }
 
 spec fn must_shed(before: Station, panel: Meters, rise: Int, neighborhood: Int) -> Bool {
@@ -245,8 +254,7 @@ spec fn must_shed(before: Station, panel: Meters, rise: Int, neighborhood: Int) 
 
 // Each shedding timer has counted this tick once, and a switch has moved just if it had to.
 spec fn has_shed(before: Station, panel: Meters, rise: Int, after: Station) -> Bool {
-  is_slow = is_slow_tick(before, panel, rise)
-  after.shed_relay.has_counted(before.shed_relay, is_slow, is_overloaded_tick(before, panel))
+  after.shed_relay.has_counted(before.shed_relay, shed_verdict(before, panel, rise))
     and after.neighborhoods.size == before.neighborhoods.size
     and every i in 0..after.neighborhoods.size {
       after.neighborhoods[i].feeder
@@ -343,7 +351,7 @@ spec fn spares_essentials(before: Station, after: Station) -> Bool {
 
 // Nobody is shed for overload if that's switched off, or while every generator is within its limit.
 spec fn may_shed_for_overload(before: Station, panel: Meters, after: Station) -> Bool {
-  after.settings.overload_shedding_ticks > 0 and is_overloaded_tick(before, panel)
+  after.settings.overload_shedding_ticks > 0 and is_bad_for_overload(before, panel)
 }
 
 spec fn sheds_nobody(before: Station, after: Station) -> Bool {
@@ -374,7 +382,9 @@ spec fn has_lost_neighborhood(before: Station, after: Station) -> Bool {
 
 // A low grid is never let off if it's sinking or stuck, or if the recovery rate is 0.
 spec fn counts_sinking_grid(before: Station, panel: Meters, rise: Int, after: Station) -> Bool {
-  must_count = is_low(before, panel) and (rise <= 0 or before.settings.recovery_rate == 0)
+  must_count = is_anyone_on(before)
+    and is_low(before.settings, panel)
+    and (rise <= 0 or before.settings.recovery_rate == 0)
   not must_count
     or after.shed_relay.underfrequency.has_counted(before.shed_relay.underfrequency, true)
 }

@@ -94,16 +94,20 @@ fn Station.shed(edit self, earlier: Microhertz, outputs: [Output]) {
 
   prove shows(panel, self)
   prove every i in 0..outputs.size { output_of(panel.generators[i]) == outputs[i] }
-  live = grid.rotor(@generators)
-  is_recovering = live is some(rotor) and @settings.is_recovering(earlier, rotor.speed)
-  is_overloaded = generator.is_any_overloaded(@generators, outputs)
-  prove is_overloaded_tick(self, panel)
-    == (is_overloaded and @neighborhoods.any(place => place.feeder == :closed))
-  shed = @shed_relay.observe(live, is_recovering, is_overloaded, @neighborhoods) else return
+  frequency = grid.rotor(@generators)?.speed
+  reading = GridReading {
+    frequency,
+    is_recovering: frequency is some(now) and @settings.is_recovering(earlier, now),
+    is_overloaded: generator.is_any_overloaded(@generators, outputs),
+  }
+
+  prove is_bad_for_overload(self, panel) == (reading.is_overloaded and is_anyone_on(self))
+  shed = @shed_relay.observe(reading, @neighborhoods) else return
   @account.push(Trip {
     tick: @tick,
     event: :neighborhood_shed(shed),
-    frequency: live?.speed else never,
+    // A dead grid is neither low nor overloaded, so one that sheds has a frequency.
+    frequency: frequency else never,
     watts: @neighborhoods[shed.neighborhood].demand(),
   })
 

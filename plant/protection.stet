@@ -198,14 +198,14 @@ pub fn Relays.observe(edit self, reading: Reading, tick: Int) -> List<Cause> {
   Reading { is_firing, is_online, speed, output, rated_watts } = reading
   is_overloaded = is_online and @is_overload(output, rated_watts)
   is_motoring = is_online and @is_reverse_power(output, rated_watts)
-  is_slow = is_online and speed < @limits.underfrequency.frequency
-  is_fast = is_firing and speed > @limits.overspeed.frequency
+  is_underfrequency = is_online and speed < @limits.underfrequency.frequency
+  is_overspeed = is_firing and speed > @limits.overspeed.frequency
 
   var causes = List<Cause>()
   if @overload.observe(is_overloaded, tick) { causes.push(:overload) }
   if @reverse_power.observe(is_motoring, tick) { causes.push(:reverse_power) }
-  if @underfrequency.observe(is_slow, tick) { causes.push(:underfrequency) }
-  if @overspeed.observe(is_fast, tick) { causes.push(:overspeed) }
+  if @underfrequency.observe(is_underfrequency, tick) { causes.push(:underfrequency) }
+  if @overspeed.observe(is_overspeed, tick) { causes.push(:overspeed) }
   if is_online and speed < @stall_speed { causes.push(:stall) }
   causes
 }

@@ -1,10 +1,14 @@
 // Disconnects neighborhoods one at a time while the frequency is low or a generator is overloaded,
 // to save the rest of the grid.
+//
+// Here and in rules.stet, the grid is *low* if it's live and below the shedding limit, even while
+// it's recovering. A tick is *bad for frequency* if the grid is low and not recovering, and it's
+// *bad for overload* if a generator on the grid is beyond its limit. No tick is bad for either
+// unless some neighborhood is on.
 
 import ./neighborhood { Neighborhood }
 import ./protection { FrequencyLimit }
 import ./refusal { Refusal }
-import ./rotor { Rotor }
 import ./timer { Timer }
 import ./trips { Shed, ShedCause }
 import ./units { Microhertz, TicksOrOff }
@@ -39,6 +43,19 @@ pub fn next_to_shed(neighborhoods: [Neighborhood]) -> Int? {
   if neighborhoods[index].feeder == :closed { index } else { none }
 }
 
+// What the shedding timers see in one tick.
+pub data GridReading {
+  // This is none if the grid is dead.
+  frequency: Microhertz?,
+  is_recovering: Bool,
+
+  // Whether any generator on the grid is beyond its overload limit.
+  is_overloaded: Bool,
+}
+
+// Which of the shedding timers a tick is bad for.
+pub spec data Verdict { is_bad_for_frequency: Bool, is_bad_for_overload: Bool }
+
 pub type ShedRelay {
   pub readonly below: Microhertz,
   pub readonly underfrequency: Timer,
@@ -63,24 +80,36 @@ pub spec fn ShedRelay.overload_history(self) -> [Bool] {
   if @overload is some(timer) { timer.history } else { [] }
 }
 
-// Why a neighborhood has to go, given whether the next tick is a bad one for each timer.
-pub spec fn ShedRelay.due_cause(self, is_slow: Bool, is_overloaded: Bool) -> ShedCause? {
-  if @underfrequency.is_due(is_slow) { return :underfrequency }
+pub spec fn ShedRelay.verdict(
+  self,
+  reading: GridReading,
+  neighborhoods: [Neighborhood],
+) -> Verdict {
+  is_anyone_on = neighborhoods.any(place => place.feeder == :closed)
+  is_low = reading.frequency is some(frequency) and frequency < @below
+  Verdict {
+    is_bad_for_frequency: is_anyone_on and is_low and not reading.is_recovering,
+    is_bad_for_overload: is_anyone_on and reading.is_overloaded,
+  }
+}
 
-  if @overload is some(timer) and timer.is_due(is_overloaded) { :overload } else { none }
+// Why a neighborhood has to go, if the next tick has this verdict.
+pub spec fn ShedRelay.due_cause(self, verdict: Verdict) -> ShedCause? {
+  if @underfrequency.is_due(verdict.is_bad_for_frequency) { return :underfrequency }
+
+  if @overload is some(timer) and timer.is_due(verdict.is_bad_for_overload) {
+    :overload
+  } else {
+    none
+  }
 }
 
 // Whether this is `before`, after each timer has been shown one tick, whatever the other did.
-pub spec fn ShedRelay.has_counted(
-  self,
-  before: ShedRelay,
-  is_slow: Bool,
-  is_overloaded: Bool,
-) -> Bool {
+pub spec fn ShedRelay.has_counted(self, before: ShedRelay, verdict: Verdict) -> Bool {
   @below == before.below
-    and @underfrequency.has_counted(before.underfrequency, is_slow)
+    and @underfrequency.has_counted(before.underfrequency, verdict.is_bad_for_frequency)
     and if before.overload is some(was) {
-      @overload is some(timer) and timer.has_counted(was, is_overloaded)
+      @overload is some(timer) and timer.has_counted(was, verdict.is_bad_for_overload)
     } else {
       @overload is none
     }
@@ -105,37 +134,38 @@ pub fn ShedRelay.set_overload_delay(edit self, ticks: TicksOrOff) fails Refusal 
   }
 }
 
-// Call this once a tick, with the grid or none if it's dead. Returns the neighborhood that has to
-// go now. A timer that trips counts afresh, which gives the engines time to recover before the
-// next.
-pub fn ShedRelay.observe(
-  edit self,
-  grid: Rotor?,
-  is_recovering: Bool,
-  is_overloaded: Bool,
-  neighborhoods: [Neighborhood],
-) -> Shed? {
-  spec is_anyone_on = neighborhoods.any(place => place.feeder == :closed)
-  spec is_low = grid is some(live) and live.speed < (old @below) and not is_recovering
+// Call this once a tick. Returns the neighborhood that has to go now. A timer that trips counts
+// afresh, which gives the engines time to recover before the next.
+pub fn ShedRelay.observe(edit self, reading: GridReading, neighborhoods: [Neighborhood]) -> Shed? {
+  spec verdict = (old self).verdict(reading, neighborhoods)
 
-  claim result?.cause
-    == (old self).due_cause(is_low and is_anyone_on, is_overloaded and is_anyone_on)
-  claim @has_counted(old self, is_low and is_anyone_on, is_overloaded and is_anyone_on)
+  claim result?.cause == (old self).due_cause(verdict)
+  claim @has_counted(old self, verdict)
   claim if result is some(shed) { is_next(neighborhoods, shed.neighborhood) }
 
-  is_slow = grid is some(live) and live.speed < @below and not is_recovering
-  candidate = if is_slow or is_overloaded { next_to_shed(neighborhoods) } else { none }
+  is_low = reading.frequency is some(frequency) and frequency < @below
+  is_staying_low = is_low and not reading.is_recovering
+
+  // A healthy grid is spared the search.
+  candidate = if is_staying_low or reading.is_overloaded {
+    next_to_shed(neighborhoods)
+  } else {
+    none
+  }
+
+  is_bad_for_frequency = is_staying_low and candidate is not none
+  is_bad_for_overload = reading.is_overloaded and candidate is not none
 
   // Both timers see every tick, even one in which the other trips.
-  for_frequency = @underfrequency.observe(is_slow and candidate is not none)
-  for_overload = if edit @overload is some(timer) {
-    timer.observe(is_overloaded and candidate is not none)
+  trips_for_frequency = @underfrequency.observe(is_bad_for_frequency)
+  trips_for_overload = if edit @overload is some(timer) {
+    timer.observe(is_bad_for_overload)
   } else {
     false
   }
 
   neighborhood = try candidate
-  if for_frequency { return Shed { neighborhood, cause: :underfrequency } }
+  if trips_for_frequency { return Shed { neighborhood, cause: :underfrequency } }
 
-  if for_overload { Shed { neighborhood, cause: :overload } } else { none }
+  if trips_for_overload { Shed { neighborhood, cause: :overload } } else { none }
 }
