@@ -2,6 +2,17 @@
 
 part of atoll
 
+// The relays are given just what the meters would show.
+proof fn meters_show_outputs(station: Station, outputs: [Output]) {
+  spec panel = station.meters()
+
+  require outputs == grid.outputs(station.generators, station.load())
+
+  claim shows(panel, station) and panel.load_watts == station.load()
+  claim outputs.size == station.generators.size
+  claim every i in 0..outputs.size { output_of(panel.generators[i]) == outputs[i] }
+}
+
 // If any neighborhood is on, one of them is next.
 proof fn someone_is_next(station: Station) {
   spec places = station.neighborhoods

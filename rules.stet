@@ -336,6 +336,23 @@ spec fn has_recorded(before: Station, panel: Meters, rise: Int, after: Station) 
   every trip: Trip { added.has(trip) == is_owed(before, panel, rise, after, trip) }
 }
 
+// The account has gained the entry that's owed for shedding, if there is one, and nothing else.
+spec fn has_recorded_shed(before: Station, panel: Meters, rise: Int, after: Station) -> Bool {
+  known = before.account.size
+  owed_count = if shed_cause(before, panel, rise) is none { 0 } else { 1 }
+  if after.account.size != known + owed_count { return false }
+
+  added = after.account[known..]
+  after.account[..known] == before.account
+    and every trip: Trip {
+      added.has(trip)
+        == (trip.event is :neighborhood_shed(_) and is_owed(before, panel, rise, before, trip))
+    }
+    and every i in 0..after.neighborhoods.size {
+      added.any(trip => names_neighborhood(trip, i)) == must_shed(before, panel, rise, i)
+    }
+}
+
 // ---- The harm that a step must never do ----
 
 // The clinic never goes dark while an ordinary neighborhood is left on.

@@ -36,26 +36,55 @@ fn Station.protect(edit self, earlier: Microhertz) {
   claim is_accounted_for(old self, self)
   claim is_shed_in_order(old @neighborhoods, @neighborhoods)
 
+  // The readings are taken once, before any switch moves.
   load_watts = @load()
   blackout = @blackout_entry(load_watts)
   outputs = grid.outputs(@generators, load_watts)
-  spec before = self
-  spec known = @account.size
-  prove shows(panel, before)
-  prove every i in 0..outputs.size { output_of(panel.generators[i]) == outputs[i] }
-  prove if blackout is some(entry) { has_readings(entry, panel.frequency, panel.load_watts) }
 
   @shed(earlier, outputs)
   @watch_reserve(load_watts)
-  spec shed = @account[known..]
-  prove every trip in shed { trip.event is :neighborhood_shed(_) }
-
   @account.append(generator.protect_all(edit @generators, outputs, @tick))
-  spec listed = @account.size
   @record_if_dark(blackout)
-  spec dark = @account[listed..]
-  prove every trip: Trip {
-    dark.has(trip) == (trip.event == :blackout and is_owed(before, panel, rise, self, trip))
+
+  proof meters_show_outputs(old self, outputs)
+}
+
+// Shows the shedding timers this tick, and disconnects a neighborhood if one of them trips.
+fn Station.shed(edit self, earlier: Microhertz, outputs: [Output]) {
+  spec panel = (old self).meters()
+  spec rise = panel.frequency - earlier
+
+  proved require outputs == grid.outputs(@generators, @load())
+
+  claim has_shed(old self, panel, rise, self)
+  claim has_recorded_shed(old self, panel, rise, self)
+
+  reading = @grid_reading(earlier, outputs)
+  shed = @shed_relay.observe(reading, @neighborhoods) else return
+
+  // A dead grid is neither low nor overloaded, so one that sheds has a frequency.
+  frequency = reading.frequency else never
+  watts = @neighborhoods[shed.neighborhood].demand()
+  @account.push(Trip { tick: @tick, event: :neighborhood_shed(shed), frequency, watts })
+  @neighborhoods[shed.neighborhood].feeder = :shed
+}
+
+fn Station.grid_reading(self, earlier: Microhertz, outputs: [Output]) -> GridReading {
+  spec panel = @meters()
+  spec rise = panel.frequency - earlier
+
+  proved require outputs == grid.outputs(@generators, @load())
+
+  claim @shed_relay.verdict(result, @neighborhoods) == shed_verdict(self, panel, rise)
+  claim result.frequency == if panel.is_live { panel.frequency } else { none }
+
+  proof meters_show_outputs(self, outputs)
+
+  frequency = grid.rotor(@generators)?.speed
+  GridReading {
+    frequency,
+    is_recovering: frequency is some(now) and @settings.is_recovering(earlier, now),
+    is_overloaded: generator.is_any_overloaded(@generators, outputs),
   }
 }
 
@@ -64,52 +93,4 @@ fn Station.watch_reserve(edit self, load_watts: grid.Load) {
   capacity_watts = grid.capacity(@generators)
   is_short = 100 * (capacity_watts - load_watts) < @settings.low_reserve_percent * capacity_watts
   @low_reserve.observe(is_short, @tick)
-}
-
-fn Station.shed(edit self, earlier: Microhertz, outputs: [Output]) {
-  spec panel = (old self).meters()
-  spec rise = panel.frequency - earlier
-  spec known = (old @account).size
-
-  proved require outputs.size == @generators.size
-  proved require outputs == grid.outputs(@generators, @load())
-
-  claim has_shed(old self, panel, rise, self)
-  claim @account.size == known + if shed_cause(old self, panel, rise) is none { 0 } else { 1 }
-  claim @account[..known] == old @account
-  claim every trip in @account[known..] {
-    trip.event is :neighborhood_shed(_) and is_owed(old self, panel, rise, old self, trip)
-  }
-
-  claim every trip: Trip {
-    if trip.event is :neighborhood_shed(_) and is_owed(old self, panel, rise, old self, trip) {
-      @account[known..].has(trip)
-    }
-  }
-
-  claim every i in 0..@neighborhoods.size {
-    @account[known..].any(trip => names_neighborhood(trip, i))
-      == must_shed(old self, panel, rise, i)
-  }
-
-  prove shows(panel, self)
-  prove every i in 0..outputs.size { output_of(panel.generators[i]) == outputs[i] }
-  frequency = grid.rotor(@generators)?.speed
-  reading = GridReading {
-    frequency,
-    is_recovering: frequency is some(now) and @settings.is_recovering(earlier, now),
-    is_overloaded: generator.is_any_overloaded(@generators, outputs),
-  }
-
-  prove is_bad_for_overload(self, panel) == (reading.is_overloaded and is_anyone_on(self))
-  shed = @shed_relay.observe(reading, @neighborhoods) else return
-  @account.push(Trip {
-    tick: @tick,
-    event: :neighborhood_shed(shed),
-    // A dead grid is neither low nor overloaded, so one that sheds has a frequency.
-    frequency: frequency else never,
-    watts: @neighborhoods[shed.neighborhood].demand(),
-  })
-
-  @neighborhoods[shed.neighborhood].feeder = :shed
 }
