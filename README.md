@@ -89,7 +89,7 @@ A new delay applies at once, and the meters show it. Bad ticks that are already 
 The meters warn of all this. They show the *reserve*, which is what the generators on the grid can give, each up to its rating, less the load. An alarm rings when that's below `settings.low_reserve_percent` of the capacity, typically 10. Each of a generator's four timed relays has an alarm too, which rings once it has counted a tenth of its delay. An alarm rings until it's acknowledged, and then goes quiet once its cause has gone. The meters also show how many more bad ticks would trip each timer.
 
 ## What's proved
-These hold for the calls that C makes, on any station, at 50 or 60 Hz. The claims are in atoll.stet, apart from one about rounding in plant/grid.stet, and rules.stet defines most of their words.
+These hold for the calls that C makes, on any station, at 50 or 60 Hz. The claims are in atoll.stet, apart from one about rounding in plant/rounding.stet, and rules.stet defines most of their words.
 
 A step moves the machines, and then the relays judge the new readings. Those may differ from what `meters` returned before the step, and from what it returns once something has tripped or been shed.
 

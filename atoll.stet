@@ -10,6 +10,7 @@ import ./plant/alarm { Alarm }
 import ./plant/engine { EngineSpec }
 import ./plant/generator { Generator, State, has_burned_as_shown, is_acknowledged, is_judged }
 import ./plant/grid
+import ./plant/load { Load }
 import ./plant/meters { GeneratorMeters, Meters, RelayMeters }
 import ./plant/neighborhood { Neighborhood, NeighborhoodSpec }
 import ./plant/output { Output }
@@ -17,6 +18,7 @@ import ./plant/protection { Reading, is_beyond }
 import ./plant/refusal { Refusal }
 import ./plant/relay { Relay }
 import ./plant/settings { Settings }
+import ./plant/sharing
 import ./plant/shedding { GridReading, ShedRelay, Verdict, is_next }
 import ./plant/synchronizing { is_close_enough }
 import ./plant/timer { ends_with_bad_run }
@@ -309,7 +311,7 @@ export fn Station.trip(edit self, generator: Int) fails Refusal {
   if set.state == :tripped { return }
 
   blackout = @blackout_entry(@load())
-  watts = grid.outputs(@generators, @load())[generator].watts
+  watts = sharing.outputs(@generators, @load())[generator].watts
   @account.push(trips.of_generator(@tick, generator, :emergency_stop, set.rotor.speed, watts))
   @generators[generator].trip()
   @record_if_dark(blackout)
@@ -474,7 +476,7 @@ export fn Station.meters(self) -> Meters {
   claim result.is_live or (result.frequency == 0 and result.reserve_watts == 0)
   claim if result.is_live {
     every i, set in @generators {
-      grid.is_share(output_of(result.generators[i]), set, @generators, result.load_watts)
+      sharing.is_share(output_of(result.generators[i]), set, @generators, result.load_watts)
     }
   }
 
@@ -490,13 +492,13 @@ export fn Station.meters(self) -> Meters {
 
   live = grid.rotor(@generators)
   load_watts = @load()
-  outputs = grid.outputs(@generators, load_watts)
+  outputs = sharing.outputs(@generators, load_watts)
   Meters {
     tick: @tick,
     is_live: live is not none,
     frequency: live?.speed else 0,
     load_watts,
-    reserve_watts: grid.capacity(@generators) - load_watts,
+    reserve_watts: load.capacity(@generators) - load_watts,
     low_reserve: @low_reserve,
     shedding_ticks_left: @shed_relay.underfrequency.ticks_left(),
     overload_shedding_ticks_left: @shed_relay.overload?.ticks_left(),
@@ -517,7 +519,7 @@ export fn Station.trips(self) -> [Trip] {
 }
 
 // Returns what to record if the grid were to go dark now, or none if it already is.
-fn Station.blackout_entry(self, load_watts: grid.Load) -> Trip? {
+fn Station.blackout_entry(self, load_watts: Load) -> Trip? {
   live = try grid.rotor(@generators)
   Trip { tick: @tick, event: :blackout, frequency: live.speed, watts: load_watts }
 }
@@ -530,4 +532,4 @@ fn Station.record_if_dark(edit self, blackout: Trip?) {
 
 fn Station.is_live(self) -> Bool { grid.rotor(@generators) is not none }
 
-fn Station.load(self) -> grid.Load { grid.load(@neighborhoods, @is_live()) }
+fn Station.load(self) -> Load { load.total(@neighborhoods, @is_live()) }

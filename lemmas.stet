@@ -6,7 +6,7 @@ part of atoll
 proof fn meters_show_outputs(station: Station, outputs: [Output]) {
   spec panel = station.meters()
 
-  require outputs == grid.outputs(station.generators, station.load())
+  require outputs == sharing.outputs(station.generators, station.load())
 
   claim shows(panel, station) and panel.load_watts == station.load()
   claim outputs.size == station.generators.size

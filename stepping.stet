@@ -39,7 +39,7 @@ fn Station.protect(edit self, earlier: Microhertz) {
   // The readings are taken once, before any switch moves.
   load_watts = @load()
   blackout = @blackout_entry(load_watts)
-  outputs = grid.outputs(@generators, load_watts)
+  outputs = sharing.outputs(@generators, load_watts)
 
   @shed(earlier, outputs)
   @watch_reserve(load_watts)
@@ -54,7 +54,7 @@ fn Station.shed(edit self, earlier: Microhertz, outputs: [Output]) {
   spec panel = (old self).meters()
   spec rise = panel.frequency - earlier
 
-  proved require outputs == grid.outputs(@generators, @load())
+  proved require outputs == sharing.outputs(@generators, @load())
 
   claim has_shed(old self, panel, rise, self)
   claim has_recorded_shed(old self, panel, rise, self)
@@ -73,7 +73,7 @@ fn Station.grid_reading(self, earlier: Microhertz, outputs: [Output]) -> GridRea
   spec panel = @meters()
   spec rise = panel.frequency - earlier
 
-  proved require outputs == grid.outputs(@generators, @load())
+  proved require outputs == sharing.outputs(@generators, @load())
 
   claim @shed_relay.verdict(result, @neighborhoods) == shed_verdict(self, panel, rise)
   claim result.frequency == if panel.is_live { panel.frequency } else { none }
@@ -89,8 +89,8 @@ fn Station.grid_reading(self, earlier: Microhertz, outputs: [Output]) -> GridRea
 }
 
 // `load_watts` is from before this tick's shedding.
-fn Station.watch_reserve(edit self, load_watts: grid.Load) {
-  capacity_watts = grid.capacity(@generators)
+fn Station.watch_reserve(edit self, load_watts: Load) {
+  capacity_watts = load.capacity(@generators)
   is_short = 100 * (capacity_watts - load_watts) < @settings.low_reserve_percent * capacity_watts
   @low_reserve.observe(is_short, @tick)
 }
