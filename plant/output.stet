@@ -1,7 +1,7 @@
 // What each generator delivers, and how that's rounded to whole watts that add up to the load.
 
 import ./engine { RatedWatts }
-import ./units { max_count, milliwatts_per_watt, nearest }
+import ./units { max_count, milliwatts_per_watt, nearest, watt_in_milliwatts }
 
 // `milliwatts` is a generator's share of the load, and `watts` is that rounded up or down.
 pub data Output { watts: Int = 0, milliwatts: Int = 0 }
@@ -11,7 +11,7 @@ pub type Milliwatts = Int where -1_000_000_000_000_000 <= it <= 1_000_000_000_00
 pub data Share { milliwatts: Milliwatts, rated_watts: RatedWatts }
 
 pub spec fn is_rounded(watts: Int, milliwatts: Int) -> Bool {
-  (1000 * watts - milliwatts).abs() < 1000
+  (watt_in_milliwatts * watts - milliwatts).abs() < watt_in_milliwatts
 }
 
 // Rounds each share to the nearest watt. If those don't add up to the load, the shares that were
@@ -26,7 +26,7 @@ pub fn whole_watts(shares: [Share], load_watts: Int) -> List<Int> {
   claim every i in 0..shares.size { is_rounded(result[i], shares[i].milliwatts) }
 
   var watts = shares.map(share => nearest(share.milliwatts, milliwatts_per_watt))
-  proof errors_add_up(shares, watts, -500, 500)
+  proof errors_add_up(shares, watts, -watt_in_milliwatts / 2, watt_in_milliwatts / 2)
   var missing = load_watts - watts.sum()
   if missing == 0 { return watts }
 
@@ -56,20 +56,23 @@ pub fn whole_watts(shares: [Share], load_watts: Int) -> List<Int> {
   }
 
   // If a watt were still missing, every share would have been rounded toward it already.
-  prove if missing > 0 { false } by { errors_add_up(shares, watts, -1000, 0) }
-  prove if missing < 0 { false } by { errors_add_up(shares, watts, 0, 1000) }
+  prove if missing > 0 { false } by { errors_add_up(shares, watts, -watt_in_milliwatts, 0) }
+  prove if missing < 0 { false } by { errors_add_up(shares, watts, 0, watt_in_milliwatts) }
   watts
 }
 
 // Returns the milliwatts that a reading in whole watts leaves out.
 inline fn Share.left_out(self, watts: Int) -> Int { @milliwatts - watts * milliwatts_per_watt }
 
+// If each reading leaves out from `low` to `high` milliwatts, those bounds add up too.
 proof fn errors_add_up(shares: [Share], watts: [Int], low: Int, high: Int) {
   require watts.size == shares.size
-  require every i in 0..shares.size { low <= shares[i].milliwatts - 1000 * watts[i] <= high }
+  require every i in 0..shares.size {
+    low <= shares[i].milliwatts - watt_in_milliwatts * watts[i] <= high
+  }
 
   claim low * shares.size
-    <= shares.sum(share => share.milliwatts) - 1000 * watts.sum()
+    <= shares.sum(share => share.milliwatts) - watt_in_milliwatts * watts.sum()
     <= high * shares.size
 
   last = shares.size - 1

@@ -5,7 +5,7 @@ import ./engine { RatedWatts }
 import ./output { Output }
 import ./relay { Relay }
 import ./trips { Cause }
-import ./units { Microhertz, Nominal, Ticks, milliwatts_per_watt }
+import ./units { Microhertz, Nominal, Ticks, milliwatts_per_watt, watt_in_milliwatts }
 
 pub type PowerPercent = Int where 0 <= it <= 1000
 
@@ -64,7 +64,7 @@ pub spec fn Relays.have_seen_nothing(self) -> Bool {
 // percentage is exact here, with no rounding.
 pub spec fn is_beyond(output: Output, direction: Int, rated_watts: Int, limit: PowerLimit) -> Bool {
   100 * direction * output.watts > rated_watts * limit.percent
-    and 100 * direction * output.milliwatts > 1000 * rated_watts * limit.percent
+    and 100 * direction * output.milliwatts > watt_in_milliwatts * rated_watts * limit.percent
 }
 
 // Whether a tick is a bad one for a relay.

@@ -2,8 +2,8 @@
 // the grid.
 
 import ./units {
-  Microhertz, Nominal, degree, femtohertz_per_microhertz, hertz, nearest, ticks_per_second,
-  top_speed,
+  Microhertz, Nominal, degree, femtohertz_per_microhertz, hertz, nanohertz_per_microhertz,
+  nanojoules_per_microjoule, nearest, ticks_per_second, top_speed,
 }
 
 pub const full_turn = 360 * degree
@@ -34,7 +34,12 @@ pub spec fn has_swung(
   inertia: Int,
   nominal: Nominal,
 ) -> Bool {
-  unspent = 10_000 * surplus * nominal - 2 * inertia * (after.femtohertz() - before.femtohertz())
+  // A microwatt gives 10 nanojoules in a tick. Nanojoules times nanohertz, over the inertia's
+  // millijoules, are femtohertz.
+  surplus_nanojoules = 10 * surplus
+  nominal_nanohertz = 1000 * nominal
+  gained_femtohertz = after.femtohertz() - before.femtohertz()
+  unspent = surplus_nanojoules * nominal_nanohertz - 2 * inertia * gained_femtohertz
   (unspent < 2 * inertia or after.speed == top_speed)
     and (unspent > -2 * inertia or after.speed == 0)
 }
@@ -46,8 +51,8 @@ pub fn Rotor.pushed(self, surplus: Int, inertia: Int, nominal: Nominal) -> Rotor
 
   claim has_swung(self, result, surplus, inertia, nominal)
 
-  surplus_nanojoules = i128(surplus) * (1000 / ticks_per_second)
-  nominal_nanohertz = nominal * 1000
+  surplus_nanojoules = i128(surplus) * (nanojoules_per_microjoule / ticks_per_second)
+  nominal_nanohertz = nominal * nanohertz_per_microhertz
   unlimited = @femtohertz() + surplus_nanojoules * nominal_nanohertz / (2 * i128(inertia))
 
   // A diesel can't run backward, and can't breathe beyond its top speed.

@@ -15,7 +15,7 @@ proof fn rounds_to_share(
 }
 
 // Rounding never makes a tick bad for a generator whose exact share is at a power limit or within
-// it, and never lets off one that's a watt beyond. The limits are in microwatts here.
+// it, and never lets off one that's a watt beyond.
 pub proof fn power_limits_are_exact(
   delivered: Output,
   set: Generator,
@@ -24,19 +24,19 @@ pub proof fn power_limits_are_exact(
   limit: PowerLimit,
 ) {
   spec rating = set.engine.spec.rated_watts
-  spec most = rating * limit.percent * 10_000
+  spec limit_microwatts = rating * limit.percent * (watt_in_microwatts / 100)
 
   require is_share(delivered, set, generators, load_watts)
 
   claim if is_beyond(delivered, 1, rating, limit) {
-    above_share(most, set, generators, load_watts) < 0
+    above_share(limit_microwatts, set, generators, load_watts) < 0
   } else {
-    above_share(most + 1_000_000, set, generators, load_watts) > 0
+    above_share(limit_microwatts + watt_in_microwatts, set, generators, load_watts) > 0
   }
 
   claim if is_beyond(delivered, -1, rating, limit) {
-    above_share(-most, set, generators, load_watts) > 0
+    above_share(-limit_microwatts, set, generators, load_watts) > 0
   } else {
-    above_share(-most - 1_000_000, set, generators, load_watts) < 0
+    above_share(-limit_microwatts - watt_in_microwatts, set, generators, load_watts) < 0
   }
 }

@@ -8,7 +8,14 @@ import ./load { Load }
 import ./neighborhood { max_draw }
 import ./output { Output, Share, is_rounded }
 import ./protection { PowerLimit, is_beyond }
-import ./units { max_count, microwatts_per_watt, milliwatts_per_watt, nearest }
+import ./units {
+  max_count, microwatts_per_milliwatt, microwatts_per_watt, milliwatt_in_microwatts, nearest,
+  watt_in_microwatts,
+}
+
+// How far a share can be from the exact one. Dividing up the shortfall loses under a microwatt, and
+// rounding to a milliwatt up to 500 more.
+const max_error_microwatts = 501
 
 // Returns what each generator delivers. That's what its engine gives, and a share of any
 // shortfall, which comes out of the spinning masses in proportion to their inertia.
@@ -36,11 +43,13 @@ pub fn outputs(generators: [Generator], load_watts: Load) -> List<Output> {
       is_near_share(shares[i].milliwatts, generators[i], generators, load_watts)
     }
 
+    // The shares so far add up to their exact total, to within the error of each.
     invariant (
-      (1000 * shares.sum(share => share.milliwatts) - generators[..at].sum(shaft_microwatts))
-          * total_inertia
-        - shortfall * generators[..at].sum(inertia)
-    ).abs() <= 501 * at * total_inertia
+      (
+        milliwatt_in_microwatts * shares.sum(share => share.milliwatts)
+          - generators[..at].sum(shaft_microwatts)
+      ) * total_inertia - shortfall * generators[..at].sum(inertia)
+    ).abs() <= max_error_microwatts * at * total_inertia
 
     shares.push(share_of(set, shortfall, total_inertia))
   }
@@ -57,17 +66,18 @@ pub fn outputs(generators: [Generator], load_watts: Load) -> List<Output> {
   delivered
 }
 
-// The division loses under a microwatt, and rounding to a milliwatt up to 500 more.
+// `shortfall` is the microwatts by which the load is more than all the engines give.
 fn share_of(set: Generator, shortfall: Int, total_inertia: Int) -> Share {
   proved require 0 < total_inertia and inertia(set) <= total_inertia
   proved require shortfall.abs() <= 2 * max_count * max_draw * microwatts_per_watt
 
   claim (
-    (1000 * result.milliwatts - shaft_microwatts(set)) * total_inertia - shortfall * inertia(set)
-  ).abs() <= 501 * total_inertia
+    (milliwatt_in_microwatts * result.milliwatts - shaft_microwatts(set)) * total_inertia
+      - shortfall * inertia(set)
+  ).abs() <= max_error_microwatts * total_inertia
 
   covered = Int(i128(shortfall) * inertia(set) / total_inertia)
-  milliwatts = nearest(shaft_microwatts(set) + covered, microwatts_per_watt / milliwatts_per_watt)
+  milliwatts = nearest(shaft_microwatts(set) + covered, microwatts_per_milliwatt)
   Share { milliwatts, rated_watts: set.engine.spec.rated_watts }
 }
 
@@ -89,7 +99,8 @@ spec fn is_near_share(
   generators: [Generator],
   load_watts: Int,
 ) -> Bool {
-  above_share(1000 * milliwatts, set, generators, load_watts).abs() <= 501 * generators.sum(inertia)
+  error = above_share(milliwatt_in_microwatts * milliwatts, set, generators, load_watts)
+  error.abs() <= max_error_microwatts * generators.sum(inertia)
 }
 
 // Whether a generator's output is its share, to within a watt and to within a milliwatt.
@@ -102,8 +113,9 @@ pub spec fn is_share(
   opaque
 
   total_inertia = generators.sum(inertia)
-  above_share(1_000_000 * delivered.watts, set, generators, load_watts).abs()
-      < 1_000_000 * total_inertia
-    and above_share(1000 * delivered.milliwatts, set, generators, load_watts).abs()
-      < 1000 * total_inertia
+  above_share(watt_in_microwatts * delivered.watts, set, generators, load_watts).abs()
+      < watt_in_microwatts * total_inertia
+    and above_share(milliwatt_in_microwatts * delivered.milliwatts, set, generators, load_watts)
+        .abs()
+      < milliwatt_in_microwatts * total_inertia
 }

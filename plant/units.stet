@@ -28,7 +28,16 @@ pub type Watts = Int where 0 <= it <= max_watts
 // come to rest a watt or a microhertz from where it should, and a relay would count that forever.
 pub const milliwatts_per_watt = 1000
 pub const microwatts_per_watt = 1_000_000
+pub const microwatts_per_milliwatt = 1000
+pub const nanohertz_per_microhertz = 1000
 pub const femtohertz_per_microhertz = 1_000_000_000
+pub const nanojoules_per_microjoule = 1000
+
+// The claims about rounding use these, and not the code's constants above, so that one slip can't
+// change both.
+pub const watt_in_milliwatts = 1000
+pub const watt_in_microwatts = 1_000_000
+pub const milliwatt_in_microwatts = 1000
 
 // Converts to a unit that's `parts` times as large. A half rounds up.
 pub fn nearest(amount: Int, parts: u32) -> Int {
