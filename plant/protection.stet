@@ -170,18 +170,21 @@ pub fn Relays.new(limits: ProtectionSpec, nominal: Nominal) -> Relays {
 }
 
 pub fn Relays.is_overload(self, output: Output, rated_watts: RatedWatts) -> Bool {
-  limit = @limits.overload.milliwatts(rated_watts)
-  output.milliwatts > limit and output.watts > limit / milliwatts_per_watt
+  @limits.overload.is_passed(:forward, output, rated_watts)
 }
 
-fn Relays.is_reverse_power(self, output: Output, rated_watts: RatedWatts) -> Bool {
-  limit = @limits.reverse_power.milliwatts(rated_watts)
-  output.milliwatts < -limit and output.watts < -(limit / milliwatts_per_watt)
-}
+// Whether a generator is delivering power, or being driven by the grid.
+type Flow = forward | backward
 
-// This is exact, since a percentage of a rating is a whole number of milliwatts.
-fn PowerLimit.milliwatts(self, rated_watts: RatedWatts) -> Int {
-  rated_watts * milliwatts_per_watt * @percent / 100
+// Whether both of a generator's power readings are beyond the limit.
+fn PowerLimit.is_passed(self, flow: Flow, output: Output, rated_watts: RatedWatts) -> Bool {
+  // Neither division changes the answer. A percentage of a rating is a whole number of milliwatts,
+  // and a whole number of watts is above 1,060.5, say, exactly when it's above 1,060.
+  limit = rated_watts * milliwatts_per_watt * @percent / 100
+  match flow {
+    :forward => output.milliwatts > limit and output.watts > limit / milliwatts_per_watt
+    :backward => output.milliwatts < -limit and output.watts < -(limit / milliwatts_per_watt)
+  }
 }
 
 // Call this once a tick. Returns every reason to trip that has come due in it.
@@ -197,7 +200,7 @@ pub fn Relays.observe(edit self, reading: Reading, tick: Int) -> List<Cause> {
 
   Reading { is_firing, is_online, speed, output, rated_watts } = reading
   is_overloaded = is_online and @is_overload(output, rated_watts)
-  is_motoring = is_online and @is_reverse_power(output, rated_watts)
+  is_motoring = is_online and @limits.reverse_power.is_passed(:backward, output, rated_watts)
   is_underfrequency = is_online and speed < @limits.underfrequency.frequency
   is_overspeed = is_firing and speed > @limits.overspeed.frequency
 
