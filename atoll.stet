@@ -447,8 +447,8 @@ export fn Station.step(edit self) {
   claim keeps_ringing(old self, self)
 
   earlier = grid.rotor(@generators)?.speed else 0
-  @move()
-  @protect(earlier)
+  load_watts = @move()
+  @protect(earlier, load_watts)
 
   proof someone_is_next(old self)
   proof moving_owes_the_same(old self, moved, panel, rise, self)

@@ -6,27 +6,34 @@ part of atoll
 // Returns the station as its relays will see it in the next step. Only claims and tests call this.
 fn Station.moved(self) -> Station {
   var next = copy self
-  next.move()
+  _ = next.move()
   next
 }
 
-fn Station.move(edit self) {
+// Runs the machines for one tick, and returns the load that they carried in it.
+fn Station.move(edit self) -> Load {
+  claim result == @load()
   claim has_only_moved(old self, self)
   claim every_generator(old self, self, has_burned_as_shown)
-  claim grid.has_carried(grid.rotor(old @generators), @generators, @load(), @settings.nominal)
+  claim grid.has_carried(grid.rotor(old @generators), @generators, result, @settings.nominal)
 
   @tick += 1
   is_live = @is_live()
   for edit place in @neighborhoods { place.step(is_live) }
   for edit set in @generators { set.step(@settings.nominal) }
   prove grid.rotor(@generators) == grid.rotor(old @generators)
-  grid.turn(edit @generators, @load(), @settings.nominal)
+  load_watts = @load()
+  grid.turn(edit @generators, load_watts, @settings.nominal)
+  load_watts
 }
 
-// `earlier` is the grid's frequency from before the machines moved.
-fn Station.protect(edit self, earlier: Microhertz) {
+// Has every relay and alarm judge this tick. `earlier` is the grid's frequency from before the
+// machines moved.
+fn Station.protect(edit self, earlier: Microhertz, load_watts: Load) {
   spec panel = (old self).meters()
   spec rise = panel.frequency - earlier
+
+  proved require load_watts == @load()
 
   claim has_shed(old self, panel, rise, self)
   claim has_judged_generators(old self, panel, self)
@@ -37,7 +44,6 @@ fn Station.protect(edit self, earlier: Microhertz) {
   claim is_shed_in_order(old @neighborhoods, @neighborhoods)
 
   // The readings are taken once, before any switch moves.
-  load_watts = @load()
   blackout = @blackout_entry(load_watts)
   outputs = sharing.outputs(@generators, load_watts)
 
