@@ -1,4 +1,4 @@
-import ./drills { bring_online, events, panel, run_seconds, station_of, tripped }
+import ./drills { bring_online, events, generator_meters, run_seconds, station_of, tripped }
 import /plant/trips { Trip }
 import /plant/units { hertz }
 
@@ -11,7 +11,8 @@ test "a tripped generator stays off until it's reset" {
   run_seconds(edit station, 5)
   expect station.start(0) fails :needs_reset
   expect station.close_breaker(0) fails :not_running
-  expect panel(station, 0).state == :tripped and panel(station, 0).fuel_ml_per_hour == 0
+  expect generator_meters(station, 0).state == :tripped
+    and generator_meters(station, 0).fuel_ml_per_hour == 0
 
   station.reset(0)
   bring_online(edit station, 0)

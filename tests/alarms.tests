@@ -1,4 +1,4 @@
-import ./drills { events, lit_island, panel, run_ticks, run_to, tripped, typical }
+import ./drills { events, generator_meters, lit_island, run_ticks, run_to, tripped, typical }
 import /atoll { Station }
 import /plant/alarm { Alarm }
 import /plant/settings { Settings }
@@ -71,7 +71,7 @@ test "a good tick doesn't change when an alarm began to ring" {
     run_ticks(edit station, ticks)
   }
 
-  expect panel(station, 0).overload.alarm == :ringing(7100)
+  expect generator_meters(station, 0).overload.alarm == :ringing(7100)
 }
 
 test "bad sharing rings the overloaded generator's alarm, and not low reserve" {

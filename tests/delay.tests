@@ -1,6 +1,6 @@
 // Changes the overload-shedding delay in the middle of an overload.
 
-import ./drills { account, lit_island, panel, run_to, shed, tripped, typical }
+import ./drills { account, generator_meters, lit_island, run_to, shed, tripped, typical }
 import /atoll { Station }
 import /plant/settings { Settings }
 import /plant/trips { Event }
@@ -36,17 +36,18 @@ test "a shorter delay saves the generator and the clinic" {
   var station = overloaded_until(7000)
   station.set_overload_shedding_delay(200)
   expect outcome(edit station) == sheds_at([7200, 7400, 7600, 7800])
-  expect panel(station, 0).state == :online and station.meters().neighborhoods[4].watts == 18_000
+  expect generator_meters(station, 0).state == :online
+    and station.meters().neighborhoods[4].watts == 18_000
 }
 
 test "the bad ticks so far count toward a shorter delay" {
   var station = overloaded_until(7100)
   station.set_overload_shedding_delay(150)
   expect delay_and_ticks_left(station) == (150, 50)
-  expect panel(station, 0).overload.ticks_left == 900
-  expect panel(station, 0).overload.alarm == :ringing(7100)
+  expect generator_meters(station, 0).overload.ticks_left == 900
+  expect generator_meters(station, 0).overload.alarm == :ringing(7100)
   expect outcome(edit station) == sheds_at([7150, 7300, 7450, 7600])
-  expect panel(station, 0).state == :online
+  expect generator_meters(station, 0).state == :online
 }
 
 test "the bad ticks so far count toward a longer delay" {
@@ -65,7 +66,7 @@ test "switching the timer off drops its count" {
   station.set_overload_shedding_delay(100)
   expect delay_and_ticks_left(station) == (100, 100)
   expect outcome(edit station) == sheds_at([7600, 7700, 7800, 7900])
-  expect panel(station, 0).state == :online
+  expect generator_meters(station, 0).state == :online
 }
 
 test "a timer that was off in the setup can be switched on" {
@@ -125,7 +126,7 @@ test "the advice for a refused delay saves the generator" {
   expect station.set_overload_shedding_delay(200) fails :already_counted
   shorten_delay(edit station, 200)
   expect outcome(edit station) == sheds_at([7301, 7501, 7701, 7901])
-  expect panel(station, 0).state == :online
+  expect generator_meters(station, 0).state == :online
 }
 
 type Count = Int where 1 <= it <= 399

@@ -66,14 +66,14 @@ pub fn run_seconds(edit station: Station, seconds: Int) {
   run_ticks(edit station, seconds * ticks_per_second)
 }
 
-pub fn panel(station: Station, generator: Int) -> GeneratorMeters {
+pub fn generator_meters(station: Station, generator: Int) -> GeneratorMeters {
   station.meters().generators[generator]
 }
 
 // Starts a generator and puts it on the grid, a little fast so that its phase comes around. Its
 // governor is then set back to where it was.
 pub fn bring_online(edit station: Station, generator: Int) {
-  set_speed = panel(station, generator).set_speed
+  set_speed = generator_meters(station, generator).set_speed
   station.start(generator)
   if station.meters().is_live {
     station.set_speed(generator, station.meters().frequency + hertz / 10)

@@ -1,4 +1,4 @@
-import ./drills { bring_online, panel, run_seconds, run_ticks, station_of }
+import ./drills { bring_online, generator_meters, run_seconds, run_ticks, station_of }
 import /atoll { Station }
 import /plant/engine { EngineSpec }
 import /plant/settings { Settings }
@@ -8,13 +8,14 @@ test "an engine runs up in its starting time, and then holds its speed" {
   var station = station_of([100])
   station.start(0)
   run_ticks(edit station, 799)
-  expect panel(station, 0).state == :starting
+  expect generator_meters(station, 0).state == :starting
 
   station.step()
-  expect panel(station, 0).state == :running
+  expect generator_meters(station, 0).state == :running
 
   run_seconds(edit station, 10)
-  expect panel(station, 0).speed == 50 * hertz and panel(station, 0).rpm == 1500
+  expect generator_meters(station, 0).speed == 50 * hertz
+    and generator_meters(station, 0).rpm == 1500
 }
 
 test "an engine that takes ten minutes to run up isn't ready early" {
@@ -33,7 +34,8 @@ test "a 60 Hz set turns at its own rated speed" {
   var station = Station.new(Settings.typical(60 * hertz), [spec_60], [])
   station.start(0)
   run_seconds(edit station, 10)
-  expect panel(station, 0).speed == 60 * hertz and panel(station, 0).rpm == 1800
+  expect generator_meters(station, 0).speed == 60 * hertz
+    and generator_meters(station, 0).rpm == 1800
 }
 
 test "a stopped engine coasts to rest" {
@@ -42,10 +44,10 @@ test "a stopped engine coasts to rest" {
   run_seconds(edit station, 10)
   station.stop(0)
   run_seconds(edit station, 20)
-  expect panel(station, 0).rpm == 750
+  expect generator_meters(station, 0).rpm == 750
 
   run_seconds(edit station, 21)
-  expect panel(station, 0).speed == 0
+  expect generator_meters(station, 0).speed == 0
 }
 
 test "a coasting engine restarts from the speed that it has, even one above its setting" {
@@ -54,27 +56,27 @@ test "a coasting engine restarts from the speed that it has, even one above its 
   run_seconds(edit station, 10)
   station.trip(0)
   run_seconds(edit station, 2)
-  expect panel(station, 0).speed == 47_500_000
+  expect generator_meters(station, 0).speed == 47_500_000
 
   (setting, next_speed) = each((50 * hertz, 47_562_500), (45 * hertz, 47_500_000))
   station.set_speed(0, setting)
   station.reset(0)
   station.start(0)
   station.step()
-  expect panel(station, 0).speed == next_speed
+  expect generator_meters(station, 0).speed == next_speed
 }
 
 test "an engine that's running up shows on the tachometer and the synchroscope" {
   var station = station_of([100, 100])
   bring_online(edit station, 0)
-  before = panel(station, 1).synchroscope else panic("the grid is live")
+  before = generator_meters(station, 1).synchroscope else panic("the grid is live")
   station.start(1)
   run_ticks(edit station, 2)
-  after = panel(station, 1).synchroscope else panic("the grid is live")
+  after = generator_meters(station, 1).synchroscope else panic("the grid is live")
 
   // The grid has made one whole turn. The engine has turned 0.225° and 0.45°, and reached 3.75 rpm.
   expect (after.angle - before.angle).floor_mod(360 * degree) == 675_000
-  expect panel(station, 1).rpm == 4
+  expect generator_meters(station, 1).rpm == 4
 }
 
 test "every governor that can be configured settles at its setting" {
@@ -91,7 +93,7 @@ test "every governor that can be configured settles at its setting" {
   run_seconds(edit station, 10)
   station.set_speed(0, nominal + hertz)
   run_seconds(edit station, 60)
-  expect (panel(station, 0).speed - (nominal + hertz)).abs() <= hertz / 100
+  expect (generator_meters(station, 0).speed - (nominal + hertz)).abs() <= hertz / 100
 }
 
 test "a command with a bad number is refused" {

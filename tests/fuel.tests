@@ -1,4 +1,6 @@
-import ./drills { bring_online, panel, run_seconds, run_ticks, station_of, steady_load, typical }
+import ./drills {
+  bring_online, generator_meters, run_seconds, run_ticks, station_of, steady_load, typical,
+}
 import /atoll { Station }
 import /plant/engine { EngineSpec }
 
@@ -6,7 +8,8 @@ test "an hour at idle burns the idle rate, and a stopped engine burns nothing" {
   var station = station_of([100, 100])
   station.start(0)
   run_seconds(edit station, 3600)
-  expect panel(station, 0).fuel_used_ml == 2500 and panel(station, 0).fuel_ml_per_hour == 2500
+  expect generator_meters(station, 0).fuel_used_ml == 2500
+    and generator_meters(station, 0).fuel_ml_per_hour == 2500
 
   station.stop(0)
   run_seconds(edit station, 60)
@@ -19,11 +22,11 @@ test "each kilowatt-hour adds its fuel" {
   bring_online(edit station, 0)
   station.connect(0)
   run_seconds(edit station, 60)
-  before = panel(station, 0).fuel_used_ml
+  before = generator_meters(station, 0).fuel_used_ml
   run_seconds(edit station, 360)
 
   // A tenth of an hour burns 250 ml for idling, and 1,000 ml for the 4 kWh.
-  expect (panel(station, 0).fuel_used_ml - before - 1250).abs() <= 1
+  expect (generator_meters(station, 0).fuel_used_ml - before - 1250).abs() <= 1
 }
 
 // Returns what the fuel meter of a 100 kW engine shows under 60 kW.
@@ -35,7 +38,7 @@ fn ml_per_hour_at_60_kw(ml_per_kwh: Int, idle_ml_per_hour: Int) -> Int {
   station.close_breaker(0)
   station.connect(0)
   run_ticks(edit station, 2000)
-  panel(station, 0).fuel_ml_per_hour
+  generator_meters(station, 0).fuel_ml_per_hour
 }
 
 test ml_per_hour_at_60_kw {
@@ -53,15 +56,15 @@ test "an engine that has just been started shows its idle rate, whatever it did 
   station.reset(0)
   run_seconds(edit station, each(1, 0))
   station.start(0)
-  expect panel(station, 0).fuel_ml_per_hour == 2500
+  expect generator_meters(station, 0).fuel_ml_per_hour == 2500
 }
 
 test "fuel used is rounded down" {
   var station = station_of([100])
   station.start(0)
   run_ticks(edit station, 143)
-  expect panel(station, 0).fuel_used_ml == 0
+  expect generator_meters(station, 0).fuel_used_ml == 0
 
   station.step()
-  expect panel(station, 0).fuel_used_ml == 1
+  expect generator_meters(station, 0).fuel_used_ml == 1
 }

@@ -1,4 +1,4 @@
-import ./drills { bring_online, panel, run_seconds, station_of }
+import ./drills { bring_online, generator_meters, run_seconds, station_of }
 import /plant/units { degree, hertz }
 
 test "a running generator brings a dead grid to life at its own speed" {
@@ -10,7 +10,7 @@ test "a running generator brings a dead grid to life at its own speed" {
   expect station.close_breaker(0) fails :not_running
 
   run_seconds(edit station, 10)
-  expect not station.meters().is_live and panel(station, 0).synchroscope is none
+  expect not station.meters().is_live and generator_meters(station, 0).synchroscope is none
 
   station.close_breaker(0)
   expect station.meters().is_live and station.meters().frequency == 47 * hertz
@@ -44,11 +44,12 @@ test "the breaker closes only while the synchroscope is near the top" {
   var chances = 0
   for _ in 0..1000 {
     station.step()
-    scope = panel(station, 1).synchroscope else panic("the grid is live")
+    scope = generator_meters(station, 1).synchroscope else panic("the grid is live")
     var trial = copy station
     if scope.angle.abs() <= 10 * degree {
       trial.close_breaker(1)
-      expect panel(trial, 1).speed == 50 * hertz and panel(trial, 1).synchroscope?.angle == 0
+      expect generator_meters(trial, 1).speed == 50 * hertz
+        and generator_meters(trial, 1).synchroscope?.angle == 0
       chances += 1
     } else {
       expect trial.close_breaker(1) fails :out_of_phase
@@ -73,11 +74,11 @@ test "generators on the grid turn together, between their settings, until one le
   station.set_speed(1, 50_100_000)
   run_seconds(edit station, 10)
   expect (station.meters().frequency - 50_050_000).abs() < 100
-  expect panel(station, 0).speed == panel(station, 1).speed
+  expect generator_meters(station, 0).speed == generator_meters(station, 1).speed
   expect station.stop(1) fails :breaker_closed
 
   station.open_breaker(1)
   run_seconds(edit station, 10)
   expect (station.meters().frequency - 50_000_000).abs() < 100
-  expect (panel(station, 1).speed - 50_100_000).abs() < 100
+  expect (generator_meters(station, 1).speed - 50_100_000).abs() < 100
 }

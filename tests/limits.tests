@@ -1,8 +1,8 @@
 // Holds a generator exactly at a relay's limit, and just beyond it.
 
 import ./drills {
-  account, light, lit_island, panel, run_seconds, run_to, shed, station_of, steady_load, tripped,
-  typical,
+  account, generator_meters, light, lit_island, run_seconds, run_to, shed, station_of, steady_load,
+  tripped, typical,
 }
 import /atoll { Station }
 import /plant/engine { EngineSpec }
@@ -32,7 +32,7 @@ test "a generator that's motored at exactly its limit stays on" {
   scale = each(1, 10)
   station = hour_with_governor(48 * hertz, limited_to(reverse_power: 10), small, scale)
   expect account(station) == []
-  expect panel(station, small).watts == -12_000 * scale
+  expect generator_meters(station, small).watts == -12_000 * scale
 }
 
 test "a generator that's motored at its limit shows the very same share in every tick" {
@@ -54,7 +54,7 @@ test "a generator that gives exactly its overload limit sheds nobody" {
   scale = each(1, 10)
   station = hour_with_governor(54 * hertz, limited_to(overload: 110), small, scale)
   expect account(station) == []
-  expect panel(station, small).watts == 132_000 * scale
+  expect generator_meters(station, small).watts == 132_000 * scale
 }
 
 test "a generator that's motored beyond its limit trips on time" {
@@ -98,7 +98,7 @@ test "a generator that swings past its limit for the whole delay trips, wherever
   run_to(edit station, 7324)
   for _ in 1..300 {
     station.step()
-    expect panel(station, large).watts < -200_000
+    expect generator_meters(station, large).watts < -200_000
   }
 
   station.step()

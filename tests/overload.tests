@@ -1,8 +1,8 @@
 // Overloads a generator, and checks who is shed to save it.
 
 import ./drills {
-  account, events, hertz_of, light, lit_island, panel, run_ticks, shed, station_of, tripped,
-  typical,
+  account, events, generator_meters, hertz_of, light, lit_island, run_ticks, shed, station_of,
+  tripped, typical,
 }
 import /plant/settings { Settings }
 import /plant/trips { ShedCause }
@@ -36,7 +36,7 @@ test "one good tick puts off the shedding, which then goes on until the overload
   }
 
   expect account(station) == [(7800, shed(0, :overload)), (8200, shed(1, :overload))]
-  expect panel(station, 0).state == :online
+  expect generator_meters(station, 0).state == :online
 }
 
 test "if both timers trip in one tick, one neighborhood goes, for low frequency" {

@@ -1,6 +1,8 @@
 // Trips the larger of two generators, and checks who is shed while the other one takes the load.
 
-import ./drills { events, hertz_of, lit_island, panel, run_ticks, shed, tripped, typical }
+import ./drills {
+  events, generator_meters, hertz_of, lit_island, run_ticks, shed, tripped, typical,
+}
 import /atoll { Station }
 import /plant/settings { Settings }
 import /plant/units { hertz }
@@ -21,7 +23,7 @@ fn expect_shed_at(station: Station, ticks: [Int]) {
     expect events(station)[1 + place] == shed(place, :underfrequency)
   }
 
-  expect panel(station, 1).state == :online
+  expect generator_meters(station, 1).state == :online
 }
 
 test "the clinic stays on once shedding the village has turned the grid around" {

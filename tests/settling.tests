@@ -1,7 +1,7 @@
 // Draws stations whose steady state is known exactly, and sets every limit to just that.
 
 import random
-import ./drills { account, panel, run_ticks, steady_load }
+import ./drills { account, generator_meters, run_ticks, steady_load }
 import /atoll { Station }
 import /plant/engine { EngineSpec }
 import /plant/protection { FrequencyLimit, PowerLimit, ProtectionSpec }
@@ -165,7 +165,7 @@ test "the order of the generators changes no reading" (seed: u64) {
     station.step()
     twin.step()
     var expected = station.meters()
-    expected.generators = order.map(i => panel(station, i))
+    expected.generators = order.map(i => generator_meters(station, i))
     expect twin.meters() == expected
   }
 }

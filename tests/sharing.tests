@@ -1,5 +1,5 @@
 import ./drills {
-  bring_online, panel, run_seconds, run_ticks, shed, station_of, steady_load, typical,
+  bring_online, generator_meters, run_seconds, run_ticks, shed, station_of, steady_load, typical,
 }
 import /atoll { Station }
 import /plant/engine { EngineSpec }
@@ -19,7 +19,7 @@ test "a neighborhood draws only while it's switched on and the grid is live" {
   expect station.meters().neighborhoods.map(meter => meter.watts) == [20_000, 0]
 
   station.set_demand(0, 25_000)
-  expect panel(station, 0).watts == 25_000
+  expect generator_meters(station, 0).watts == 25_000
 
   station.disconnect(0)
   expect station.meters().load_watts == 0
@@ -42,11 +42,13 @@ test "like generators share by their size, and raising a governor moves load ont
   for generator in 0..2 { bring_online(edit station, generator) }
   station.connect(0)
   run_seconds(edit station, 10)
-  expect is_near(panel(station, 0).watts, 60_000, 5) and is_near(panel(station, 1).watts, 30_000, 5)
+  expect is_near(generator_meters(station, 0).watts, 60_000, 5)
+    and is_near(generator_meters(station, 1).watts, 30_000, 5)
 
   station.set_speed(1, 50_450_000)
   run_seconds(edit station, 10)
-  expect is_near(panel(station, 0).watts, 45_000, 5) and is_near(panel(station, 1).watts, 45_000, 5)
+  expect is_near(generator_meters(station, 0).watts, 45_000, 5)
+    and is_near(generator_meters(station, 1).watts, 45_000, 5)
 }
 
 test "a sudden load is shared first by inertia, and later by droop" {
@@ -55,10 +57,12 @@ test "a sudden load is shared first by inertia, and later by droop" {
   for generator in 0..2 { bring_online(edit station, generator) }
   run_seconds(edit station, 20)
   station.connect(0)
-  expect is_near(panel(station, 0).watts, 15_000, 5) and is_near(panel(station, 1).watts, 45_000, 5)
+  expect is_near(generator_meters(station, 0).watts, 15_000, 5)
+    and is_near(generator_meters(station, 1).watts, 45_000, 5)
 
   run_seconds(edit station, 20)
-  expect is_near(panel(station, 0).watts, 40_000, 5) and is_near(panel(station, 1).watts, 20_000, 5)
+  expect is_near(generator_meters(station, 0).watts, 40_000, 5)
+    and is_near(generator_meters(station, 1).watts, 20_000, 5)
 }
 
 test "a station with too many parts is refused" {
@@ -74,9 +78,14 @@ test "a warm generator makes up for a cold one" {
   run_seconds(edit station, 60)
   station.connect(0)
   run_seconds(edit station, 10)
-  expect panel(station, 0).warmth_percent == 100 and panel(station, 1).warmth_percent == 2
-  expect is_near(panel(station, 1).watts, panel(station, 1).available_watts, 20)
-  expect is_near(panel(station, 0).watts, 78_500, 200)
+  expect generator_meters(station, 0).warmth_percent == 100
+    and generator_meters(station, 1).warmth_percent == 2
+  expect is_near(
+    generator_meters(station, 1).watts,
+    generator_meters(station, 1).available_watts,
+    20,
+  )
+  expect is_near(generator_meters(station, 0).watts, 78_500, 200)
 }
 
 test "refrigerators surge when the power returns, however it was lost" {

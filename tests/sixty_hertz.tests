@@ -1,7 +1,9 @@
 // Runs a 60 Hz station through everything that depends on the nominal. Each figure is worked out by
 // hand, and differs from the one at 50 Hz.
 
-import ./drills { bring_online, events, panel, run_seconds, run_ticks, shed, station_of, tripped }
+import ./drills {
+  bring_online, events, generator_meters, run_seconds, run_ticks, shed, station_of, tripped,
+}
 import /atoll { Station }
 import /plant/meters { Meters }
 import /plant/protection { FrequencyLimit }
@@ -43,14 +45,14 @@ test "at 60 Hz, an engine takes just as long to run up and to coast down" {
   var station = station_of([100], settings: at_60)
   station.start(0)
   run_ticks(edit station, 799)
-  expect panel(station, 0).state == :starting
+  expect generator_meters(station, 0).state == :starting
 
   station.step()
-  expect panel(station, 0).state == :running
+  expect generator_meters(station, 0).state == :running
 
   station.stop(0)
   run_seconds(edit station, 20)
-  expect panel(station, 0).speed == 30 * hertz
+  expect generator_meters(station, 0).speed == 30 * hertz
 }
 
 test "at 60 Hz, a governor can be set from 54 to 66 Hz" {
@@ -59,7 +61,7 @@ test "at 60 Hz, a governor can be set from 54 to 66 Hz" {
 
   speed = each(54, 66) * hertz
   station.set_speed(0, speed)
-  expect panel(station, 0).set_speed == speed
+  expect generator_meters(station, 0).set_speed == speed
 }
 
 test "at 60 Hz, a generator joins a live grid only within the window" {
@@ -74,7 +76,7 @@ test "at 60 Hz, a generator joins a live grid only within the window" {
   var chances = 0
   for _ in 0..500 {
     station.step()
-    scope = panel(station, 1).synchroscope else panic("the grid is live")
+    scope = generator_meters(station, 1).synchroscope else panic("the grid is live")
     expect scope.slip == slip
 
     var trial = copy station
@@ -86,7 +88,8 @@ test "at 60 Hz, a generator joins a live grid only within the window" {
       expect trial.close_breaker(1) fails :out_of_phase
     } else {
       trial.close_breaker(1)
-      expect panel(trial, 1).speed == 60 * hertz and panel(trial, 1).synchroscope?.angle == 0
+      expect generator_meters(trial, 1).speed == 60 * hertz
+        and generator_meters(trial, 1).synchroscope?.angle == 0
       chances += 1
     }
   }
@@ -99,7 +102,7 @@ test "at 60 Hz, generators share by their size, and 30% of their rating costs 0.
   station.connect(0)
   run_seconds(edit station, 10)
   expect (station.meters().frequency - 59_280_000).abs() <= 100
-  expect (panel(station, 0).watts - 60_000).abs() <= 5
+  expect (generator_meters(station, 0).watts - 60_000).abs() <= 5
   expect events(station) == []
 }
 

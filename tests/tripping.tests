@@ -1,5 +1,5 @@
 import ./drills {
-  bring_online, events, panel, run_seconds, run_ticks, station_of, steady_load, tripped, typical,
+  bring_online, events, generator_meters, run_seconds, run_ticks, steady_load, tripped, typical,
 }
 import /atoll { Station }
 import /plant/engine { EngineSpec }
@@ -66,7 +66,7 @@ test "a generator whose governor is set too low is motored, and trips" {
   station.set_speed(1, 49 * hertz)
   run_seconds(edit station, 5)
   expect events(station) == [tripped(1, :reverse_power)]
-  expect station.meters().is_live and panel(station, 0).watts == 10_000
+  expect station.meters().is_live and generator_meters(station, 0).watts == 10_000
 }
 
 test "losing a large load overspeeds an engine, even with its breaker open" {
