@@ -1,4 +1,7 @@
-import ./drills { events, generator_meters, lit_island, run_ticks, run_to, tripped, typical }
+import ./drills {
+  evening, evening_overload, events, generator_meters, lit_island, run_ticks, run_to, tripped,
+  typical,
+}
 import /atoll { Station }
 import /plant/alarm { Alarm }
 import /plant/settings { Settings }
@@ -21,7 +24,7 @@ fn alarms(station: Station) -> List<(Text, Alarm)> {
 test "a healthy station's alarms are quiet, up to the reserve's limit" {
   expect alarms(lit_island([200, 120], each([220, 18], [30, 180, 18], [30, 18]))) == []
 
-  var station = lit_island([200], [30, 120, 18])
+  var station = evening()
   expect alarms(station) == []
 
   station.set_demand(1, 132_000)
@@ -30,8 +33,7 @@ test "a healthy station's alarms are quiet, up to the reserve's limit" {
 }
 
 test "an overload's alarms ring until they're acknowledged, and go quiet with their causes" {
-  var station = lit_island([200], [30, 120, 18])
-  station.set_demand(1, 164_000)
+  var station = evening_overload()
   run_to(edit station, 7099)
   expect alarms(station) == [("low reserve", :ringing(7001))]
 
@@ -52,8 +54,7 @@ test "an overload's alarms ring until they're acknowledged, and go quiet with th
 }
 
 test "alarms go on ringing through a blackout and a reset" {
-  var station = lit_island([200], [30, 120, 18], Settings { ..typical, overload_shedding_ticks: 0 })
-  station.set_demand(1, 164_000)
+  var station = evening_overload(Settings { ..typical, overload_shedding_ticks: 0 })
   run_to(edit station, 9000)
   station.reset(0)
   station.step()

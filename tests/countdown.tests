@@ -1,10 +1,11 @@
-import ./drills { events, generator_meters, lit_island, run_ticks, tripped, typical }
+import ./drills {
+  evening_overload, events, generator_meters, lit_island, run_ticks, tripped, typical,
+}
 import /plant/settings { Settings }
 import /plant/units { hertz }
 
 test "the meters count down to shedding and to the trip, and afresh once a timer has tripped" {
-  var station = lit_island([200], [30, 120, 18])
-  station.set_demand(1, 164_000)
+  var station = evening_overload()
   run_ticks(edit station, 250)
   expect station.meters().reserve_watts == -12_000
   expect generator_meters(station, 0).overload.ticks_left == 750

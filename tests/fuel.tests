@@ -1,5 +1,5 @@
 import ./drills {
-  bring_online, generator_meters, run_seconds, run_ticks, station_of, steady_load, typical,
+  bring_online, generator_meters, run_seconds, run_ticks, station_of, steady_load, typical, warm_up,
 }
 import /atoll { Station }
 import /plant/engine { EngineSpec }
@@ -33,9 +33,7 @@ test "each kilowatt-hour adds its fuel" {
 fn ml_per_hour_at_60_kw(ml_per_kwh: Int, idle_ml_per_hour: Int) -> Int {
   engine = EngineSpec { ..EngineSpec.typical(100_000), ml_per_kwh, idle_ml_per_hour }
   var station = Station.new(typical, [engine], [steady_load(60)])
-  station.start(0)
-  run_ticks(edit station, 6000)
-  station.close_breaker(0)
+  warm_up(edit station)
   station.connect(0)
   run_ticks(edit station, 2000)
   generator_meters(station, 0).fuel_ml_per_hour

@@ -1,8 +1,8 @@
 // Overloads a generator, and checks who is shed to save it.
 
 import ./drills {
-  account, events, generator_meters, hertz_of, light, lit_island, run_ticks, shed, station_of,
-  tripped, typical,
+  account, evening_overload, events, generator_meters, hertz_of, light, lit_island, run_ticks, shed,
+  station_of, tripped, typical,
 }
 import /plant/settings { Settings }
 import /plant/trips { ShedCause }
@@ -13,8 +13,7 @@ fn delayed_by(overload_shedding_ticks: Int) -> Settings {
 }
 
 test "an evening overload sheds one neighborhood, though the frequency is healthy" {
-  var station = lit_island([200], [30, 120, 18])
-  station.set_demand(1, 164_000)
+  var station = evening_overload()
   run_ticks(edit station, 2000)
   expect account(station) == [(7400, shed(0, :overload))]
   expect hertz_of(station.trips()[0]) == "48.88" and station.trips()[0].watts == 30_000
@@ -22,8 +21,7 @@ test "an evening overload sheds one neighborhood, though the frequency is health
 }
 
 test "with a delay of 0, an overload sheds nobody and blacks out the island" {
-  var station = lit_island([200], [30, 120, 18], delayed_by(0))
-  station.set_demand(1, 164_000)
+  var station = evening_overload(delayed_by(0))
   run_ticks(edit station, 2000)
   expect account(station) == [(8000, tripped(0, :overload)), (8000, :blackout)]
 }

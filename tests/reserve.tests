@@ -1,12 +1,9 @@
-import ./drills { lit_island, run_ticks, station_of, typical }
+import ./drills { evening, evening_overload, lit_island, run_ticks, station_of, typical }
 import /plant/settings { Settings }
 
 test "a warm generator counts for its rating, and the reserve may be negative" {
-  var station = lit_island([200], [30, 120, 18])
-  expect station.meters().reserve_watts == 32_000
-
-  station.set_demand(1, 164_000)
-  expect station.meters().reserve_watts == -12_000
+  expect evening().meters().reserve_watts == 32_000
+  expect evening_overload().meters().reserve_watts == -12_000
 }
 
 test "a cold generator counts for what it can give now" {
@@ -35,7 +32,7 @@ test "only the generators on the grid count, and a dead grid has no reserve" {
 }
 
 test "a reserve that's exactly at the limit is fine, and a watt less rings the alarm" {
-  var station = lit_island([200], [30, 120, 18])
+  var station = evening()
   station.set_demand(1, 132_000)
   run_ticks(edit station, 1000)
   expect station.meters().low_reserve == :quiet

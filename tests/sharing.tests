@@ -1,5 +1,6 @@
 import ./drills {
-  bring_online, generator_meters, run_seconds, run_ticks, shed, station_of, steady_load, typical,
+  bring_online, generator_meters, run_seconds, run_ticks, shed, station_of, station_with,
+  steady_load, typical, warm_up,
 }
 import /atoll { Station }
 import /plant/engine { EngineSpec }
@@ -90,7 +91,7 @@ test "a warm generator makes up for a cold one" {
 
 test "refrigerators surge when the power returns, however it was lost" {
   village = NeighborhoodSpec { ..steady_load(10), fridge_watts: 5000 }
-  var station = Station.new(typical, [EngineSpec.typical(100_000)], [village])
+  var station = station_with([100], [village])
   bring_online(edit station, 0)
   station.connect(0)
   expect station.meters().load_watts == 30_000
@@ -114,10 +115,8 @@ test "refrigerators surge when the power returns, however it was lost" {
 
 test "the surge grows while a neighborhood is shed, from the tick after it went" {
   village = NeighborhoodSpec { ..steady_load(0), fridge_watts: 10_000 }
-  var station = Station.new(typical, [EngineSpec.typical(100_000)], [village])
-  station.start(0)
-  run_ticks(edit station, 6000)
-  station.close_breaker(0)
+  var station = station_with([100], [village])
+  warm_up(edit station)
   station.connect(0)
   run_ticks(edit station, 1000)
   station.set_demand(0, 200_000)

@@ -1,8 +1,8 @@
 import ./drills {
-  bring_online, events, run_seconds, run_ticks, shed, station_of, steady_load, tripped, typical,
+  bring_online, events, run_seconds, run_ticks, shed, station_of, station_with, steady_load,
+  tripped, typical, warm_up,
 }
 import /atoll { Station }
-import /plant/engine { EngineSpec }
 import /plant/neighborhood { NeighborhoodSpec }
 import /plant/settings { Settings }
 import /plant/trips { Event }
@@ -14,7 +14,7 @@ fn ranked(shed_rank: Int, is_essential: Bool = false) -> NeighborhoodSpec {
 
 // Returns a grid that's held at 47 Hz by its governor, so that no shedding can cure it.
 fn slow_grid(places: [NeighborhoodSpec], settings: Settings = typical) -> Station {
-  var station = Station.new(settings, [EngineSpec.typical(100_000)], places)
+  var station = station_with([100], places, settings)
   bring_online(edit station, 0)
   station.set_speed(0, 47 * hertz)
   run_seconds(edit station, 10)
@@ -54,7 +54,7 @@ test "a dead grid sheds nothing" {
 test "a frequency that's exactly at the limit isn't low" {
   var settings = typical
   settings.shedding.frequency = 50 * hertz
-  var station = Station.new(settings, [EngineSpec.typical(100_000)], [steady_load(0)])
+  var station = station_of([100], loads: [0], settings)
   station.connect(0)
   bring_online(edit station, 0)
   run_seconds(edit station, 10)
@@ -66,10 +66,8 @@ test "a frequency that's exactly at the limit isn't low" {
 
 test "when a generator trips, shedding saves the rest of the island" {
   clinic = NeighborhoodSpec { ..steady_load(20), is_essential: true }
-  engines = [EngineSpec.typical(100_000), EngineSpec.typical(100_000)]
-  var station = Station.new(typical, engines, [clinic, steady_load(60), steady_load(50)])
-  for generator in 0..2 { bring_online(edit station, generator) }
-  run_seconds(edit station, 60)
+  var station = station_with([100, 100], [clinic, steady_load(60), steady_load(50)])
+  warm_up(edit station)
   for place in 0..3 { station.connect(place) }
   for generator in 0..2 { station.set_speed(generator, 51_300_000) }
   run_seconds(edit station, 10)

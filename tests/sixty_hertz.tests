@@ -3,29 +3,15 @@
 
 import ./drills {
   bring_online, events, generator_meters, run_seconds, run_ticks, shed, station_of, tripped,
+  warm_station, without_shedding,
 }
 import /atoll { Station }
 import /plant/meters { Meters }
-import /plant/protection { FrequencyLimit }
 import /plant/settings { Settings }
 import /plant/trips { Trip }
 import /plant/units { degree, hertz }
 
 const at_60 = Settings.typical(60 * hertz)
-
-const no_shedding = Settings {
-  ..at_60,
-  shedding: FrequencyLimit { frequency: 0, ticks: 1 },
-  overload_shedding_ticks: 0,
-}
-
-// Returns a station whose generators are warm and on the grid, with the loads switched off.
-fn warm_station(kilowatts: [Int], loads: [Int], settings: Settings = at_60) -> Station {
-  var station = station_of(kilowatts, loads, settings)
-  for generator in 0..kilowatts.size { bring_online(edit station, generator) }
-  run_seconds(edit station, 60)
-  station
-}
 
 // Steps until the meters show a bad tick, and returns the last good one.
 fn run_until(edit station: Station, is_bad: fn(Meters) -> Bool) -> Int {
@@ -98,7 +84,7 @@ test "at 60 Hz, a generator joins a live grid only within the window" {
 }
 
 test "at 60 Hz, generators share by their size, and 30% of their rating costs 0.72 Hz" {
-  var station = warm_station([200, 100], [90])
+  var station = warm_station([200, 100], [90], at_60)
   station.connect(0)
   run_seconds(edit station, 10)
   expect (station.meters().frequency - 59_280_000).abs() <= 100
@@ -125,7 +111,7 @@ test "at 60 Hz, a grid that's held below 57 Hz sheds a neighborhood every 20 tic
 }
 
 test "at 60 Hz, when a generator trips, shedding saves the rest of the island" {
-  var station = warm_station([100, 100], [60, 50, 20])
+  var station = warm_station([100, 100], [60, 50, 20], at_60)
   for place in 0..3 { station.connect(place) }
   for generator in 0..2 { station.set_speed(generator, 61_560_000) }
   run_seconds(edit station, 10)
@@ -139,7 +125,7 @@ test "at 60 Hz, when a generator trips, shedding saves the rest of the island" {
 }
 
 test "at 60 Hz, a generator trips on its 200th tick below 51 Hz" {
-  var station = warm_station([100], [130], no_shedding)
+  var station = warm_station([100], [130], without_shedding(at_60))
   station.connect(0)
   last_good = run_until(edit station, meters => meters.frequency < 51 * hertz)
   run_seconds(edit station, 10)
@@ -148,7 +134,7 @@ test "at 60 Hz, a generator trips on its 200th tick below 51 Hz" {
 }
 
 test "at 60 Hz, a generator trips on its 50th tick above 67.2 Hz" {
-  var station = warm_station([100], [100])
+  var station = warm_station([100], [100], at_60)
   station.set_speed(0, 66 * hertz)
   station.connect(0)
   run_seconds(edit station, 5)
@@ -160,7 +146,7 @@ test "at 60 Hz, a generator trips on its 50th tick above 67.2 Hz" {
 }
 
 test "at 60 Hz, a generator stalls on its first tick below 30 Hz" {
-  var station = warm_station([100], [1000], no_shedding)
+  var station = warm_station([100], [1000], without_shedding(at_60))
   station.connect(0)
   last_good = run_until(edit station, meters => meters.generators[0].speed < 30 * hertz)
   expect events(station) == [tripped(0, :stall), :blackout]
@@ -168,7 +154,7 @@ test "at 60 Hz, a generator stalls on its first tick below 30 Hz" {
 }
 
 test "at 60 Hz, an overload trips on its 1,000th tick" {
-  var station = warm_station([100], [106], no_shedding)
+  var station = warm_station([100], [106], without_shedding(at_60))
   station.connect(0)
   last_good = station.meters().tick
   run_seconds(edit station, 15)
@@ -177,7 +163,7 @@ test "at 60 Hz, an overload trips on its 1,000th tick" {
 }
 
 test "at 60 Hz, a motored generator trips on its 300th tick" {
-  var station = warm_station([100, 100], [])
+  var station = warm_station([100, 100], [], at_60)
   station.set_speed(1, 59 * hertz)
   last_good = run_until(edit station, meters => meters.generators[1].watts < -5000)
   run_seconds(edit station, 5)

@@ -1,31 +1,16 @@
 import ./drills {
-  bring_online, events, generator_meters, run_seconds, run_ticks, steady_load, tripped, typical,
+  events, generator_meters, run_seconds, run_ticks, station_with, steady_load, tripped, typical,
+  warm_station, warm_up, without_shedding,
 }
 import /atoll { Station }
-import /plant/engine { EngineSpec }
 import /plant/neighborhood { NeighborhoodSpec }
-import /plant/protection { FrequencyLimit }
 import /plant/settings { Settings }
 import /plant/units { hertz }
 
-// With shedding turned off, it's the generators that give way.
-const no_shedding = Settings {
-  ..typical,
-  shedding: FrequencyLimit { frequency: 0, ticks: 1 },
-  overload_shedding_ticks: 0,
-}
-
-// Returns a station whose 100 kW generators are warm and on the grid, with the load switched off.
-fn warm_station(count: Int, load: Int, settings: Settings = no_shedding) -> Station {
-  engines = List.filled(count, EngineSpec.typical(100_000))
-  var station = Station.new(settings, engines, [steady_load(load)])
-  for generator in 0..count { bring_online(edit station, generator) }
-  run_seconds(edit station, 60)
-  station
-}
+const no_shedding = without_shedding(typical)
 
 test "an overload trips on its thousandth tick, and one good tick starts the count again" {
-  var station = warm_station(1, load: 106)
+  var station = warm_station([100], loads: [106], no_shedding)
   station.set_speed(0, 52 * hertz)
   station.connect(0)
   run_ticks(edit station, 999)
@@ -46,9 +31,8 @@ test "every tick of a surge counts toward an overload, including the first" {
   delay = each(67, 68, 1)
   var settings = no_shedding
   settings.protection.overload.ticks = delay
-  var station = Station.new(settings, [EngineSpec.typical(100_000)], [ice_plant])
-  bring_online(edit station, 0)
-  run_seconds(edit station, 60)
+  var station = station_with([100], [ice_plant], settings)
+  warm_up(edit station)
   station.connect(0)
   run_seconds(edit station, 1)
 
@@ -61,7 +45,7 @@ test "every tick of a surge counts toward an overload, including the first" {
 }
 
 test "a generator whose governor is set too low is motored, and trips" {
-  var station = warm_station(2, load: 10)
+  var station = warm_station([100, 100], loads: [10], no_shedding)
   station.connect(0)
   station.set_speed(1, 49 * hertz)
   run_seconds(edit station, 5)
@@ -70,7 +54,7 @@ test "a generator whose governor is set too low is motored, and trips" {
 }
 
 test "losing a large load overspeeds an engine, even with its breaker open" {
-  var station = warm_station(1, load: 100)
+  var station = warm_station([100], loads: [100], no_shedding)
   station.set_speed(0, 55 * hertz)
   station.connect(0)
   run_seconds(edit station, 5)
@@ -80,7 +64,7 @@ test "losing a large load overspeeds an engine, even with its breaker open" {
 }
 
 test "generators that fail together are listed by position, and then the blackout" {
-  var station = warm_station(2, load: 260)
+  var station = warm_station([100, 100], loads: [260], no_shedding)
   station.connect(0)
   run_seconds(edit station, 10)
   expect events(station) == [tripped(0, :underfrequency), tripped(1, :underfrequency), :blackout]
@@ -88,7 +72,7 @@ test "generators that fail together are listed by position, and then the blackou
 }
 
 test "a hopeless load stalls the engine before any timer runs out" {
-  var station = warm_station(1, load: 10_000)
+  var station = warm_station([100], loads: [10_000], no_shedding)
   station.connect(0)
   run_seconds(edit station, 1)
   expect events(station) == [tripped(0, :stall), :blackout]
@@ -99,7 +83,7 @@ test "two relays that come due together are both recorded" {
   settings.protection.overload.ticks = 1
   settings.protection.underfrequency.frequency = 49 * hertz
   settings.protection.underfrequency.ticks = 1
-  var station = warm_station(1, load: 1000, settings)
+  var station = warm_station([100], loads: [1000], settings)
   station.connect(0)
   station.step()
   expect events(station) == [tripped(0, :overload), tripped(0, :underfrequency), :blackout]
