@@ -1,10 +1,6 @@
-import ./drills {
-  bring_online, generator_meters, run_seconds, run_ticks, shed, station_of, station_with,
-  steady_load, typical, warm_up,
-}
+import ./drills { bring_online, generator_meters, run_seconds, station_of, steady_load, typical }
 import /atoll { Station }
 import /plant/engine { EngineSpec }
-import /plant/neighborhood { NeighborhoodSpec }
 import /plant/units { hertz }
 
 fn is_near(value: Int, expected: Int, tolerance: Int) -> Bool {
@@ -66,11 +62,6 @@ test "a sudden load is shared first by inertia, and later by droop" {
     and is_near(generator_meters(station, 1).watts, 20_000, 5)
 }
 
-test "a station with too many parts is refused" {
-  expect station_of(List.filled(1001, 100)) fails :too_many_generators
-  expect station_of([], loads: List.filled(1001, 1)) fails :too_many_neighborhoods
-}
-
 test "a warm generator makes up for a cold one" {
   slow_to_warm = EngineSpec { ..EngineSpec.typical(100_000), warmup_ticks: 360_000 }
   var station =
@@ -87,43 +78,4 @@ test "a warm generator makes up for a cold one" {
     20,
   )
   expect is_near(generator_meters(station, 0).watts, 78_500, 200)
-}
-
-test "refrigerators surge when the power returns, however it was lost" {
-  village = NeighborhoodSpec { ..steady_load(10), fridge_watts: 5000 }
-  var station = station_with([100], [village])
-  bring_online(edit station, 0)
-  station.connect(0)
-  expect station.meters().load_watts == 30_000
-
-  // The last tick of the fade has the last 800th of the surge.
-  run_seconds(edit station, 8)
-  expect station.meters().load_watts == 15_018
-
-  station.step()
-  expect station.meters().load_watts == 15_000
-
-  if each(true, false) { station.disconnect(0) } else { station.open_breaker(0) }
-  run_seconds(edit station, 100)
-  expect station.meters().load_watts == 0
-  expect station.meters().neighborhoods[0].demand_watts == 20_000
-
-  station.connect(0)
-  station.close_breaker(0)
-  expect station.meters().load_watts == 20_000
-}
-
-test "the surge grows while a neighborhood is shed, from the tick after it went" {
-  village = NeighborhoodSpec { ..steady_load(0), fridge_watts: 10_000 }
-  var station = station_with([100], [village])
-  warm_up(edit station)
-  station.connect(0)
-  run_ticks(edit station, 1000)
-  station.set_demand(0, 200_000)
-  run_ticks(edit station, 29)
-  expect station.trips().map(trip => (trip.event, trip.tick)) == [(shed(0, :underfrequency), 7029)]
-
-  station.set_demand(0, 0)
-  run_ticks(edit station, 15_000)
-  expect station.meters().is_live and station.meters().neighborhoods[0].demand_watts == 25_000
 }

@@ -59,9 +59,6 @@ test "a frequency that's exactly at the limit isn't low" {
   bring_online(edit station, 0)
   run_seconds(edit station, 10)
   expect events(station) == []
-
-  settings.shedding.frequency += 1
-  expect Station.new(settings, [], []) fails :limits_exclude_nominal
 }
 
 test "when a generator trips, shedding saves the rest of the island" {

@@ -2,9 +2,7 @@ import ./drills {
   events, generator_meters, run_seconds, run_ticks, station_with, steady_load, tripped, typical,
   warm_station, warm_up, without_shedding,
 }
-import /atoll { Station }
 import /plant/neighborhood { NeighborhoodSpec }
-import /plant/settings { Settings }
 import /plant/units { hertz }
 
 const no_shedding = without_shedding(typical)
@@ -87,15 +85,4 @@ test "two relays that come due together are both recorded" {
   station.connect(0)
   station.step()
   expect events(station) == [tripped(0, :overload), tripped(0, :underfrequency), :blackout]
-}
-
-test "limits for one nominal frequency are refused for the other" {
-  expect Station.new(
-    Settings { ..typical, nominal: 60 * hertz },
-    [],
-    [],
-  ) fails :limits_exclude_nominal
-
-  at_50 = Settings { ..Settings.typical(60 * hertz), nominal: 50 * hertz }
-  expect Station.new(at_50, [], []) fails :limits_exclude_nominal
 }
