@@ -49,10 +49,18 @@ static const char *const refusals[] = {
   [atoll_Refusal_already_counted] = "the overload has already lasted that long",
 };
 
-static atoll_Settings station_settings(void) { return atoll_Settings_typical(50 * atoll_hertz); }
+typedef struct {
+  atoll_Station *station;
 
-static atoll_StationOrBadSetup build_station(void) {
-  atoll_Settings settings = station_settings();
+  // What the station was built with. The meters don't show most of its delays.
+  const atoll_Settings *settings;
+
+  // How much of the station's history has been printed.
+  size_t trips_shown;
+  int64_t tick_shown;
+} Console;
+
+static atoll_StationOrBadSetup build_station(const atoll_Settings *settings) {
   atoll_EngineSpec generators[] = {atoll_EngineSpec_typical(200000), atoll_EngineSpec_typical(120000)};
   atoll_NeighborhoodSpec places[] = {
     {.base_watts = 15000, .fridge_watts = 3000, .shed_rank = 0, .is_essential = true},
@@ -60,7 +68,7 @@ static atoll_StationOrBadSetup build_station(void) {
     {.base_watts = 20000, .fridge_watts = 25000, .shed_rank = 2, .is_essential = false},
     {.base_watts = 50000, .fridge_watts = 10000, .shed_rank = 1, .is_essential = false},
   };
-  return atoll_Station_new(&settings, (atoll_EngineSpecSlice){generators, COUNT(generators)},
+  return atoll_Station_new(settings, (atoll_EngineSpecSlice){generators, COUNT(generators)},
                            (atoll_NeighborhoodSpecSlice){places, COUNT(places)});
 }
 
@@ -68,24 +76,31 @@ static double seconds(int64_t ticks) { return (double)ticks / atoll_ticks_per_se
 static double hz(int64_t microhertz) { return (double)microhertz / atoll_hertz; }
 static double kw(int64_t watts) { return (double)watts / 1000; }
 
+enum { RELAYS_PER_GENERATOR = 4, MAX_RELAYS = RELAYS_PER_GENERATOR * COUNT(generator_names) };
+
 // A generator's timed relay, with the delay that it counts down from.
-typedef struct { const char *name; atoll_RelayMeters meters; int64_t delay; } Relay;
+typedef struct { const char *source, *cause; const atoll_RelayMeters *meters; int64_t delay; } Relay;
+typedef struct { Relay data[MAX_RELAYS]; size_t size; } Relays;
 
-enum { RELAY_COUNT = 4 };
-
-static Relay relay_of(const atoll_GeneratorMeters *set, size_t index) {
-  atoll_ProtectionSpec limits = station_settings().protection;
-  const Relay relays[RELAY_COUNT] = {
-    {causes[atoll_Cause_overload], set->overload, limits.overload.ticks},
-    {causes[atoll_Cause_reverse_power], set->reverse_power, limits.reverse_power.ticks},
-    {causes[atoll_Cause_underfrequency], set->underfrequency, limits.underfrequency.ticks},
-    {causes[atoll_Cause_overspeed], set->overspeed, limits.overspeed.ticks},
-  };
-  return relays[index];
+// Returns every generator's timed relays, which point into `meters`.
+static Relays relays_of(const atoll_Meters *meters, const atoll_Settings *settings) {
+  const atoll_ProtectionSpec *limits = &settings->protection;
+  Relays relays;
+  Relay *next = relays.data;
+  for (size_t i = 0; i < meters->generators.size; i++) {
+    const atoll_GeneratorMeters *set = &meters->generators.data[i];
+    const char *name = generator_names[i];
+    *next++ = (Relay){name, causes[atoll_Cause_overload], &set->overload, limits->overload.ticks};
+    *next++ = (Relay){name, causes[atoll_Cause_reverse_power], &set->reverse_power, limits->reverse_power.ticks};
+    *next++ = (Relay){name, causes[atoll_Cause_underfrequency], &set->underfrequency, limits->underfrequency.ticks};
+    *next++ = (Relay){name, causes[atoll_Cause_overspeed], &set->overspeed, limits->overspeed.ticks};
+  }
+  relays.size = (size_t)(next - relays.data);
+  return relays;
 }
 
 typedef struct { const char *source, *cause; int64_t since; bool is_ringing; } Alarm;
-typedef struct { Alarm data[1 + RELAY_COUNT * COUNT(generator_names)]; size_t size; } Alarms;
+typedef struct { Alarm data[1 + MAX_RELAYS]; size_t size; } Alarms;
 
 // Adds an alarm unless it's quiet, after those that began to ring no later than it did.
 static void add_alarm(Alarms *alarms, const char *source, const char *cause, atoll_Alarm alarm) {
@@ -99,20 +114,18 @@ static void add_alarm(Alarms *alarms, const char *source, const char *cause, ato
 }
 
 // Returns the alarms that aren't quiet, oldest first.
-static Alarms alarms_of(const atoll_Meters *meters) {
+static Alarms alarms_of(const atoll_Meters *meters, const Relays *relays) {
   Alarms alarms = {.size = 0};
   add_alarm(&alarms, "station", "low reserve", meters->low_reserve);
-  for (size_t i = 0; i < meters->generators.size; i++) {
-    for (size_t r = 0; r < RELAY_COUNT; r++) {
-      Relay relay = relay_of(&meters->generators.data[i], r);
-      add_alarm(&alarms, generator_names[i], relay.name, relay.meters.alarm);
-    }
+  for (size_t i = 0; i < relays->size; i++) {
+    const Relay *relay = &relays->data[i];
+    add_alarm(&alarms, relay->source, relay->cause, relay->meters->alarm);
   }
   return alarms;
 }
 
-static void print_alarms(const atoll_Meters *meters) {
-  Alarms alarms = alarms_of(meters);
+static void print_alarms(const atoll_Meters *meters, const Relays *relays) {
+  Alarms alarms = alarms_of(meters, relays);
   for (size_t i = 0; i < alarms.size; i++) {
     const Alarm *alarm = &alarms.data[i];
     printf("  alarm    %s: %s, from %.2f s, %s\n", alarm->source, alarm->cause, seconds(alarm->since),
@@ -124,35 +137,32 @@ static void print_if_counting(const char *source, const char *cause, int64_t tic
   if (ticks_left < delay) printf("  timer    %s: %s, %.2f s left\n", source, cause, seconds(ticks_left));
 }
 
-static void print_timers(const atoll_Meters *meters) {
-  atoll_Settings settings = station_settings();
+static void print_timers(const atoll_Meters *meters, const Relays *relays, const atoll_Settings *settings) {
   print_if_counting("shedding", shed_causes[atoll_ShedCause_underfrequency], meters->shedding_ticks_left,
-                    settings.shedding.ticks);
+                    settings->shedding.ticks);
   if (meters->overload_shedding_ticks_left.is_some) {
     print_if_counting("shedding", shed_causes[atoll_ShedCause_overload], meters->overload_shedding_ticks_left.value,
                       meters->overload_shedding_ticks);
   }
 
-  for (size_t i = 0; i < meters->generators.size; i++) {
-    for (size_t r = 0; r < RELAY_COUNT; r++) {
-      Relay relay = relay_of(&meters->generators.data[i], r);
-      print_if_counting(generator_names[i], relay.name, relay.meters.ticks_left, relay.delay);
-    }
+  for (size_t i = 0; i < relays->size; i++) {
+    const Relay *relay = &relays->data[i];
+    print_if_counting(relay->source, relay->cause, relay->meters->ticks_left, relay->delay);
   }
 }
 
 // Shows the overload-shedding delay, unless it's the one that the station was built with.
-static void print_delay(const atoll_Meters *meters) {
+static void print_delay(const atoll_Meters *meters, const atoll_Settings *settings) {
   int64_t delay = meters->overload_shedding_ticks;
-  if (delay == station_settings().overload_shedding_ticks) return;
+  if (delay == settings->overload_shedding_ticks) return;
 
   printf("  delay    shedding: %s, ", shed_causes[atoll_ShedCause_overload]);
   if (delay == 0) puts("off");
   else printf("%.2f s\n", seconds(delay));
 }
 
-static void print_panel(const atoll_Station *station) {
-  atoll_Meters meters = atoll_Station_meters(station);
+static void print_panel(const Console *console) {
+  atoll_Meters meters = atoll_Station_meters(console->station);
   printf("%7.2f s  ", seconds(meters.tick));
   if (meters.is_live) printf("%.2f Hz, %.1f kW\n", hz(meters.frequency), kw(meters.load_watts));
   else puts("the grid is dead");
@@ -177,9 +187,10 @@ static void print_panel(const atoll_Station *station) {
   }
 
   printf("  %-17s %6.1f kW\n", "reserve", kw(meters.reserve_watts));
-  print_alarms(&meters);
-  print_timers(&meters);
-  print_delay(&meters);
+  Relays relays = relays_of(&meters, console->settings);
+  print_alarms(&meters, &relays);
+  print_timers(&meters, &relays, console->settings);
+  print_delay(&meters, console->settings);
   atoll_drop_Meters(&meters);
 }
 
@@ -196,25 +207,25 @@ static void print_trip(const atoll_Trip *trip) {
   printf(", at %.2f Hz and %.1f kW\n", hz(trip->frequency), kw(trip->watts));
 }
 
-// How much of the station's history has been printed.
-typedef struct { size_t trips; int64_t tick; } Shown;
-
 // Prints the alarms and trips since the last command, in order of time, and a tick's alarms first.
 // No alarm can be missed, since one that begins to ring stays so until the next `ack`.
-static void print_news(const atoll_Station *station, Shown *shown) {
-  atoll_Meters meters = atoll_Station_meters(station);
-  atoll_TripSlice trips = atoll_Station_trips(station);
-  Alarms alarms = alarms_of(&meters);
+static void print_news(Console *console) {
+  atoll_Meters meters = atoll_Station_meters(console->station);
+  atoll_TripSlice trips = atoll_Station_trips(console->station);
+  Relays relays = relays_of(&meters, console->settings);
+  Alarms alarms = alarms_of(&meters, &relays);
+  size_t next = console->trips_shown;
   for (size_t i = 0; i < alarms.size; i++) {
     const Alarm *alarm = &alarms.data[i];
-    if (alarm->since <= shown->tick) continue;
+    if (alarm->since <= console->tick_shown) continue;
 
-    while (shown->trips < trips.size && trips.data[shown->trips].tick < alarm->since) print_trip(&trips.data[shown->trips++]);
+    while (next < trips.size && trips.data[next].tick < alarm->since) print_trip(&trips.data[next++]);
     printf("%7.2f s  ALARM %s: %s\n", seconds(alarm->since), alarm->source, alarm->cause);
   }
 
-  while (shown->trips < trips.size) print_trip(&trips.data[shown->trips++]);
-  shown->tick = meters.tick;
+  while (next < trips.size) print_trip(&trips.data[next++]);
+  console->trips_shown = next;
+  console->tick_shown = meters.tick;
   atoll_drop_Meters(&meters);
 }
 
@@ -268,7 +279,8 @@ static const char *synchronize(atoll_Station *station, int64_t generator) {
 }
 
 // Carries out a command, and prints what came of it. Returns false if the line isn't a command.
-static bool obey(atoll_Station *station, const char *line, Shown *shown) {
+static bool obey(Console *console, const char *line) {
+  atoll_Station *station = console->station;
   char verb[32], name[32], number[32], extra[2];
   int words = sscanf(line, "%31s %31s %31s %1s", verb, name, number, extra);
   if (words < 1 || verb[0] == '#') return true;
@@ -279,7 +291,7 @@ static bool obey(atoll_Station *station, const char *line, Shown *shown) {
   const char *refusal = NULL;
 
 #define IS(command, word_count) (words == (word_count) && strcmp(verb, command) == 0)
-  if (IS("panel", 1)) print_panel(station);
+  if (IS("panel", 1)) print_panel(console);
   else if (IS("ack", 1)) atoll_Station_acknowledge(station);
   else if (IS("start", 2)) refusal = reason_in(atoll_Station_start(station, generator));
   else if (IS("stop", 2)) refusal = reason_in(atoll_Station_stop(station, generator));
@@ -305,25 +317,25 @@ static bool obey(atoll_Station *station, const char *line, Shown *shown) {
   }
 
   // A refusal ends its command, so whatever happened during that comes first.
-  print_news(station, shown);
+  print_news(console);
   if (refusal) printf("Can't %s %s: %s.\n", verb, name, refusal);
   return true;
 }
 
 int main(void) {
-  atoll_StationOrBadSetup made = build_station();
+  atoll_Settings settings = atoll_Settings_typical(50 * atoll_hertz);
+  atoll_StationOrBadSetup made = build_station(&settings);
   if (made.kind == atoll_StationOrBadSetup_failed) {
     fputs("The station's setup was refused.\n", stderr);
     return 1;
   }
 
-  atoll_Station *station = &made.ok;
-  Shown shown = {0, 0};
+  Console console = {.station = &made.ok, .settings = &settings};
   size_t capacity = 0;
   char *line = NULL;
   int status = 0;
   while (getline(&line, &capacity, stdin) != -1) {
-    if (!obey(station, line, &shown)) {
+    if (!obey(&console, line)) {
       fprintf(stderr, "That isn't a command. Try:\n%s", help);
       status = 2;
     }
@@ -337,6 +349,6 @@ int main(void) {
   }
 
   free(line);
-  atoll_drop_Station(station);
+  atoll_drop_Station(console.station);
   return status;
 }
