@@ -7,6 +7,8 @@
 
 #define COUNT(array) (sizeof(array) / sizeof *(array))
 
+enum { WATTS_PER_KW = 1000 };
+
 static const char help[] =
   "start|stop|close|open|trip|reset GENERATOR\n"
   "speed GENERATOR HZ       set its governor's no-load speed\n"
@@ -72,9 +74,11 @@ static atoll_StationOrBadSetup build_station(const atoll_Settings *settings) {
                            (atoll_NeighborhoodSpecSlice){places, COUNT(places)});
 }
 
+// ---- Printing ----
+
 static double seconds(int64_t ticks) { return (double)ticks / atoll_ticks_per_second; }
 static double hz(int64_t microhertz) { return (double)microhertz / atoll_hertz; }
-static double kw(int64_t watts) { return (double)watts / 1000; }
+static double kw(int64_t watts) { return (double)watts / WATTS_PER_KW; }
 
 enum { RELAYS_PER_GENERATOR = 4, MAX_RELAYS = RELAYS_PER_GENERATOR * COUNT(generator_names) };
 
@@ -229,6 +233,50 @@ static void print_news(Console *console) {
   atoll_drop_Meters(&meters);
 }
 
+// ---- Reading a command ----
+
+typedef enum { PANEL, ACK, START, STOP, CLOSE, SYNC, OPEN, TRIP, RESET, CONNECT, DISCONNECT, SPEED, DEMAND, DELAY, WAIT } Verb;
+typedef enum { NO_TARGET, GENERATOR, PLACE } TargetKind;
+
+// A verb is followed by its target's name, if it has one, and then by a number, if it has a unit.
+// `unit` is how many of the library's units make one of the operator's.
+typedef struct { const char *word; TargetKind target; int64_t unit; } Syntax;
+
+static const Syntax syntaxes[] = {
+  [PANEL] = {"panel", NO_TARGET, 0},
+  [ACK] = {"ack", NO_TARGET, 0},
+  [START] = {"start", GENERATOR, 0},
+  [STOP] = {"stop", GENERATOR, 0},
+  [CLOSE] = {"close", GENERATOR, 0},
+  [SYNC] = {"sync", GENERATOR, 0},
+  [OPEN] = {"open", GENERATOR, 0},
+  [TRIP] = {"trip", GENERATOR, 0},
+  [RESET] = {"reset", GENERATOR, 0},
+  [CONNECT] = {"connect", PLACE, 0},
+  [DISCONNECT] = {"disconnect", PLACE, 0},
+  [SPEED] = {"speed", GENERATOR, atoll_hertz},
+  [DEMAND] = {"demand", PLACE, WATTS_PER_KW},
+  [DELAY] = {"delay", NO_TARGET, atoll_ticks_per_second},
+  [WAIT] = {"wait", NO_TARGET, atoll_ticks_per_second},
+};
+
+// A line's first few words. No command has four, so the fourth only shows that there are too many.
+typedef struct { char data[4][32]; int size; } Words;
+
+// A number in the library's unit. `has_vanished` is true if it was above 0, and has been rounded to 0.
+typedef struct { int64_t value; bool has_vanished; } Amount;
+
+// `target` is the position of a generator or a place.
+typedef struct { Verb verb; int64_t target; Amount amount; } Command;
+
+// A blank line or a comment has no words.
+static Words split(const char *line) {
+  Words words;
+  words.size = sscanf(line, "%31s %31s %31s %31s", words.data[0], words.data[1], words.data[2], words.data[3]);
+  if (words.size < 1 || words.data[0][0] == '#') words.size = 0;
+  return words;
+}
+
 // Returns -1 for an unknown name, which the library refuses.
 static int64_t find(const char *const *names, size_t count, const char *name) {
   for (size_t i = 0; i < count; i++) {
@@ -238,19 +286,36 @@ static int64_t find(const char *const *names, size_t count, const char *name) {
 }
 
 // Reads a number, and converts it to the library's unit. Returns false unless it's from 0 to a million.
-static bool read_amount(const char *word, int64_t unit, int64_t *amount) {
+static bool read_amount(const char *word, int64_t unit, Amount *amount) {
   char *end;
+  errno = 0;
   double number = strtod(word, &end);
   if (end == word || *end != '\0' || !(number >= 0 && number <= 1e6)) return false;
-  *amount = (int64_t)(number * (double)unit + 0.5);
+
+  // A number that's too small for a double reads as 0, and only errno tells them apart.
+  bool is_zero = number == 0 && errno != ERANGE;
+  amount->value = (int64_t)(number * (double)unit + 0.5);
+  amount->has_vanished = amount->value == 0 && !is_zero;
   return true;
 }
 
-// Whether a number is exactly 0, and not just too small for a double.
-static bool is_zero(const char *word) {
-  errno = 0;
-  return strtod(word, NULL) == 0 && errno != ERANGE;
+// Returns false if the words aren't a command.
+static bool parse(const Words *words, Command *command) {
+  size_t verb = 0;
+  while (verb < COUNT(syntaxes) && strcmp(syntaxes[verb].word, words->data[0]) != 0) verb++;
+  if (verb == COUNT(syntaxes)) return false;
+
+  const Syntax *syntax = &syntaxes[verb];
+  bool has_target = syntax->target != NO_TARGET, has_amount = syntax->unit != 0;
+  if (words->size != 1 + has_target + has_amount) return false;
+
+  *command = (Command){.verb = (Verb)verb};
+  if (syntax->target == GENERATOR) command->target = find(generator_names, COUNT(generator_names), words->data[1]);
+  if (syntax->target == PLACE) command->target = find(place_names, COUNT(place_names), words->data[1]);
+  return !has_amount || read_amount(words->data[words->size - 1], syntax->unit, &command->amount);
 }
+
+// ---- Carrying it out ----
 
 // Returns why a command was refused, or NULL if it wasn't.
 static const char *reason_in(atoll_NothingOrRefusal answer) {
@@ -278,47 +343,53 @@ static const char *synchronize(atoll_Station *station, int64_t generator) {
   }
 }
 
-// Carries out a command, and prints what came of it. Returns false if the line isn't a command.
-static bool obey(Console *console, const char *line) {
+// No ticks would switch the timer off, which only a delay of exactly 0 asks for.
+static const char *set_delay(atoll_Station *station, Amount ticks) {
+  if (ticks.has_vanished) return refusals[atoll_Refusal_out_of_range];
+  return reason_in(atoll_Station_set_overload_shedding_delay(station, ticks.value));
+}
+
+// Returns why the command was refused, or NULL if it wasn't.
+static const char *run(const Console *console, Command command) {
   atoll_Station *station = console->station;
-  char verb[32], name[32], number[32], extra[2];
-  int words = sscanf(line, "%31s %31s %31s %1s", verb, name, number, extra);
-  if (words < 1 || verb[0] == '#') return true;
-
-  int64_t generator = words > 1 ? find(generator_names, COUNT(generator_names), name) : -1;
-  int64_t place = words > 1 ? find(place_names, COUNT(place_names), name) : -1;
-  int64_t amount;
-  const char *refusal = NULL;
-
-#define IS(command, word_count) (words == (word_count) && strcmp(verb, command) == 0)
-  if (IS("panel", 1)) print_panel(console);
-  else if (IS("ack", 1)) atoll_Station_acknowledge(station);
-  else if (IS("start", 2)) refusal = reason_in(atoll_Station_start(station, generator));
-  else if (IS("stop", 2)) refusal = reason_in(atoll_Station_stop(station, generator));
-  else if (IS("close", 2)) refusal = reason_in(atoll_Station_close_breaker(station, generator));
-  else if (IS("sync", 2)) refusal = synchronize(station, generator);
-  else if (IS("open", 2)) refusal = reason_in(atoll_Station_open_breaker(station, generator));
-  else if (IS("trip", 2)) refusal = reason_in(atoll_Station_trip(station, generator));
-  else if (IS("reset", 2)) refusal = reason_in(atoll_Station_reset(station, generator));
-  else if (IS("connect", 2)) refusal = reason_in(atoll_Station_connect(station, place));
-  else if (IS("disconnect", 2)) refusal = reason_in(atoll_Station_disconnect(station, place));
-  else if (IS("speed", 3) && read_amount(number, atoll_hertz, &amount)) {
-    refusal = reason_in(atoll_Station_set_speed(station, generator, amount));
-  } else if (IS("demand", 3) && read_amount(number, 1000, &amount)) {
-    refusal = reason_in(atoll_Station_set_demand(station, place, amount));
-  } else if (IS("delay", 2) && read_amount(name, atoll_ticks_per_second, &amount)) {
-    // No ticks would switch the timer off, which only 0 asks for.
-    if (amount == 0 && !is_zero(name)) refusal = refusals[atoll_Refusal_out_of_range];
-    else refusal = reason_in(atoll_Station_set_overload_shedding_delay(station, amount));
-  } else if (IS("wait", 2) && read_amount(name, atoll_ticks_per_second, &amount)) {
-    for (int64_t tick = 0; tick < amount; tick++) atoll_Station_step(station);
-  } else {
-    return false;
+  switch (command.verb) {
+    case START: return reason_in(atoll_Station_start(station, command.target));
+    case STOP: return reason_in(atoll_Station_stop(station, command.target));
+    case CLOSE: return reason_in(atoll_Station_close_breaker(station, command.target));
+    case SYNC: return synchronize(station, command.target);
+    case OPEN: return reason_in(atoll_Station_open_breaker(station, command.target));
+    case TRIP: return reason_in(atoll_Station_trip(station, command.target));
+    case RESET: return reason_in(atoll_Station_reset(station, command.target));
+    case CONNECT: return reason_in(atoll_Station_connect(station, command.target));
+    case DISCONNECT: return reason_in(atoll_Station_disconnect(station, command.target));
+    case SPEED: return reason_in(atoll_Station_set_speed(station, command.target, command.amount.value));
+    case DEMAND: return reason_in(atoll_Station_set_demand(station, command.target, command.amount.value));
+    case DELAY: return set_delay(station, command.amount);
+    case PANEL:
+      print_panel(console);
+      break;
+    case ACK:
+      atoll_Station_acknowledge(station);
+      break;
+    case WAIT:
+      for (int64_t tick = 0; tick < command.amount.value; tick++) atoll_Station_step(station);
+      break;
   }
+  return NULL;
+}
+
+// Carries out a line, and prints what came of it. Returns false if the line isn't a command.
+static bool obey(Console *console, const char *line) {
+  Words words = split(line);
+  if (words.size == 0) return true;
+
+  Command command;
+  if (!parse(&words, &command)) return false;
 
   // A refusal ends its command, so whatever happened during that comes first.
+  const char *refusal = run(console, command);
   print_news(console);
-  if (refusal) printf("Can't %s %s: %s.\n", verb, name, refusal);
+  if (refusal) printf("Can't %s %s: %s.\n", words.data[0], words.data[1], refusal);
   return true;
 }
 
