@@ -14,3 +14,5 @@ dist/api_test
 
 compile console
 sh hosts/c/console_test.sh
+
+sh hosts/c/readme_test.sh
