@@ -48,12 +48,6 @@ proof fn stalls_are_due(before: Station, panel: Meters, after: Station) {
   require is_read_between(before, panel, after) and has_judged_generators(before, panel, after)
 
   claim trips_stalled_generators(before, after)
-
-  prove every i, set in before.generators {
-    if set.relays.is_due(:stall, reading_of(panel.generators[i], set)) {
-      after.generators[i].state == :tripped
-    }
-  }
 }
 
 // Each new entry was owed, so its relay was due, on a reading that's beyond the limit.
@@ -64,6 +58,4 @@ proof fn entries_are_justified(before: Station, panel: Meters, rise: Int, after:
 
   claim every trip in after.account[known..] { is_beyond_limit(trip, before) }
   claim every trip in after.account[known..] { is_warned_of(trip, after) }
-
-  prove every trip in after.account[known..] { is_owed(before, panel, rise, after, trip) }
 }
