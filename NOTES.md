@@ -21,34 +21,35 @@ These are the ones that SPEC.md and README.md don't give.
 ### The setup
 - A station starts with cold, stopped engines, governors at the nominal, every neighborhood off and every refrigerator waiting to restart.
 - A setup is refused if it has over 1,000 generators or 1,000 neighborhoods, or if the nominal frequency would itself set off a relay.
-- The overload-shedding delay is from 0 to a day, the recovery rate from 0 to 100 Hz per second, and the low-reserve percentage from 0 to 100.
+- The overload-shedding delay is from 0 to a day, the recovery rate from 0 to 100 Hz per second, and the low-reserve percentage from 0 to 100. A new delay outside its range is refused as out of range.
 
 ### Engines and switches
 - An engine gives up to 50% of its rating when cold, rising steadily to 110% when warm, and may take load at any warmth. It cools ten times as slowly as it warms.
 - Friction is 10% of an engine's rating. That slows a stopped engine, and is the most that the grid can steadily drive into one. No engine turns backward, or faster than 100 Hz.
 - An engine that's started while it's coasting runs up from the speed that it has. Running up burns fuel at the idle rate, and the fuel never runs out.
 - An engine can't be stopped until its breaker is open. A command that asks for what's already so succeeds, and does nothing.
-- A generator that joins a live grid takes its speed and phase at once. One that's refused for both reports the speed.
+- A generator that joins a live grid takes its speed and phase at once. One that's refused for both reports the speed. No other command changes a speed or a phase at once, and none changes an engine's power, warmth or fuel, or a surge.
 - A trip opens a generator's breaker and shuts off its fuel, and after a reset it has to be started again. `trip` works in any state, so it can lock out a stopped generator.
 - The refrigerators' surge grows with the length of the outage, whatever caused it, and fades at a steady rate. Its first tick has the whole peak.
 - Only the operator switches a neighborhood on. A blackout leaves the switches closed, so the operator has to open them before restarting, or meet every refrigerator at once.
 
 ### Relays and shedding
 - A value that's exactly at a limit is within it, for the relays, the low-reserve alarm and joining the grid.
-- A generator's timed relays are for overload, reverse power, low frequency and overspeed. They take no notice of recovery.
+- A generator's timed relays are for overload, reverse power, low frequency and overspeed. Overspeed counts while the fuel is on, and the others while it's on the grid. They take no notice of recovery.
 - All the ordinary neighborhoods are shed before any essential one, whatever their ranks, and the configured order holds within each group. Essential ones can still go.
 - A tick's rise is the grid's frequency as the relays see it, less the frequency that the meters showed just before that step. The grid is recovering if the rise, times the ticks in a second, is at least the recovery rate, and the frequency, plus the rise times half the generators' low-frequency delay (in ticks, rounded down), is at least their low-frequency limit.
 - A recovering tick is a good one for low-frequency shedding, so that count starts afresh. If both shedding timers trip in one tick, both count afresh.
-- An overload-shedding timer that's switched on again counts from the next step. No other timer can be switched off.
+- Only the overload-shedding timer can be switched off. Its meter then shows none, and once it's on again it counts from the next step.
 
 ### Meters, alarms and the account
 - A generator's meter shows its share of the load to the nearest watt. If those don't add up, the shares that were nearest to rounding the other way make up the difference. The generators' order only decides that between equal shares of equal ratings.
 - After a step, the meters show the load that the engines carried in that tick, less any that has just tripped or been shed.
 - A timer's meter shows its whole delay once it has tripped, or if its limit can't be passed, such as 0 Hz. A generator that has just left the grid shows its count until the next step.
-- The reserve may be negative, which rings the low-reserve alarm even if its percentage is 0. A dead grid never rings it.
+- The reserve may be negative, which rings the low-reserve alarm even if its percentage is 0. It's 0 on a dead grid, which never rings it.
 - The count that rings a relay's alarm includes the current tick, even the one in which the relay trips. `acknowledge` always succeeds.
+- Every relay and alarm judges the same readings in a tick, from before anything trips or is shed, and a step's entries have those. A command's have what the meters showed just before it. A shed neighborhood's entry has its own load, even for overload.
 - If several of a generator's relays trip together, they're listed in the order overload, reverse power, low frequency, overspeed, stall.
-- A blackout's entry has the whole load from before that tick's trips, including a neighborhood that was shed in the same tick. Opening the last generator's breaker is recorded as a blackout, and the operator's other switching isn't recorded.
+- A blackout's entry has the whole load from before that tick's trips, including a neighborhood that was shed in the same tick. Opening the last generator's breaker is recorded as a blackout, and the operator's other switches and settings aren't.
 
 ### The sample console
 - If the grid goes dead while `sync` waits, it stops in that tick with the breaker open, and says so. One that's given on a dead grid closes at once.
