@@ -43,6 +43,7 @@ pub type Station {
   account: List<Trip> = [],
 }
   // ---- What's true of any station ----
+  // Its setup is one that `new` accepts.
   claim @generators.size <= max_count and @neighborhoods.size <= max_count
   claim is_nominal_healthy(@settings)
   // Every relay has the limit and the delay that the settings give it.
